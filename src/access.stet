@@ -1,5 +1,6 @@
 // Who may do what. The server holds one school, so every account may read all of its data.
 import json { Json }
+import server/http
 import server/saved_state { Tx }
 import server/verbs
 
@@ -14,7 +15,12 @@ pub table Role | rank: Int {
 
 pub Role is Json
 
-// A handler that takes this refuses anyone of a lower rank.
+pub fn role_of(rank: Int) -> Role {
+  Role.all.first_where(role => role.rank == rank) else panic("every account is given a role")
+}
+
+// A handler that takes one of these refuses anyone of a lower rank.
 pub type Teacher = verbs.HasRole<Text, teacher_rank>
+pub type Admin = http.Staff<Text>
 
 pub fn is_teacher(tx: Tx) -> Bool { tx.role >= teacher_rank }

@@ -7,7 +7,6 @@ import ./state { database }
 
 pub fn add_routes(edit router: http.Router<Text>) { router.write("PUT /skills/:id", put_skill) }
 
-// allow(mass-assignment): A teacher sets every field of a skill.
 fn put_skill(teacher: Teacher, request: Request, id: Id, skill: Skill) -> Response {
   database.write(request, teacher.caller, (state, _) => {
     state.skills.put(id, skill)

@@ -1,4 +1,5 @@
 // These tests run the real server on a simulated network, disk and clock.
+import json
 import server/scenarios { TestClient, anonymous, as_user }
 
 fn with_server(scene: fn()) {
@@ -10,10 +11,47 @@ fn log_in(name: Str) -> TestClient {
     .with_login(anonymous().post("/login", "name={name}&password={name}+password", :form))
 }
 
+fn add_account(name: Str, role: Role) -> TestClient {
+  body = json.object().put("name", name).put("password", "{name} password").put("role", role.name)
+  expect log_in("admin").post("/accounts", body.finish()).status() == 201
+  log_in(name)
+}
+
+test "only an admin adds and removes accounts" with scenarios {
+  with_server(() => {
+    (admin, teacher) = (log_in("admin"), add_account("tess", :teacher))
+    new_teacher = `{"name":"tom","password":"tom password","role":"teacher"}`
+    expect teacher.post("/accounts", new_teacher).status() == 403
+    expect admin.post("/accounts", new_teacher.replace("teacher", "admin")).status() == 400
+    expect admin.post("/accounts", new_teacher.replace("tom", "tess")).status() == 409
+
+    accounts = admin.get("/accounts")
+    expect accounts.int_at("accounts.size") == 2
+      and accounts.text_at("accounts.1.role") == "teacher"
+    expect admin.delete("/accounts/{accounts.text_at("accounts.0.id")}").status() == 403
+    expect admin.delete("/accounts/{accounts.text_at("accounts.1.id")}").status() == 204
+    expect teacher.put("/skills/loops", `{"title":"Loops"}`).status() == 401
+  })
+}
+
+test "a new password replaces the old one, and ends its sessions" with scenarios {
+  with_server(() => {
+    app = add_account("app", :classroom)
+    change = `{"password":"app password","new_password":"another password"}`
+    expect app.post("/password", change).status() == 200
+    expect app.post("/logout", "").status() == 401
+    expect anonymous().post("/login", `{"name":"app","password":"app password"}`).status() == 401
+    expect anonymous().post("/login", `{"name":"app","password":"another password"}`).status()
+      == 200
+  })
+}
+
 test "a skill is saved with defaults for the rules that it leaves out" with scenarios {
   with_server(() => {
     expect anonymous().put("/skills/loops", `{"title":"Loops"}`).status() == 401
-    saved = log_in("admin").put("/skills/loops", `{"title":"Loops","half_life_days":30}`)
+    expect add_account("app", :classroom).put("/skills/loops", `{"title":"Loops"}`).status() == 403
+    saved =
+      add_account("tess", :teacher).put("/skills/loops", `{"title":"Loops","half_life_days":30}`)
     expect saved.int_at("half_life_days") == 30 and saved.int_at("mastery_score") == 70
   })
 }
