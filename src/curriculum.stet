@@ -14,10 +14,67 @@ pub type HalfLife = Int where 1 <= it <= 36_500
 // It starts at two, so that teachers can't let one exercise establish mastery.
 pub type ExerciseCount = Int where 2 <= it <= 100
 
+pub type Prerequisites = List<Id> where it.size <= 20
+
 pub data Skill is Json {
   title: Title,
+  prerequisites: Prerequisites = [],
   mastery_score: Points = 70,
   mastery_exercises: ExerciseCount = 2,  // how many different exercises have to give credit
   half_life_days: HalfLife = 60,
   hint_cost_percent: Percent = 25,  // how much of a pass's credit each hint takes away
+}
+
+pub spec fn has_prerequisites_in(skill: Skill, ids: Set<Id>) -> Bool {
+  every needed in skill.prerequisites { ids.has(needed) }
+}
+
+// Each unlocked skill exists, and its prerequisites are both mastered and unlocked.
+pub spec fn is_earned(unlocked: Set<Id>, skills: Map<Id, Skill>, mastered: Set<Id>) -> Bool {
+  every id in unlocked {
+    skills.get(id) is some(skill)
+      and has_prerequisites_in(skill, mastered)
+      and has_prerequisites_in(skill, unlocked)
+  }
+}
+
+// Returns the skills that a learner may work on: those whose prerequisites are all mastered, and
+// their prerequisites in turn.
+pub fn unlocked_skills(skills: Map<Id, Skill>, mastered: Set<Id>) -> Set<Id> {
+  claim is_earned(result, skills, mastered)
+
+  // No skill is held back without a reason.
+  claim every id, skill in skills {
+    if has_prerequisites_in(skill, mastered) and has_prerequisites_in(skill, result) {
+      result.has(id)
+    }
+  }
+
+  var unlocked = Set<Id>()
+  loop {
+    invariant is_earned(unlocked, skills, mastered)
+
+    var has_grown = false
+    for id, skill in skills {
+      invariant is_earned(unlocked, skills, mastered)
+      invariant has_grown or every seen, other in skills {
+        _rest.has(seen)
+          or unlocked.has(seen)
+          or not (has_prerequisites_in(other, mastered) and has_prerequisites_in(other, unlocked))
+      }
+
+      if unlocked.has(id) { continue }
+      if skill.prerequisites.all(needed => unlocked.has(needed) and mastered.has(needed)) {
+        unlocked.add(id)
+        has_grown = true
+      }
+    }
+
+    if not has_grown { return unlocked }
+  }
+}
+
+// This is false if a prerequisite doesn't exist, or if a skill depends on itself.
+pub fn can_all_be_learned(skills: Map<Id, Skill>) -> Bool {
+  unlocked_skills(skills, Set.of(skills.keys())).size == skills.size
 }

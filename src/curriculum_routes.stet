@@ -5,7 +5,10 @@ import ./access { Teacher }
 import ./curriculum { Id, Skill }
 import ./state { database }
 
-pub fn add_routes(edit router: http.Router<Text>) { router.write("PUT /skills/:id", put_skill) }
+pub fn add_routes(edit router: http.Router<Text>) {
+  // allow(mass-assignment): A teacher sets every field of a skill.
+  router.write("PUT /skills/:id", put_skill)
+}
 
 fn put_skill(teacher: Teacher, request: Request, id: Id, skill: Skill) -> Response {
   database.write(request, teacher.caller, (state, _) => {

@@ -1,5 +1,6 @@
 // These tests run the real server on a simulated network, disk and clock.
 import json
+import tasks
 import server/scenarios { TestClient, anonymous, as_user }
 
 fn with_server(scene: fn()) {
@@ -70,5 +71,36 @@ test "a skill whose rules make no sense is refused" with scenarios {
     }
 
     expect admin.put("/skills/Loops", `{"title":"Loops"}`).status() == 404
+  })
+}
+
+fn skill_needing(prerequisite: Str) -> Text {
+  json.object().put("title", "A skill").put("prerequisites", [prerequisite]).finish()
+}
+
+test "a prerequisite has to exist, and can't lead back to its skill" with scenarios {
+  with_server(() => {
+    admin = log_in("admin")
+    expect admin.put("/skills/loops", skill_needing("variables")).status() == 409
+    expect admin.put("/skills/variables", `{"title":"Variables"}`).status() == 200
+    expect admin.put("/skills/loops", skill_needing("variables")).status() == 200
+    expect admin.put("/skills/sorting", skill_needing("loops")).status() == 200
+    expect admin.put("/skills/variables", skill_needing("variables")).status() == 409
+    expect admin.put("/skills/variables", skill_needing("sorting")).status() == 409
+  })
+}
+
+test "two teachers can't each add half of a cycle at the same time" with scenarios {
+  with_server(() => {
+    (admin, ids) = (log_in("admin"), ["a", "b"])
+    for id in ids {
+      expect admin.put("/skills/{id}", `{"title":"A skill"}`).status() == 200
+    }
+
+    statuses = simulate(only: [], () => tasks.map_index(2, i => {
+      admin.put("/skills/{ids[i]}", skill_needing(ids[1 - i])).status()
+    }))
+
+    expect statuses.sorted() == [200, 409]
   })
 }

@@ -3,11 +3,11 @@
 import server/saved_state { Tx }
 import server/store
 import ./access
-import ./curriculum { Skill }
+import ./curriculum { Id, Skill }
 
 pub const max_skills = 1_000
 
-pub type State { pub skills: store.Table<Text, Skill> = store.Table() }
+pub type State { pub skills: store.Table<Id, Skill> = store.Table() }
 pub State is store.Tables
 
 pub const database = saved_state.Database<State>.new()
@@ -22,6 +22,13 @@ pub State is saved_state.Stored {
 
     by_teacher = skills.all_changes(before.skills, (_, _, _) => access.is_teacher(tx))
     tx.guard_rule("only a teacher changes the curriculum", by_teacher)
+
+    are_skills_unchanged = skills.all_changes(before.skills, (_, _, _) => false)
+    tx.guard_rule(
+      "every prerequisite exists, and no skill depends on itself",
+      are_skills_unchanged or curriculum.can_all_be_learned(skills.all().to_map()),
+      message: "Every prerequisite has to exist, and no skill may depend on itself.",
+    )
 
     tx.guard_rule(
       "there are at most 1,000 skills",
