@@ -1,4 +1,4 @@
-// The teachers' rules: the skills, and what it takes to master each.
+// The teachers' rules: the skills, what it takes to master each, and the exercises that use them.
 import json { Json }
 
 const id_bytes = ascii_set("abcdefghijklmnopqrstuvwxyz0123456789-_")
@@ -24,6 +24,14 @@ pub data Skill is Json {
   half_life_days: HalfLife = 60,
   hint_cost_percent: Percent = 25,  // how much of a pass's credit each hint takes away
 }
+
+// The points that a pass without hints earns for each skill that an exercise uses.
+pub type SkillPoints = Map<Id, Points> where 1 <= it.size <= 10
+
+// A retired exercise is no longer recommended, but its attempts still count.
+pub data Exercise is Json { title: Title, skills: SkillPoints, is_retired: Bool = false }
+
+pub data Curriculum is Json { skills: Map<Id, Skill> = Map(), exercises: Map<Id, Exercise> = Map() }
 
 pub spec fn has_prerequisites_in(skill: Skill, ids: Set<Id>) -> Bool {
   every needed in skill.prerequisites { ids.has(needed) }

@@ -104,3 +104,46 @@ test "two teachers can't each add half of a cycle at the same time" with scenari
     expect statuses.sorted() == [200, 409]
   })
 }
+
+fn put_exercise(teacher: TestClient, id: Str, skills: Str) -> Int {
+  teacher.put("/exercises/{id}", `{"title":"An exercise","skills":` + skills + "}").status()
+}
+
+// Sorting needs loops, and each has two exercises of its own.
+fn add_curriculum(teacher: TestClient) {
+  expect teacher.put("/skills/loops", `{"title":"Loops"}`).status() == 200
+  expect teacher.put("/skills/sorting", `{"title":"Sorting","prerequisites":["loops"]}`).status()
+    == 200
+  for id in ["count", "sum"] { expect put_exercise(teacher, id, `{"loops":40}`) == 200 }
+  for id in ["bubble", "merge"] { expect put_exercise(teacher, id, `{"sorting":40}`) == 200 }
+}
+
+test "an exercise gives points to skills that exist" with scenarios {
+  with_server(() => {
+    (admin, app) = (log_in("admin"), add_account("app", :classroom))
+    add_curriculum(admin)
+    expect put_exercise(admin, "walk", `{"trees":40}`) == 409
+    expect put_exercise(admin, "walk", `{"loops":0}`) == 400
+    expect put_exercise(admin, "walk", `{}`) == 400
+    expect put_exercise(app, "walk", `{"loops":40}`) == 403
+
+    shown = app.get("/curriculum")
+    expect shown.int_at("exercises.bubble.skills.sorting") == 40 and not shown.contains("walk")
+    expect shown.text_at("skills.sorting.prerequisites.0") == "loops"
+  })
+}
+
+test "a skill can be deleted once nothing refers to it" with scenarios {
+  with_server(() => {
+    admin = log_in("admin")
+    expect admin.put("/skills/a", `{"title":"A skill"}`).status() == 200
+    expect admin.put("/skills/b", skill_needing("a")).status() == 200
+    expect put_exercise(admin, "x", `{"b":40}`) == 200
+    expect admin.delete("/skills/a").status() == 409
+    expect admin.delete("/skills/b").status() == 409
+
+    expect put_exercise(admin, "x", `{"a":40}`) == 200
+    expect admin.delete("/skills/b").status() == 204
+    expect admin.delete("/skills/b").status() == 404
+  })
+}
