@@ -31,7 +31,18 @@ pub type SkillPoints = Map<Id, Points> where 1 <= it.size <= 10
 // A retired exercise is no longer recommended, but its attempts still count.
 pub data Exercise is Json { title: Title, skills: SkillPoints, is_retired: Bool = false }
 
-pub data Curriculum is Json { skills: Map<Id, Skill> = Map(), exercises: Map<Id, Exercise> = Map() }
+pub data Curriculum { skills: Map<Id, Skill> = Map(), exercises: Map<Id, Exercise> = Map() }
+
+// A curriculum is the result of a series of these.
+pub type Edit = put_skill(Id, Skill) | delete_skill(Id) | put_exercise(Id, Exercise)
+
+pub fn Curriculum.apply(edit self, change: Edit) {
+  match change {
+    :put_skill(id, skill) => @skills[id] = skill
+    :delete_skill(id) => _ = @skills.swap_remove(id)
+    :put_exercise(id, exercise) => @exercises[id] = exercise
+  }
+}
 
 pub spec fn has_prerequisites_in(skill: Skill, ids: Set<Id>) -> Bool {
   every needed in skill.prerequisites { ids.has(needed) }

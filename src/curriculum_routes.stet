@@ -1,10 +1,11 @@
 // The routes by which teachers keep the curriculum.
 import error
+import json { Json }
 import server/http { Request, Response, SignedIn }
 import server/verbs { Verbs }
 import ./access { Teacher }
-import ./curriculum { Curriculum, Exercise, Id, Skill }
-import ./state { database }
+import ./curriculum { Edit, Exercise, Id, Skill }
+import ./state { database, State }
 
 pub fn add_routes(edit router: http.Router<Text>) {
   router.read("GET /curriculum", show)
@@ -17,29 +18,38 @@ pub fn add_routes(edit router: http.Router<Text>) {
   router.write("PUT /exercises/:id", put_exercise)
 }
 
-fn show(_: SignedIn<Text>, request: Request) -> Curriculum {
-  database.read(request, state => state.curriculum())
-}
+data Wanted is http.Query { revision: Int? }
+data CurriculumReply is Json { revision: Int, skills: Map<Id, Skill>, exercises: Map<Id, Exercise> }
 
-fn put_skill(teacher: Teacher, request: Request, id: Id, skill: Skill) -> Response {
-  database.write(request, teacher.caller, (state, _) => {
-    state.skills.put(id, skill)
-    http.json_of(200, skill)
+fn show(_: SignedIn<Text>, request: Request, wanted: Wanted) -> CurriculumReply {
+  database.read(request, state => {
+    revision = wanted.revision else state.revision()
+    found = error.found(state.curriculum_at(revision))
+    CurriculumReply { revision, skills: found.skills, exercises: found.exercises }
   })
 }
 
-// `State.rules` refuses this while a skill or an exercise refers to the skill.
+data RevisionReply is Json { revision: Int }
+
+// `State.rules` refuses an edit that would leave a cycle, or a reference to a missing skill.
+fn revise(edit state: State, change: Edit) -> Response {
+  state.revise(change)
+  http.json_of(200, RevisionReply { revision: state.revision() })
+}
+
+fn put_skill(teacher: Teacher, request: Request, id: Id, skill: Skill) -> Response {
+  database.write(request, teacher.caller, (state, _) => revise(edit state, :put_skill(id, skill)))
+}
+
 fn delete_skill(teacher: Teacher, request: Request, id: Id) -> Response {
   database.write(request, teacher.caller, (state, _) => {
     if not state.skills.has(id) { fail error.not_found() }
-    state.skills.remove(id)
-    http.empty(204)
+    revise(edit state, :delete_skill(id))
   })
 }
 
 fn put_exercise(teacher: Teacher, request: Request, id: Id, exercise: Exercise) -> Response {
   database.write(request, teacher.caller, (state, _) => {
-    state.exercises.put(id, exercise)
-    http.json_of(200, exercise)
+    revise(edit state, :put_exercise(id, exercise))
   })
 }

@@ -53,7 +53,11 @@ test "a skill is saved with defaults for the rules that it leaves out" with scen
     expect add_account("app", :classroom).put("/skills/loops", `{"title":"Loops"}`).status() == 403
     saved =
       add_account("tess", :teacher).put("/skills/loops", `{"title":"Loops","half_life_days":30}`)
-    expect saved.int_at("half_life_days") == 30 and saved.int_at("mastery_score") == 70
+    expect saved.int_at("revision") == 1
+
+    shown = log_in("app").get("/curriculum")
+    expect shown.int_at("skills.loops.half_life_days") == 30
+    expect shown.int_at("skills.loops.mastery_score") == 70
   })
 }
 
@@ -143,7 +147,24 @@ test "a skill can be deleted once nothing refers to it" with scenarios {
     expect admin.delete("/skills/b").status() == 409
 
     expect put_exercise(admin, "x", `{"a":40}`) == 200
-    expect admin.delete("/skills/b").status() == 204
+    expect admin.delete("/skills/b").status() == 200
     expect admin.delete("/skills/b").status() == 404
+  })
+}
+
+test "each edit that changes something makes a revision, which can be read later" with scenarios {
+  with_server(() => {
+    admin = log_in("admin")
+    expect admin.put("/skills/a", `{"title":"First"}`).int_at("revision") == 1
+    expect admin.put("/skills/a", `{"title":"First"}`).int_at("revision") == 1
+    expect admin.put("/skills/a", skill_needing("a")).status() == 409
+    expect admin.put("/skills/a", `{"title":"Second"}`).int_at("revision") == 2
+    expect admin.delete("/skills/a").int_at("revision") == 3
+
+    expect admin.get("/curriculum").body == `{"revision":3,"skills":{},"exercises":{}}`
+    expect admin.get("/curriculum?revision=1").text_at("skills.a.title") == "First"
+    expect admin.get("/curriculum?revision=2").text_at("skills.a.title") == "Second"
+    expect admin.get("/curriculum?revision=4").status() == 404
+    expect admin.get("/curriculum?revision=-1").status() == 404
   })
 }

@@ -3,7 +3,7 @@
 import server/saved_state { Tx }
 import server/store
 import ./access
-import ./curriculum { Curriculum, Exercise, Id, Skill }
+import ./curriculum { Curriculum, Edit, Exercise, Id, Skill }
 
 pub const max_skills = 1_000
 pub const max_exercises = 5_000
@@ -17,14 +17,49 @@ ExerciseIndexes is store.Indexes<Id, Exercise> {
 }
 
 pub type State {
-  pub skills: store.Table<Id, Skill> = store.Table(),
-  pub exercises: store.Table<Id, Exercise, store.InMemory, ExerciseIndexes> = store.Table(),
+  // Revision n of the curriculum is the result of the edits numbered 1 to n.
+  edits: store.Table<Int, Edit> = store.Table(),
+
+  // These hold the latest revision.
+  pub readonly skills: store.Table<Id, Skill> = store.Table(),
+  pub readonly exercises: store.Table<Id, Exercise, store.InMemory, ExerciseIndexes> =
+    store.Table(),
 }
 
 pub State is store.Tables
 
-pub fn State.curriculum(self) -> Curriculum {
-  Curriculum { skills: @skills.all().to_map(), exercises: @exercises.all().to_map() }
+pub fn State.revision(self) -> Int { @edits.size() }
+
+// Returns none if there's no such revision.
+pub fn State.curriculum_at(self, revision: Int) -> Curriculum? {
+  if not (0 <= revision <= @revision()) { return none }
+  if revision == @revision() {
+    return Curriculum { skills: @skills.all().to_map(), exercises: @exercises.all().to_map() }
+  }
+
+  var replayed = Curriculum {}
+  for row in @edits.all().through(revision) { replayed.apply(row.value()) }
+  replayed
+}
+
+// Whether the latest revision is already as this edit would leave it.
+fn State.reflects(self, change: Edit) -> Bool {
+  match change {
+    :put_skill(id, skill) => @skills.get(id) == skill
+    :delete_skill(id) => not @skills.has(id)
+    :put_exercise(id, exercise) => @exercises.get(id) == exercise
+  }
+}
+
+// Makes a new revision, unless the edit changes nothing.
+pub fn State.revise(edit self, change: Edit) {
+  if @reflects(change) { return }
+  @edits.insert(@revision() + 1, change)
+  match change {
+    :put_skill(id, skill) => @skills.put(id, skill)
+    :delete_skill(id) => @skills.remove(id)
+    :put_exercise(id, exercise) => @exercises.put(id, exercise)
+  }
 }
 
 pub const database = saved_state.Database<State>.new()
@@ -35,11 +70,13 @@ pub State is saved_state.Stored {
   // This runs after every change, whichever route made it. If a rule is broken, nothing is saved.
   // A rule with a message is one that a request may break, and it gets 409.
   fn rules(before: State, after: State, edit tx: Tx) {
-    State { skills, exercises } = after  // A new table won't compile until it's listed here.
+    State { edits, skills, exercises } = after  // A new table won't compile until it's listed here.
 
     by_teacher = skills.all_changes(before.skills, (_, _, _) => access.is_teacher(tx))
       and exercises.all_changes(before.exercises, (_, _, _) => access.is_teacher(tx))
     tx.guard_rule("only a teacher changes the curriculum", by_teacher)
+
+    tx.guard_rule("a revision never changes", edits.all_old_rows(before.edits, _ => false))
 
     are_skills_unchanged = skills.all_changes(before.skills, (_, _, _) => false)
     tx.guard_rule(

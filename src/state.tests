@@ -1,0 +1,69 @@
+// The routes never break most of `State.rules`, so these tests break them on purpose.
+import ./access { Role }
+import ./curriculum { Points }
+
+fn exercise_of(skill: Id, points: Points) -> Exercise {
+  Exercise { title: "An exercise", skills: Map.of_pairs([(skill, points)]) }
+}
+
+// Returns whether the rules let this role make an edit, starting from one skill and one exercise.
+fn is_allowed(role: Role, make_edit: fn(edit State)) -> Bool {
+  var before = State {}
+  before.revise(:put_skill("loops", Skill { title: "Loops" }))
+  before.revise(:put_exercise("count", exercise_of("loops", 40)))
+  var after = copy before, tx = saved_state.fake_tx("someone", Moment.epoch(), role.rank)
+  make_edit(edit after)
+  saved_state.run_rules(before, after, edit tx)
+  tx.broken_rule is none
+}
+
+fn id_of(number: Int) -> Id { Id.of("n{number}") else panic("that's an id") }
+
+fn add_skills(edit state: State, count: Int) {
+  for i in 0..count {
+    state.revise(:put_skill(id_of(i), Skill { title: "A skill" }))
+  }
+}
+
+fn add_exercises(edit state: State, count: Int) {
+  for i in 0..count {
+    state.revise(:put_exercise(id_of(i), exercise_of("loops", 40)))
+  }
+}
+
+test "only a teacher changes the curriculum" {
+  role = each(Role.all)
+  expect is_allowed(role, state => add_skills(edit state, 1)) == (role is not :classroom)
+  expect is_allowed(role, state => add_exercises(edit state, 1)) == (role is not :classroom)
+}
+
+test "a revision never changes" {
+  expect not is_allowed(:teacher, state => state.edits.remove(2))
+  expect not is_allowed(:teacher, state => state.edits.put(1, :delete_skill("loops")))
+}
+
+test "there are at most 1,000 skills and 5,000 exercises" {
+  expect is_allowed(:teacher, state => add_skills(edit state, 999))
+  expect not is_allowed(:teacher, state => add_skills(edit state, 1_000))
+  expect is_allowed(:teacher, state => add_exercises(edit state, 4_999))
+  expect not is_allowed(:teacher, state => add_exercises(edit state, 5_000))
+}
+
+type Slot = Int where 0 <= it < 3
+type Step = skill(Slot, Points) | delete(Slot) | exercise(Slot, Points)
+
+test "each revision reads back as it was when it was the latest" (steps: List<Step>) {
+  var state = State {}, seen: List<(Int, Curriculum?)> = []
+  for step in steps {
+    state.revise(match step {
+      :skill(slot, score) =>
+        :put_skill(id_of(slot), Skill { title: "A skill", mastery_score: score })
+      :delete(slot) => :delete_skill(id_of(slot))
+      :exercise(slot, points) => :put_exercise(id_of(slot), exercise_of("loops", points))
+    })
+
+    seen.push((state.revision(), state.curriculum_at(state.revision())))
+  }
+
+  for (revision, expected) in seen { expect state.curriculum_at(revision) == expected }
+}
