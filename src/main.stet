@@ -11,12 +11,14 @@ import server/members
 import server/saved_state
 import ./access { Role }
 import ./accounts
+import ./attempt_routes
 import ./curriculum_routes
 import ./state { database }
 
 fn add_routes(edit router: http.Router<Text>) {
   accounts.add_routes(edit router)
   curriculum_routes.add_routes(edit router)
+  attempt_routes.add_routes(edit router)
   router.health("/healthz", () => true)
 }
 

@@ -1,7 +1,7 @@
 // These tests run the real server on a simulated network, disk and clock.
 import json
 import tasks
-import server/scenarios { TestClient, anonymous, as_user }
+import server/scenarios { Reply, TestClient, anonymous, as_user, wait }
 
 fn with_server(scene: fn()) {
   scenarios.run(main, settings: ["ADMIN_NAME=admin", "ADMIN_PASSWORD=admin password"], scene)
@@ -166,5 +166,87 @@ test "each edit that changes something makes a revision, which can be read later
     expect admin.get("/curriculum?revision=2").text_at("skills.a.title") == "Second"
     expect admin.get("/curriculum?revision=4").status() == 404
     expect admin.get("/curriculum?revision=-1").status() == 404
+  })
+}
+
+// A scene begins on this day, just after 09:00 UTC.
+const today = "2027-03-01"
+
+fn submit(
+  client: TestClient,
+  exercise: Str,
+  passed: Bool,
+  date: Str = today,
+  hints: Int = 0,
+) -> Reply {
+  body = json.object()
+    .put("exercise", exercise)
+    .put("date", date)
+    .put("passed", passed)
+    .put("hints", hints)
+  client.post("/learners/ann/attempts", body.finish())
+}
+
+test "an attempt needs a known exercise, and a date that has begun somewhere" with scenarios {
+  with_server(() => {
+    add_curriculum(log_in("admin"))
+    app = add_account("app", :classroom)
+    expect submit(anonymous(), "count", true).status() == 401
+    expect submit(app, "walk", true).text_at("error") == "unknown_exercise"
+    expect submit(app, "count", true, "2027-02-29").status() == 400
+    expect submit(app, "count", true, hints: -1).status() == 400
+    expect submit(app, "count", true, "2027-03-02").text_at("error") == "future_date"
+    expect app.get("/learners/ann/attempts").int_at("attempts.size") == 0
+
+    wait(1h)
+    expect submit(app, "count", true, "2027-03-02").status() == 201
+  })
+}
+
+test "attempts are listed in pages, and only a teacher removes them" with scenarios {
+  with_server(() => {
+    (teacher, app) = (add_account("tess", :teacher), add_account("app", :classroom))
+    add_curriculum(teacher)
+    ids = ["count", "sum", "bubble"].map(exercise => submit(app, exercise, true).text_at("id"))
+    other = `{"exercise":"sum","date":"2027-01-01","passed":false}`
+    expect app.post("/learners/anna/attempts", other).status() == 201
+
+    first = app.get("/learners/ann/attempts?limit=2")
+    rest = app.get("/learners/ann/attempts?from={first.text_at("next")}")
+    expect first.text_at("attempts.1.exercise") == "sum" and rest.text_at("attempts.0.id") == ids[2]
+    expect rest.int_at("attempts.size") == 1
+
+    expect app.delete("/learners/ann/attempts/{ids[0]}").status() == 403
+    expect teacher.delete("/learners/anna/attempts/{ids[0]}").status() == 404
+    expect teacher.delete("/learners/ann/attempts/{ids[0]}").status() == 204
+    expect app.get("/learners/ann/attempts").int_at("attempts.size") == 2
+
+    expect app.delete("/learners/ann").status() == 403
+    expect teacher.delete("/learners/ann").status() == 204
+    expect app.get("/learners/ann/attempts").int_at("attempts.size") == 0
+    expect app.get("/learners/anna/attempts").int_at("attempts.size") == 1
+  })
+}
+
+fn submit_with_key(client: TestClient, key: Int) -> Reply {
+  submit(client.with_header("idempotency-key", "key-{key}"), "count", true)
+}
+
+// This runs many times, each with a different crash, power loss or disk fault inside `simulate`.
+test "whatever fails, an acknowledged attempt is kept and a retry doesn't save it twice"
+    with scenarios {
+  with_server(() => {
+    admin = log_in("admin")
+    add_curriculum(admin)
+    replies = simulate(() => tasks.map_index(3, i => submit_with_key(admin, i)))
+
+    saved = admin.get("/learners/ann/attempts")
+    for reply in replies {
+      if reply.end is :status(201) { expect saved.contains(reply.text_at("id")) }
+    }
+
+    retries = tasks.map_index(3, i => submit_with_key(admin, i))
+    expect retries.all(reply => reply.status() == 201)
+    expect admin.get("/learners/ann/attempts").int_at("attempts.size") == 3
   })
 }

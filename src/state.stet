@@ -4,9 +4,11 @@ import server/saved_state { Tx }
 import server/store
 import ./access
 import ./curriculum { Curriculum, Edit, Exercise, Id, Skill }
+import ./evidence { Attempt }
 
 pub const max_skills = 1_000
 pub const max_exercises = 5_000
+pub const max_attempts_per_learner = 20_000
 
 data ExerciseIndexes { skill: store.Index<Id> }
 
@@ -24,6 +26,9 @@ pub type State {
   pub readonly skills: store.Table<Id, Skill> = store.Table(),
   pub readonly exercises: store.Table<Id, Exercise, store.InMemory, ExerciseIndexes> =
     store.Table(),
+
+  // The key is the learner and the attempt's id. Scores aren't stored, but worked out from these.
+  pub attempts: store.Table<(Id, Text), Attempt> = store.Table(),
 }
 
 pub State is store.Tables
@@ -70,7 +75,8 @@ pub State is saved_state.Stored {
   // This runs after every change, whichever route made it. If a rule is broken, nothing is saved.
   // A rule with a message is one that a request may break, and it gets 409.
   fn rules(before: State, after: State, edit tx: Tx) {
-    State { edits, skills, exercises } = after  // A new table won't compile until it's listed here.
+    // A new table won't compile until it's listed here.
+    State { edits, skills, exercises, attempts } = after
 
     by_teacher = skills.all_changes(before.skills, (_, _, _) => access.is_teacher(tx))
       and exercises.all_changes(before.exercises, (_, _, _) => access.is_teacher(tx))
@@ -105,6 +111,22 @@ pub State is saved_state.Stored {
       "the curriculum is within its limits",
       skills.size() <= max_skills and exercises.size() <= max_exercises,
       message: "There can be at most 1,000 skills and 5,000 exercises.",
+    )
+
+    keeps_attempts = attempts.all_changes(before.attempts, (_, was, now) => {
+      was is none or (now is none and access.is_teacher(tx))
+    })
+
+    tx.guard_rule("an attempt never changes, and only a teacher removes one", keeps_attempts)
+
+    is_within_quota = attempts.all_changes(before.attempts, ((learner, _), _, now) => {
+      now is none or attempts.count_under(learner) <= max_attempts_per_learner
+    })
+
+    tx.guard_rule(
+      "a learner has at most 20,000 attempts",
+      is_within_quota,
+      message: "This learner has too many attempts.",
     )
   }
 }

@@ -1,4 +1,5 @@
 // The routes never break most of `State.rules`, so these tests break them on purpose.
+import time
 import ./access { Role }
 import ./curriculum { Points }
 
@@ -6,11 +7,16 @@ fn exercise_of(skill: Id, points: Points) -> Exercise {
   Exercise { title: "An exercise", skills: Map.of_pairs([(skill, points)]) }
 }
 
-// Returns whether the rules let this role make an edit, starting from one skill and one exercise.
+fn attempt_with(hints: evidence.Hints) -> Attempt {
+  Attempt { exercise: "count", date: time.date(Moment.epoch()), passed: true, hints }
+}
+
+// Returns whether the rules let this role make an edit, starting from one row in each table.
 fn is_allowed(role: Role, make_edit: fn(edit State)) -> Bool {
   var before = State {}
   before.revise(:put_skill("loops", Skill { title: "Loops" }))
   before.revise(:put_exercise("count", exercise_of("loops", 40)))
+  before.attempts.insert(("ann", "first"), attempt_with(0))
   var after = copy before, tx = saved_state.fake_tx("someone", Moment.epoch(), role.rank)
   make_edit(edit after)
   saved_state.run_rules(before, after, edit tx)
@@ -47,6 +53,21 @@ test "there are at most 1,000 skills and 5,000 exercises" {
   expect not is_allowed(:teacher, state => add_skills(edit state, 1_000))
   expect is_allowed(:teacher, state => add_exercises(edit state, 4_999))
   expect not is_allowed(:teacher, state => add_exercises(edit state, 5_000))
+}
+
+test "an attempt never changes, and only a teacher removes one" {
+  expect is_allowed(:teacher, state => state.attempts.remove(("ann", "first")))
+  expect not is_allowed(:classroom, state => state.attempts.remove(("ann", "first")))
+  expect not is_allowed(:admin, state => state.attempts.put(("ann", "first"), attempt_with(1)))
+}
+
+fn add_attempts(edit state: State, learner: Id, count: Int) {
+  for i in 0..count { state.attempts.insert((learner, "{i}"), attempt_with(0)) }
+}
+
+test "a learner has at most 20,000 attempts" {
+  expect is_allowed(:classroom, state => add_attempts(edit state, "bo", 20_000))
+  expect not is_allowed(:classroom, state => add_attempts(edit state, "ann", 20_000))
 }
 
 type Slot = Int where 0 <= it < 3

@@ -1,0 +1,77 @@
+// The routes by which the classroom application reports attempts, and teachers correct them.
+import error
+import json { Json }
+import time { Date }
+import server/http { Request, Response, SignedIn }
+import server/verbs { Verbs }
+import ./access { Teacher }
+import ./curriculum { Id }
+import ./evidence { Attempt, Hints }
+import ./state { database }
+
+pub fn add_routes(edit router: http.Router<Text>) {
+  router.write("POST /learners/:learner/attempts", create)
+  router.read("GET /learners/:learner/attempts", list)
+  router.write("DELETE /learners/:learner/attempts/:id", delete)
+  router.write("DELETE /learners/:learner", delete_all)
+}
+
+data NewAttempt is Json { exercise: Id, date: Date, passed: Bool, hints: Hints = 0 }
+data AttemptReply is Json { id: Text, exercise: Id, date: Date, passed: Bool, hints: Hints }
+
+fn reply_for(id: Str, attempt: Attempt) -> AttemptReply {
+  Attempt { exercise, date, passed, hints } = attempt
+  AttemptReply { id, exercise, date, passed, hints }
+}
+
+// The classroom's time zone isn't known, and the earliest is 14 hours ahead of UTC.
+fn has_begun_somewhere(date: Date, now: Moment) -> Bool { date <= time.date(now + 14h) }
+
+fn create(caller: SignedIn<Text>, request: Request, learner: Id, new: NewAttempt) -> Response {
+  NewAttempt { exercise, date, passed, hints } = new
+  attempt = Attempt { exercise, date, passed, hints }
+  database.write(request, caller, (state, tx) => {
+    error.check(
+      has_begun_somewhere(date, tx.now),
+      "The date is in the future.",
+      code: "future_date",
+    )
+    error.check(
+      state.exercises.has(exercise),
+      "There is no such exercise.",
+      code: "unknown_exercise",
+    )
+    id = tx.new_id()
+    state.attempts.insert((learner, id), attempt)
+    http.json_of(201, reply_for(id, attempt))
+  })
+}
+
+type PageSize = Int where 1 <= it <= 1_000
+data Wanted is http.Query { from: Text = "", limit: PageSize = 100 }
+
+data AttemptsReply { attempts: List<AttemptReply>, next: Text? }
+AttemptsReply is Json { writes_null = true }
+
+fn list(_: SignedIn<Text>, request: Request, learner: Id, wanted: Wanted) -> AttemptsReply {
+  database.read(request, state => {
+    rows = state.attempts.all().under(learner)
+    page = rows.page(wanted.from, wanted.limit, ((_, id), attempt) => reply_for(id, attempt))
+    AttemptsReply { attempts: page.items, next: page.next }
+  })
+}
+
+fn delete(teacher: Teacher, request: Request, learner: Id, id: Str) -> Response {
+  database.write(request, teacher.caller, (state, _) => {
+    if not state.attempts.has((learner, id)) { fail error.not_found() }
+    state.attempts.remove((learner, id))
+    http.empty(204)
+  })
+}
+
+fn delete_all(teacher: Teacher, request: Request, learner: Id) -> Response {
+  database.write(request, teacher.caller, (state, _) => {
+    _ = state.attempts.remove_range(:under(learner))
+    http.empty(204)
+  })
+}
