@@ -1,7 +1,114 @@
-// What a learner's attempts say about each exercise.
+// What a learner's attempts say about each exercise. However often an exercise was tried, it gives
+// one piece of evidence, which comes from the last day on which it was.
 import time { Date }
-import ./curriculum { Id }
+import ./curriculum { Curriculum, Id, SkillPoints }
 
 pub type Hints = Int where 0 <= it <= 1_000
 
 pub data Attempt { exercise: Id, date: Date, passed: Bool, hints: Hints }
+
+// One day's attempts at one exercise, `age` days ago. It passed if any of them did. It has the most
+// hints that any of them used, so that starting again doesn't hide the hints that were seen.
+pub data Outcome { age: Size, passed: Bool, hints: Hints }
+
+pub spec fn age_of(attempt: Attempt, date: Date) -> Int {
+  date.day_number() - attempt.date.day_number()
+}
+
+// Whether the outcome takes this attempt into account, or else is from a later day.
+pub spec fn covers(outcome: Outcome, attempt: Attempt, date: Date) -> Bool {
+  age_of(attempt, date) > outcome.age
+    or (age_of(attempt, date) == outcome.age
+      and attempt.hints <= outcome.hints
+      and (outcome.passed or not attempt.passed))
+}
+
+// Whether there are attempts at this exercise that show all that the outcome says.
+pub spec fn is_backed(outcome: Outcome, id: Id, attempts: [Attempt], date: Date) -> Bool {
+  (any a in attempts {
+    a.exercise == id and age_of(a, date) == outcome.age and a.hints == outcome.hints
+  })
+    and (not outcome.passed or any a in attempts {
+      a.exercise == id and age_of(a, date) == outcome.age and a.passed
+    })
+}
+
+// Attempts after `date` are left out.
+fn latest_outcomes(attempts: [Attempt], date: Date) -> Map<Id, Outcome> {
+  claim every id, outcome in result { is_backed(outcome, id, attempts, date) }
+  claim every a in attempts {
+    age_of(a, date) < 0 or (result.get(a.exercise) is some(outcome) and covers(outcome, a, date))
+  }
+
+  var outcomes = Map<Id, Outcome>()
+  for attempt in attempts {
+    age = Size.of(date.day_number() - attempt.date.day_number()) else continue
+    new = Outcome { age, passed: attempt.passed, hints: attempt.hints }
+    outcomes[attempt.exercise] = match outcomes.get(attempt.exercise) {
+      some(known) => known.merged_with(new)
+      none => new
+    }
+  }
+
+  outcomes
+}
+
+fn Outcome.merged_with(self, other: Outcome) -> Outcome {
+  if @age < other.age { return self }
+  if other.age < @age { return other }
+  Outcome { age: @age, passed: @passed or other.passed, hints: max(@hints, other.hints) }
+}
+
+// An exercise that the learner has tried, with the skills that it uses.
+pub data Trial { exercise: Id, skills: SkillPoints, outcome: Outcome }
+
+// These are in the curriculum's order, so nothing that follows depends on the order of the
+// attempts.
+pub fn trials(curriculum: Curriculum, attempts: [Attempt], date: Date) -> List<Trial> {
+  trials_of(curriculum, latest_outcomes(attempts, date))
+}
+
+fn trials_of(curriculum: Curriculum, outcomes: Map<Id, Outcome>) -> List<Trial> {
+  curriculum.exercises.entry_list().filter(entry => outcomes.has(entry.key)).map(entry => Trial {
+    exercise: entry.key,
+    skills: entry.value.skills,
+    outcome: outcomes[entry.key],
+  })
+}
+
+// Whether every attempt in `some_attempts` is also in `others`, apart from those after the date.
+pub spec fn are_among(some_attempts: [Attempt], others: [Attempt], date: Date) -> Bool {
+  every attempt in some_attempts { age_of(attempt, date) < 0 or others.has(attempt) }
+}
+
+// Order, duplicates and later attempts make no difference.
+pub proof fn same_attempts_give_same_trials(
+  curriculum: Curriculum,
+  a: [Attempt],
+  b: [Attempt],
+  date: Date,
+) {
+  require are_among(a, b, date), are_among(b, a, date)
+  claim identical(trials(curriculum, a, date), trials(curriculum, b, date))
+
+  (from_a, from_b) = (latest_outcomes(a, date), latest_outcomes(b, date))
+  prove every id: Id { from_a.get(id) == from_b.get(id) } by { same_outcome(a, b, date, id) }
+  same_outcomes_give_same_trials(curriculum, from_a, from_b)
+}
+
+proof fn same_outcome(a: [Attempt], b: [Attempt], date: Date, id: Id) {
+  require are_among(a, b, date), are_among(b, a, date)
+  claim latest_outcomes(a, date).get(id) == latest_outcomes(b, date).get(id)
+}
+
+proof fn same_outcomes_give_same_trials(
+  curriculum: Curriculum,
+  a: Map<Id, Outcome>,
+  b: Map<Id, Outcome>,
+) {
+  require every id: Id { a.get(id) == b.get(id) }
+  claim identical(trials_of(curriculum, a), trials_of(curriculum, b))
+
+  entries = curriculum.exercises.entry_list()
+  filter_same(entries, entry => a.has(entry.key), entry => b.has(entry.key))
+}
