@@ -13,12 +13,14 @@ import ./access { Role }
 import ./accounts
 import ./attempt_routes
 import ./curriculum_routes
+import ./progress_routes
 import ./state { database }
 
 fn add_routes(edit router: http.Router<Text>) {
   accounts.add_routes(edit router)
   curriculum_routes.add_routes(edit router)
   attempt_routes.add_routes(edit router)
+  progress_routes.add_routes(edit router)
   router.health("/healthz", () => true)
 }
 

@@ -1,7 +1,7 @@
 // These tests run the real server on a simulated network, disk and clock.
 import json
 import tasks
-import server/scenarios { Reply, TestClient, anonymous, as_user, wait }
+import server/scenarios { Reply, TestClient, anonymous, as_user, kill, start, wait }
 
 fn with_server(scene: fn()) {
   scenarios.run(main, settings: ["ADMIN_NAME=admin", "ADMIN_PASSWORD=admin password"], scene)
@@ -248,5 +248,35 @@ test "whatever fails, an acknowledged attempt is kept and a retry doesn't save i
     retries = tasks.map_index(3, i => submit_with_key(admin, i))
     expect retries.all(reply => reply.status() == 201)
     expect admin.get("/learners/ann/attempts").int_at("attempts.size") == 3
+  })
+}
+
+test "scores replay the same after a crash, later attempts and a change of the rules"
+    with scenarios {
+  with_server(() => {
+    admin = log_in("admin")
+    add_curriculum(admin)
+    for exercise in ["count", "sum"] {
+      expect submit(admin, exercise, true, "2027-02-20").status() == 201
+    }
+
+    replay = "/learners/ann/skills?date=2027-02-26&revision=6"
+    first = admin.get(replay)
+    expect first.int_at("skills.loops.score") == 76
+      and first.text_at("skills.loops.status") == "mastered"
+    expect admin.get("/learners/ann/skills?date=2027-02-26").body == first.body
+    expect admin.get("/learners/anna/skills").text_at("skills.loops.status") == "not_started"
+
+    expect submit(admin, "count", true).status() == 201
+    expect admin.put("/skills/loops", `{"title":"Loops","half_life_days":9}`).status() == 200
+    kill()
+    start([])
+    expect admin.get(replay).body == first.body
+
+    latest = admin.get("/learners/ann/skills")
+    expect latest.text_at("date") == today and latest.int_at("revision") == 7
+    expect latest.int_at("skills.loops.score") == 60
+    expect admin.get("/learners/ann/skills?revision=8").status() == 404
+    expect admin.get("/learners/ann/skills?date=tomorrow").status() == 400
   })
 }
