@@ -1,6 +1,7 @@
 // Where a learner stands in each skill on a date.
 import json { Json }
 import time { Date }
+import ./blame { Share }
 import ./credit { Credits }
 import ./curriculum { Curriculum, Id, Skill }
 import ./evidence { Attempt, Trial }
@@ -9,54 +10,81 @@ pub type Score = Int where 0 <= it <= 100
 
 pub type Status =
   | mastered
-  | faded  // It would be mastered if its credit hadn't faded.
+  | struggling  // It isn't mastered, and failures count against it.
+  | faded       // It would be mastered if its credit hadn't faded.
   | learning
   | not_started  // No exercise that uses it has been tried.
 
 pub Status is Json
 
-pub data Standing { status: Status, score: Score, credits: Credits }
-
-pub fn Standing.credit(self) -> Int { @credits.values().sum(each_one => each_one.remaining) }
-
-// How many different exercises still give credit.
-pub fn Standing.exercise_count(self) -> Int { @credits.count((_, given) => given.remaining > 0) }
+pub data Standing { status: Status, score: Score, credits: Credits, blame: Int }
 
 // `credit` has what each exercise gives.
-fn is_enough(skill: Skill, credit: [Int]) -> Bool {
-  credit.sum() >= skill.mastery_score
+fn is_enough(skill: Skill, credit: [Int], blame: Int) -> Bool {
+  credit.sum() - blame >= skill.mastery_score
     and credit.count(points => points > 0) >= skill.mastery_exercises
 }
 
-fn standing_for(skill: Skill, credits: Credits) -> Standing {
+fn standing_for(skill: Skill, credits: Credits, blame: Int) -> Standing {
   remaining = credits.values().map(given => Int(given.remaining))
   earned = credits.values().map(given => Int(given.earned))
   status: Status = if credits.is_empty() {
     :not_started
-  } else if is_enough(skill, remaining) {
+  } else if is_enough(skill, remaining, blame) {
     :mastered
-  } else if is_enough(skill, earned) {
+  } else if blame > 0 {
+    :struggling
+  } else if is_enough(skill, earned, 0) {
     :faded
   } else {
     :learning
   }
 
-  Standing { status, score: min(remaining.sum(), 100), credits }
+  Standing { status, score: (remaining.sum() - blame).clamp(0, 100), credits, blame }
 }
 
-pub data Assessment { trials: List<Trial>, standings: Map<Id, Standing> }
+pub data Failure { exercise: Id, age: Size, shares: List<Share> }
+
+pub data Assessment { trials: List<Trial>, failures: List<Failure>, standings: Map<Id, Standing> }
 
 pub fn assess(curriculum: Curriculum, attempts: [Attempt], date: Date) -> Assessment {
   weigh(curriculum.skills, evidence.trials(curriculum, attempts, date))
 }
 
 fn weigh(skills: Map<Id, Skill>, trials: [Trial]) -> Assessment {
+  by_skill = credit.credits_by_skill(skills, trials)
+  failures = failures_in(trials, skills, by_skill)
+  blames = blame_by_skill(failures)
+
   var standings = Map<Id, Standing>()
-  for id, credits in credit.credits_by_skill(skills, trials) {
-    standings[id] = standing_for(skills[id], credits)
+  for id, credits in by_skill {
+    standings[id] = standing_for(skills[id], credits, blames.get(id) else 0)
   }
 
-  Assessment { trials, standings }
+  Assessment { trials, failures, standings }
+}
+
+fn failures_in(
+  trials: [Trial],
+  skills: Map<Id, Skill>,
+  by_skill: Map<Id, Credits>,
+) -> List<Failure> {
+  totals = Map.of(by_skill.keys(), id => (id, credit.total(by_skill[id])))
+  trials.filter(trial => not trial.outcome.passed).map(trial => Failure {
+    exercise: trial.exercise,
+    age: trial.outcome.age,
+    shares: blame.spread(trial, skills, totals),
+  })
+}
+
+// A skill that no failure involves has no entry.
+fn blame_by_skill(failures: [Failure]) -> Map<Id, Int> {
+  var totals = Map<Id, Int>()
+  for failure in failures {
+    for share in failure.shares { totals.get_or_insert(share.skill, 0) += share.remaining }
+  }
+
+  totals
 }
 
 // Replaying the same attempts gives the same assessment, in any order and with any duplicates.

@@ -26,3 +26,28 @@ test "repeating one exercise every day for a year isn't mastery, however much it
   standing = assess(generous, attempts, day(364)).standings["loops"]
   expect standing.score == 100 and standing.status is not :mastered
 }
+
+// The blame on variables, loops and sorting.
+fn blames(attempts: List<Attempt>, on: Int = 0) -> List<Int> {
+  assess(school(), attempts, day(on)).standings.values().map(standing => standing.blame)
+}
+
+test "a failure at sorting is partly blamed on loops, until the learner shows that they can loop" {
+  expect blames([failed("merge")]) == [0, 13, 27]
+  expect blames([failed("merge"), passed("count")]) == [0, 10, 30]
+  expect blames([failed("merge"), passed("count"), passed("sum")]) == [0, 5, 35]
+  expect blames([failed("merge"), passed("count"), passed("sum"), passed("table")]) == [0, 2, 38]
+}
+
+test "blame fades, isn't added to by failing again, and is lifted by a pass" {
+  expect blames([failed("assign")]) == [60, 0, 0]
+  expect blames([failed("assign")], on: 60) == [30, 0, 0]
+  expect blames([failed("assign"), failed("assign", 1), failed("assign", 2)], on: 2) == [60, 0, 0]
+  expect blames([failed("assign"), passed("assign", 1)], on: 1) == [0, 0, 0]
+}
+
+test "failing at sorting can cost a learner their mastery of loops" {
+  just_enough: List<Attempt> = [passed("count"), passed("sum", hints: 1)]
+  expect standing_in("loops", just_enough + [failed("merge")]) == (:struggling, 64)
+  expect standing_in("sorting", just_enough + [failed("merge")]) == (:struggling, 0)
+}

@@ -44,6 +44,13 @@ pub fn credit_for(skill: Skill, points: Points, outcome: Outcome) -> Credit {
 // One skill's credit, from each exercise that uses it and has been tried.
 pub type Credits = Map<Id, Credit>
 
+pub fn total(credits: Credits) -> Int { credits.values().sum(credit => Int(credit.remaining)) }
+
+// How many different exercises still give credit.
+pub fn exercise_count(credits: Credits) -> Int {
+  credits.count((_, credit) => credit.remaining > 0)
+}
+
 // Whether these trials have a pass of the exercise, and it uses the skill.
 pub spec fn has_pass(trials: [Trial], exercise: Id, skill: Id) -> Bool {
   any trial in trials {

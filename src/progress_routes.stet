@@ -5,6 +5,7 @@ import time { Date }
 import server/http { Request, SignedIn }
 import server/verbs { Verbs }
 import ./assessment { Assessment, Score, Standing, Status }
+import ./credit
 import ./curriculum { Curriculum, Id }
 import ./state { database, State }
 
@@ -25,15 +26,16 @@ fn replay(state: State, learner: Id, as_of: AsOf, now: Moment) -> Replay {
   Replay { date, revision, assessment: assessment.assess(rules, attempts, date), curriculum: rules }
 }
 
-data SkillReply is Json { score: Score, status: Status, credit: Int, exercises: Int }
+data SkillReply is Json { score: Score, status: Status, credit: Int, blame: Int, exercises: Int }
 data SkillsReply is Json { date: Date, revision: Int, skills: Map<Id, SkillReply> }
 
 fn skill_reply(standing: Standing) -> SkillReply {
   SkillReply {
     score: standing.score,
     status: standing.status,
-    credit: standing.credit(),
-    exercises: standing.exercise_count(),
+    credit: credit.total(standing.credits),
+    blame: standing.blame,
+    exercises: credit.exercise_count(standing.credits),
   }
 }
 
