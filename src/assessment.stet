@@ -26,6 +26,17 @@ fn is_enough(skill: Skill, credit: [Int], blame: Int) -> Bool {
 }
 
 fn standing_for(skill: Skill, credits: Credits, blame: Int) -> Standing {
+  claim identical(result.credits, credits)
+  claim result.score == (credit.total(credits) - blame).clamp(0, 100)
+  claim (result.status is :mastered)
+    == (result.score >= skill.mastery_score
+      and credit.exercise_count(credits) >= skill.mastery_exercises)
+  claim result.status is not :mastered or any a in credits.keys() {
+    any b in credits.keys() {
+      a != b and credits[a].remaining > 0 and credits[b].remaining > 0
+    }
+  }
+
   remaining = credits.values().map(given => Int(given.remaining))
   earned = credits.values().map(given => Int(given.earned))
   status: Status = if credits.is_empty() {
@@ -47,11 +58,38 @@ pub data Failure { exercise: Id, age: Size, shares: List<Share> }
 
 pub data Assessment { trials: List<Trial>, failures: List<Failure>, standings: Map<Id, Standing> }
 
+// Whether this attempt is a pass, by the date, of an exercise that uses the skill.
+pub spec fn shows_skill(attempt: Attempt, skill: Id, curriculum: Curriculum, date: Date) -> Bool {
+  attempt.passed
+    and evidence.age_of(attempt, date) >= 0
+    and curriculum.exercises.get(attempt.exercise) is some(exercise)
+    and exercise.skills.has(skill)
+}
+
 pub fn assess(curriculum: Curriculum, attempts: [Attempt], date: Date) -> Assessment {
+  // Repeating one exercise never establishes mastery.
+  claim every id, standing in result.standings {
+    standing.status is not :mastered or any a in attempts {
+      any b in attempts {
+        a.exercise != b.exercise
+          and shows_skill(a, id, curriculum, date)
+          and shows_skill(b, id, curriculum, date)
+      }
+    }
+  }
+
   weigh(curriculum.skills, evidence.trials(curriculum, attempts, date))
 }
 
 fn weigh(skills: Map<Id, Skill>, trials: [Trial]) -> Assessment {
+  claim every id, standing in result.standings {
+    standing.status is not :mastered or any a in standing.credits.keys() {
+      any b in standing.credits.keys() {
+        a != b and credit.has_pass(trials, a, id) and credit.has_pass(trials, b, id)
+      }
+    }
+  }
+
   by_skill = credit.credits_by_skill(skills, trials)
   failures = failures_in(trials, skills, by_skill)
   blames = blame_by_skill(failures)

@@ -65,6 +65,12 @@ pub data Trial { exercise: Id, skills: SkillPoints, outcome: Outcome }
 // These are in the curriculum's order, so nothing that follows depends on the order of the
 // attempts.
 pub fn trials(curriculum: Curriculum, attempts: [Attempt], date: Date) -> List<Trial> {
+  claim every trial in result {
+    curriculum.exercises.get(trial.exercise) is some(exercise)
+      and identical(exercise.skills, trial.skills)
+      and is_backed(trial.outcome, trial.exercise, attempts, date)
+  }
+
   trials_of(curriculum, latest_outcomes(attempts, date))
 }
 
