@@ -4,7 +4,7 @@ import time { Date }
 import ./blame { Share }
 import ./credit { Credits }
 import ./curriculum { Curriculum, Id, Skill }
-import ./evidence { Attempt, Trial }
+import ./evidence { Attempt, CleanPasses, Trial }
 
 pub type Score = Int where 0 <= it <= 100
 
@@ -107,11 +107,12 @@ fn failures_in(
   skills: Map<Id, Skill>,
   by_skill: Map<Id, Credits>,
 ) -> List<Failure> {
+  clean_passes = CleanPasses(trials)
   totals = Map.of(by_skill.keys(), id => (id, credit.total(by_skill[id])))
   trials.filter(trial => not trial.outcome.passed).map(trial => Failure {
     exercise: trial.exercise,
     age: trial.outcome.age,
-    shares: blame.spread(trial, skills, totals),
+    shares: blame.spread(trial, skills, totals, clean_passes),
   })
 }
 

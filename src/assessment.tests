@@ -32,11 +32,19 @@ fn blames(attempts: List<Attempt>, on: Int = 0) -> List<Int> {
   assess(school(), attempts, day(on)).standings.values().map(standing => standing.blame)
 }
 
-test "a failure at sorting is partly blamed on loops, until the learner shows that they can loop" {
+test "a failure at sorting is partly blamed on loops, and more so the less credit they have" {
+  (count, sum, times_table) = (passed("count", -1), passed("sum", -1), passed("table", -1))
   expect blames([failed("merge")]) == [0, 13, 27]
-  expect blames([failed("merge"), passed("count")]) == [0, 10, 30]
-  expect blames([failed("merge"), passed("count"), passed("sum")]) == [0, 5, 35]
-  expect blames([failed("merge"), passed("count"), passed("sum"), passed("table")]) == [0, 2, 38]
+  expect blames([failed("merge"), count]) == [0, 10, 30]
+  expect blames([failed("merge"), count, sum]) == [0, 5, 35]
+  expect blames([failed("merge"), count, sum, times_table]) == [0, 2, 38]
+}
+
+test "a later pass without hints clears every skill but the failed exercise's main one" {
+  expect blames([failed("merge"), passed("count")]) == [0, 0, 40]
+  expect blames([failed("merge"), passed("count", hints: 1)]) == [0, 11, 29]
+  expect blames([failed("bubble"), passed("count"), passed("swap")]) == [0, 0, 60]
+  expect blames([failed("sum"), passed("count"), passed("swap")]) == [0, 40, 0]
 }
 
 test "blame fades, isn't added to by failing again, and is lifted by a pass" {
@@ -47,7 +55,7 @@ test "blame fades, isn't added to by failing again, and is lifted by a pass" {
 }
 
 test "failing at sorting can cost a learner their mastery of loops" {
-  just_enough: List<Attempt> = [passed("count"), passed("sum", hints: 1)]
+  just_enough: List<Attempt> = [passed("count", -16), passed("sum", -16)]
   expect standing_in("loops", just_enough + [failed("merge")]) == (:struggling, 64)
   expect standing_in("sorting", just_enough + [failed("merge")]) == (:struggling, 0)
 }

@@ -2,7 +2,7 @@
 import decimal
 import ./credit { Amount }
 import ./curriculum { Id, Skill, SkillPoints }
-import ./evidence { Trial }
+import ./evidence { CleanPasses, Trial }
 
 // Even a skill with full credit can be the one that slipped.
 const least_doubt = 10
@@ -37,18 +37,33 @@ fn doubt(credit: Int) -> Int { least_doubt + max(100 - credit, 0) }
 // One skill's part of a failure's blame on the day, and how much of that hasn't faded.
 pub data Share { skill: Id, given: Amount, remaining: Amount }
 
-// A failure costs as many points as a pass would earn. It's spread by the credit that skills have
-// now, so passing a later exercise moves the blame off the skills that it uses.
-pub fn spread(failure: Trial, skills: Map<Id, Skill>, credit_totals: Map<Id, Int>) -> List<Share> {
+// A pass without hints clears a skill of earlier failures at exercises that are mainly about
+// something else. Otherwise their blame could lock those exercises, and so never be lifted.
+fn is_cleared(id: Id, failure: Trial, clean_passes: CleanPasses) -> Bool {
+  is_main_skill =
+    failure.skills.get(id) is some(points) and failure.skills.all((_, other) => other <= points)
+  clean_passes.has_since(id, failure.outcome.age) and not is_main_skill
+}
+
+// A failure costs as many points as a pass would earn. It's spread by all that's known now, so
+// later passes move the blame off the skills that they use.
+pub fn spread(
+  failure: Trial,
+  skills: Map<Id, Skill>,
+  credit_totals: Map<Id, Int>,
+  clean_passes: CleanPasses,
+) -> List<Share> {
   claim result.sum(share => share.given) == failure.skills.values().sum()
   claim every share in result { is_suspect(share.skill, failure.skills, skills) }
   claim every share in result { share.remaining <= share.given }
 
   weights = suspects(failure.skills, skills)
-  ids = weights.keys().sorted()  // Rounding goes by this order.
+
+  // They're sorted because rounding goes by their order.
+  ids = weights.keys().filter(id => not is_cleared(id, failure, clean_passes)).sorted()
   suspicions = ids.map(id => weights[id] * doubt(credit_totals[id]))
   amounts = decimal.split_by_weights(failure.skills.values().sum(), suspicions)
-    else panic("an exercise uses a skill, and every skill has some doubt")
+    else panic("the main skill is a suspect, and every skill has some doubt")
 
   var shares = List<Share>()
   for i, id in ids {

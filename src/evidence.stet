@@ -82,6 +82,25 @@ fn trials_of(curriculum: Curriculum, outcomes: Map<Id, Outcome>) -> List<Trial> 
   })
 }
 
+// How many days ago each skill was last used in a pass without hints.
+pub type CleanPasses { ages: Map<Id, Size> }
+
+pub fn CleanPasses.new(tried: [Trial]) -> CleanPasses {
+  var ages = Map<Id, Size>()
+  for trial in tried {
+    Outcome { age, passed, hints } = trial.outcome
+    if not passed or hints > 0 { continue }
+    for id, _ in trial.skills { ages[id] = min(ages.get(id) else age, age) }
+  }
+
+  CleanPasses { ages }
+}
+
+// Whether the skill has had such a pass on the day that was `age` days ago, or since.
+pub fn CleanPasses.has_since(self, skill: Id, age: Size) -> Bool {
+  @ages.get(skill) is some(latest) and latest <= age
+}
+
 // Whether every attempt in `some_attempts` is also in `others`, apart from those after the date.
 pub spec fn are_among(some_attempts: [Attempt], others: [Attempt], date: Date) -> Bool {
   every attempt in some_attempts { age_of(attempt, date) < 0 or others.has(attempt) }
