@@ -58,6 +58,14 @@ pub data Failure { exercise: Id, age: Size, shares: List<Share> }
 
 pub data Assessment { trials: List<Trial>, failures: List<Failure>, standings: Map<Id, Standing> }
 
+pub fn Assessment.has_mastered(self, skill: Id) -> Bool {
+  @standings.get(skill)?.status is some(:mastered)
+}
+
+pub fn Assessment.mastered(self) -> Set<Id> {
+  Set.of(@standings.keys().filter(id => @has_mastered(id)))
+}
+
 // Whether this attempt is a pass, by the date, of an exercise that uses the skill.
 pub spec fn shows_skill(attempt: Attempt, skill: Id, curriculum: Curriculum, date: Date) -> Bool {
   attempt.passed

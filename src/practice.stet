@@ -1,0 +1,83 @@
+// Chooses the exercise that does the most for a skill that isn't mastered.
+import ./assessment { Assessment, Status }
+import ./candidates { Candidate }
+import ./credit
+import ./curriculum { Id, Points, Skill }
+import ./evidence { Outcome }
+
+// The most urgent comes first.
+pub type Purpose = close_gap | refresh | carry_on | begin | repeat
+
+table purpose_for(status: Status, was_tried: Bool) -> Purpose? {
+  :mastered    | _     => none
+  :struggling  | _     => :close_gap
+  :faded       | _     => :refresh
+  :learning    | false => :carry_on
+  :not_started | _     => :begin
+  :learning    | true  => :repeat
+}
+
+// `gain` is the credit that `skill` would gain from a pass with no more hints.
+pub data Practice { exercise: Id, skill: Id, purpose: Purpose, gain: Int, is_new: Bool }
+
+fn gain(skill: Skill, points: Points, last: Outcome?) -> Int {
+  tried = last else return points
+  at_best = Outcome { age: 0, passed: true, hints: if tried.age == 0 { tried.hints } else { 0 } }
+  credit.credit_for(skill, points, at_best).remaining
+    - credit.credit_for(skill, points, tried).remaining
+}
+
+// Returns none if the exercise can do nothing for this skill today.
+fn practice_for(candidate: Candidate, id: Id, skill: Skill, learner: Assessment) -> Practice? {
+  purpose = try purpose_for(learner.standings[id].status, candidate.last is not none)
+  points = gain(skill, candidate.exercise.skills[id], candidate.last)
+  if points <= 0 { return none }
+  begins_a_skill =
+    candidate.exercise.skills.any((used, _) => learner.standings[used].status is :not_started)
+  Practice {
+    exercise: candidate.id,
+    skill: id,
+    purpose,
+    gain: points,
+    is_new: begins_a_skill or purpose is :carry_on,
+  }
+}
+
+// The lowest is chosen, and the fields are compared in this order.
+data Rank {
+  was_tried_today: Bool,
+  purpose: Int,
+  negated_blame: Int,
+  unmastered_skills: Int,
+  was_tried: Bool,
+  negated_gain: Int,
+  exercise: Id,
+  skill: Id,
+}
+
+Rank is Ordered
+
+fn rank(practice: Practice, candidate: Candidate, learner: Assessment) -> Rank {
+  Rank {
+    was_tried_today: candidate.was_tried_since(0),
+    purpose: Int(practice.purpose),
+    negated_blame: -learner.standings[practice.skill].blame,
+    unmastered_skills: candidate.exercise.skills.count((id, _) => not learner.has_mastered(id)),
+    was_tried: candidate.last is not none,
+    negated_gain: -practice.gain,
+    exercise: practice.exercise,
+    skill: practice.skill,
+  }
+}
+
+pub fn choose(options: [Candidate], skills: Map<Id, Skill>, learner: Assessment) -> Practice? {
+  var ranked = List<(Rank, Practice)>()
+  for candidate in options {
+    for id, _ in candidate.exercise.skills {
+      practice = practice_for(candidate, id, skills[id], learner) else continue
+      ranked.push((rank(practice, candidate, learner), practice))
+    }
+  }
+
+  ranked.min_by(pair => pair.0)?.1
+}
