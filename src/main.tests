@@ -280,3 +280,28 @@ test "scores replay the same after a crash, later attempts and a change of the r
     expect admin.get("/learners/ann/skills?date=tomorrow").status() == 400
   })
 }
+
+// Returns the kind and the exercise, as in "new count".
+fn next_for_ann(client: TestClient) -> Text {
+  reply = client.get("/learners/ann/next")
+  "{reply.text_at("kind")} {reply.text_at("exercise")}"
+}
+
+test "a learner is led from loops to sorting, and back when loops fade" with scenarios {
+  with_server(() => {
+    app = add_account("app", :classroom)
+    empty = app.get("/learners/ann/next")
+    expect empty.text_at("kind") == "nothing" and empty.json_at("exercise") == "null"
+    expect empty.text_at("explanation") == "There are no skills yet."
+
+    add_curriculum(log_in("admin"))
+    for exercise in ["count", "sum"] {
+      expect next_for_ann(app) == "new {exercise}"
+      expect submit(app, exercise, true).status() == 201
+    }
+
+    expect next_for_ann(app) == "new bubble"
+    later = app.get("/learners/ann/next?date=2027-04-01")
+    expect later.text_at("kind") == "review" and later.json_at("skills") == `["loops"]`
+  })
+}

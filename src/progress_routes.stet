@@ -7,10 +7,13 @@ import server/verbs { Verbs }
 import ./assessment { Assessment, Score, Standing, Status }
 import ./credit
 import ./curriculum { Curriculum, Id }
+import ./explanation
+import ./recommendation { Kind }
 import ./state { database, State }
 
 pub fn add_routes(edit router: http.Router<Text>) {
   router.read("GET /learners/:learner/skills", show_skills)
+  router.read("GET /learners/:learner/next", show_next)
 }
 
 // The date defaults to today's in UTC, and the revision to the latest.
@@ -46,5 +49,32 @@ fn show_skills(_: SignedIn<Text>, request: Request, learner: Id, as_of: AsOf) ->
     standings = found.assessment.standings
     skills = Map.of(standings.keys().sorted(), id => (id, skill_reply(standings[id])))
     SkillsReply { date: found.date, revision: found.revision, skills }
+  })
+}
+
+data NextReply {
+  date: Date,
+  revision: Int,
+  kind: Kind,
+  exercise: Id?,
+  skills: List<Id>,
+  explanation: Text,
+}
+
+NextReply is Json { writes_null = true }
+
+fn show_next(_: SignedIn<Text>, request: Request, learner: Id, as_of: AsOf) -> NextReply {
+  now = Clock.now()
+  database.read(request, state => {
+    found = replay(state, learner, as_of, now)
+    choice = recommendation.recommend(found.curriculum, found.assessment)
+    NextReply {
+      date: found.date,
+      revision: found.revision,
+      kind: choice.kind(),
+      exercise: choice.exercise(),
+      skills: choice.skills(),
+      explanation: explanation.explain(choice, found.curriculum, found.assessment),
+    }
   })
 }
