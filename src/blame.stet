@@ -14,6 +14,12 @@ pub spec fn is_suspect(id: Id, used: SkillPoints, skills: Map<Id, Skill>) -> Boo
   }
 }
 
+pub fn could_blame(id: Id, used: SkillPoints, skills: Map<Id, Skill>) -> Bool {
+  claim result == is_suspect(id, used, skills)
+
+  used.has(id) or used.any((user, _) => skills[user].prerequisites.has(id))
+}
+
 // The skills that could make someone fail an exercise, and how heavily it leans on each. A
 // prerequisite counts half as much as the skill that needs it. A gap further down comes to light
 // when an exercise on that prerequisite is failed in turn.

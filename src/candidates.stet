@@ -10,12 +10,16 @@ pub fn Candidate.was_tried_since(self, age: Size) -> Bool {
   @last is some(last) and last.age <= age
 }
 
-pub fn unlocked_skills(rules: Curriculum, learner: Assessment) -> Set<Id> {
-  curriculum.unlocked_skills(rules.skills, learner.mastered())
+// Whether the curriculum offers this exercise, and all of its skills are among these.
+pub spec fn is_offered_within(id: Id, rules: Curriculum, unlocked: Set<Id>) -> Bool {
+  rules.exercises.get(id) is some(exercise)
+    and not exercise.is_retired
+    and every skill, _ in exercise.skills { unlocked.has(skill) }
 }
 
-pub fn list(rules: Curriculum, learner: Assessment) -> List<Candidate> {
-  unlocked = unlocked_skills(rules, learner)
+pub fn list(rules: Curriculum, learner: Assessment, unlocked: Set<Id>) -> List<Candidate> {
+  claim every candidate in result { is_offered_within(candidate.id, rules, unlocked) }
+
   outcomes = Map.of(learner.trials, trial => (trial.exercise, trial.outcome))
   var found = List<Candidate>()
   for id, exercise in rules.exercises {

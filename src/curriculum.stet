@@ -93,6 +93,29 @@ pub fn unlocked_skills(skills: Map<Id, Skill>, mastered: Set<Id>) -> Set<Id> {
   }
 }
 
+// Whether each skill in the path is a prerequisite of the one before it.
+pub spec fn is_prerequisite_path(path: [Id], skills: Map<Id, Skill>) -> Bool {
+  every i in 1..path.size {
+    skills.get(path[i - 1]) is some(skill) and skill.prerequisites.has(path[i])
+  }
+}
+
+// Everything below an unlocked skill is mastered.
+pub proof fn paths_are_mastered(
+  path: [Id],
+  unlocked: Set<Id>,
+  skills: Map<Id, Skill>,
+  mastered: Set<Id>,
+) {
+  require is_earned(unlocked, skills, mastered), is_prerequisite_path(path, skills)
+  require path.size > 0, unlocked.has(path[0])
+  claim every i in 1..path.size { mastered.has(path[i]) and unlocked.has(path[i]) }
+
+  if path.size > 1 {
+    paths_are_mastered(path[..path.size - 1], unlocked, skills, mastered)
+  }
+}
+
 // This is false if a prerequisite doesn't exist, or if a skill depends on itself.
 pub fn can_all_be_learned(skills: Map<Id, Skill>) -> Bool {
   unlocked_skills(skills, Set.of(skills.keys())).size == skills.size

@@ -2,11 +2,13 @@
 import ./assessment { Assessment }
 import ./credit
 import ./curriculum { Curriculum, Id }
+import ./diagnosis { Diagnosis }
 import ./practice { Practice }
 import ./recommendation { Recommendation }
 
 pub fn explain(choice: Recommendation, rules: Curriculum, learner: Assessment) -> Text {
   match choice {
+    :diagnostic(chosen) => explain_diagnosis(chosen, rules)
     :practice(chosen) => explain_practice(chosen, rules, learner)
     :stuck(skills) => "No exercise can add to {titles(skills, "or", rules)} today. Try another day, or ask a teacher for more exercises."
     :finished => if rules.skills.is_empty() {
@@ -24,6 +26,16 @@ fn titles(skills: [Id], conjunction: Str, rules: Curriculum) -> Text {
   var names: List<Text> = skills.map(id => rules.skills[id].title)
   last = names.pop() else panic("there's a skill")
   if names.is_empty() { last } else { "{names.join(", ")} {conjunction} {last}" }
+}
+
+fn explain_diagnosis(chosen: Diagnosis, rules: Curriculum) -> Text {
+  (failed, next) = (rules.exercises[chosen.failed_exercise], rules.exercises[chosen.exercise])
+  gaps = titles(chosen.tested + chosen.untested, "or", rules)
+  (tested, untested) = (titles(chosen.tested, "and", rules), titles(chosen.untested, "or", rules))
+  [
+    "Failing \"{failed.title}\" could come from a gap in {gaps}.",
+    "\"{next.title}\" tests {tested} and not {untested}, so its result helps to tell them apart.",
+  ].join(" ")
 }
 
 fn explain_practice(chosen: Practice, rules: Curriculum, learner: Assessment) -> Text {

@@ -22,6 +22,12 @@ test "practice is explained by what the skill lacks, and what the exercise adds"
   expect explained([failed("assign")]).starts_with("Variables has lost 60 points to failed")
 }
 
+test "a diagnostic is explained by the gaps that it separates" {
+  expect explained([passed("assign"), passed("swap"), failed("merge")])
+    == `Failing "Merge sort" could come from a gap in Loops or Sorting.`
+      + ` "Count" tests Loops and not Sorting, so its result helps to tell them apart.`
+}
+
 test "having nothing to recommend is explained too" {
   expect explained_in(Curriculum {}, []) == "There are no skills yet."
   expect explained(school().exercises.keys().map(id => passed(id))) == "Every skill is mastered."

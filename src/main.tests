@@ -305,3 +305,19 @@ test "a learner is led from loops to sorting, and back when loops fade" with sce
     expect later.text_at("kind") == "review" and later.json_at("skills") == `["loops"]`
   })
 }
+
+test "a learner who fails at sorting is checked on loops" with scenarios {
+  with_server(() => {
+    admin = log_in("admin")
+    add_curriculum(admin)
+    for id in ["count", "sum"] { expect submit(admin, id, true, "2027-02-25").status() == 201 }
+    expect submit(admin, "bubble", false).status() == 201
+    expect admin.get("/learners/ann/skills").json_at("skills.loops")
+      == `{"score":73,"status":"mastered","credit":78,"blame":5,"exercises":2}`
+    expect next_for_ann(admin) == "diagnostic count"
+
+    expect submit(admin, "count", true).status() == 201
+    expect admin.get("/learners/ann/skills").int_at("skills.sorting.blame") == 40
+    expect next_for_ann(admin) == "review merge"
+  })
+}

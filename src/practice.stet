@@ -71,6 +71,10 @@ fn rank(practice: Practice, candidate: Candidate, learner: Assessment) -> Rank {
 }
 
 pub fn choose(options: [Candidate], skills: Map<Id, Skill>, learner: Assessment) -> Practice? {
+  claim if result is some(chosen) {
+    any option in options { option.id == chosen.exercise }
+  }
+
   var ranked = List<(Rank, Practice)>()
   for candidate in options {
     for id, _ in candidate.exercise.skills {

@@ -3,18 +3,21 @@ import json { Json }
 import ./assessment { Assessment }
 import ./candidates
 import ./curriculum { Curriculum, Id }
+import ./diagnosis { Diagnosis }
 import ./practice { Practice }
 
 pub type Recommendation =
+  | diagnostic(Diagnosis)
   | practice(Practice)
   | stuck(List<Id>)  // These skills are unlocked and unmastered, but no exercise can help today.
   | finished
 
-pub type Kind = new | review | nothing
+pub type Kind = new | review | diagnostic | nothing
 pub Kind is Json
 
 pub fn Recommendation.kind(self) -> Kind {
   match self {
+    :diagnostic(_) => :diagnostic
     :practice(chosen) => if chosen.is_new { :new } else { :review }
     :stuck(_) | :finished => :nothing
   }
@@ -22,6 +25,7 @@ pub fn Recommendation.kind(self) -> Kind {
 
 pub fn Recommendation.exercise(self) -> Id? {
   match self {
+    :diagnostic(chosen) => chosen.exercise
     :practice(chosen) => chosen.exercise
     :stuck(_) | :finished => none
   }
@@ -30,16 +34,50 @@ pub fn Recommendation.exercise(self) -> Id? {
 // The skills that the recommendation is about.
 pub fn Recommendation.skills(self) -> List<Id> {
   match self {
+    :diagnostic(chosen) => chosen.tested
     :practice(chosen) => [chosen.skill]
     :stuck(skills) => skills
     :finished => []
   }
 }
 
+// Whether the path starts at a skill that the exercise uses, and goes on from each skill to one of
+// its prerequisites.
+pub spec fn leads_down_from(exercise: Id, path: [Id], rules: Curriculum) -> Bool {
+  path.size > 0
+    and rules.exercises.get(exercise) is some(found)
+    and found.skills.has(path[0])
+    and curriculum.is_prerequisite_path(path, rules.skills)
+}
+
 pub fn recommend(rules: Curriculum, learner: Assessment) -> Recommendation {
-  options = candidates.list(rules, learner)
+  // No exercise of any kind comes before its prerequisites are mastered, however far down they are.
+  claim if result.exercise() is some(id) {
+    every path: [Id] {
+      if leads_down_from(id, path, rules) {
+        every i in 1..path.size { learner.standings.get(path[i])?.status is some(:mastered) }
+      }
+    }
+  }
+
+  claim if result.exercise() is some(id) { rules.exercises.get(id)?.is_retired == false }
+
+  mastered = learner.mastered()
+  unlocked = curriculum.unlocked_skills(rules.skills, mastered)
+  prove every path: [Id] {
+    if path.size > 0
+        and unlocked.has(path[0])
+        and curriculum.is_prerequisite_path(path, rules.skills) {
+      every i in 1..path.size { mastered.has(path[i]) }
+    }
+  } by {
+    curriculum.paths_are_mastered(path, unlocked, rules.skills, mastered)
+  }
+
+  options = candidates.list(rules, learner, unlocked)
+  if diagnosis.choose(options, rules.skills, learner) is some(chosen) { return :diagnostic(chosen) }
   if practice.choose(options, rules.skills, learner) is some(chosen) { return :practice(chosen) }
 
-  waiting = candidates.unlocked_skills(rules, learner).difference(learner.mastered())
+  waiting = unlocked.difference(mastered)
   if waiting.is_empty() { :finished } else { :stuck(waiting.keys().sorted()) }
 }

@@ -57,3 +57,46 @@ test "a retired exercise is never recommended, but still counts" {
   expect next_in(rules, [passed("swap")]) == "nothing - variables"
   expect next_in(rules, variables()) == "new count loops"
 }
+
+// Variables are solid, and loops were just mastered, on the day before sorting was failed.
+fn failed_at_sorting() -> List<Attempt> { variables(-1) + loops(-1) + [failed("merge")] }
+
+test "a failure at sorting leads to a diagnostic on loops, whose result decides what's reviewed" {
+  expect next(failed_at_sorting()) == "diagnostic table loops"
+  expect next(failed_at_sorting() + [passed("table")]) == "review bubble sorting"
+  expect next(failed_at_sorting() + [failed("table")]) == "review table loops"
+}
+
+test "a pass with hints leaves the question open, but doesn't get the same diagnostic again" {
+  expect next(failed_at_sorting() + [passed("table", hints: 4)]) == "diagnostic count loops"
+}
+
+test "there's no diagnostic when only one gap is likely" {
+  expect next(failed_at_sorting() + [passed("table", -1)]) == "review bubble sorting"
+}
+
+test "a failed diagnostic is followed down to its own prerequisites" {
+  shaky = variables(-45) + loops(-1) + [failed("merge"), failed("table")]
+  expect next(shaky) == "diagnostic assign variables"
+}
+
+test "a diagnostic waits for its prerequisites too" {
+  expect next([failed("merge")]) == "new assign variables"
+}
+
+test "a failure whose blame has faded isn't followed up" {
+  expect next([failed("merge", -60)] + variables()) == "diagnostic count loops"
+  expect next([failed("merge", -400)] + variables()) == "new count loops"
+}
+
+test "the diagnostic tests half of the blame, and no other unmastered skill" {
+  var rules = Curriculum {}
+  for id in ["a", "b", "c", "d", "e"] { rules.skills[id] = curriculum.Skill { title: "A skill" } }
+  rules.exercises["all"] = exercise_using("All", [("a", 9), ("b", 9), ("c", 9), ("d", 9)])
+  rules.exercises["again"] = rules.exercises["all"]
+  rules.exercises["one"] = exercise_using("One", [("a", 9)])
+  rules.exercises["other"] = exercise_using("Other", [("a", 9), ("b", 9), ("e", 9)])
+  rules.exercises["two"] = exercise_using("Two", [("b", 9), ("c", 9)])
+  expect next_in(rules, [failed("all")]) == "diagnostic two b,c"
+  expect next_in(rules, [failed("all"), passed("two")]) == "diagnostic one a"
+}
