@@ -46,6 +46,13 @@ fn is_narrowed_down(
   })
 }
 
+// A failure that leaves all of its likely gaps mastered is taken for a slip.
+fn is_open(failure: Failure, gaps: [Share], skills: Map<Id, Skill>, learner: Assessment) -> Bool {
+  gaps.size >= 2
+    and gaps.any(gap => not learner.has_mastered(gap.skill))
+    and not is_narrowed_down(failure, gaps, skills, learner)
+}
+
 // The lowest is chosen, and the fields are compared in this order.
 data Rank {
   other_unmastered_skills: Int,  // These would muddy the result.
@@ -102,7 +109,7 @@ pub fn choose(options: [Candidate], skills: Map<Id, Skill>, learner: Assessment)
   latest_first = learner.failures.sorted_by(failure => (failure.age, failure.exercise))
   for failure in latest_first.first_items(max_failures_followed_up) {
     gaps = likely_gaps(failure, learner, clean_passes)
-    if gaps.size < 2 or is_narrowed_down(failure, gaps, skills, learner) { continue }
+    if not is_open(failure, gaps, skills, learner) { continue }
     if diagnose(failure, gaps, options, skills, learner) is some(found) { return found }
   }
 

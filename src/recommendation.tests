@@ -75,6 +75,15 @@ test "there's no diagnostic when only one gap is likely" {
   expect next(failed_at_sorting() + [passed("table", -1)]) == "review bubble sorting"
 }
 
+test "there's no diagnostic when every likely gap is still mastered" {
+  var lenient = school()
+  lenient.skills["loops"].mastery_score = 30
+  expect next_in(lenient, variables(-45) + loops(-1) + [failed("table")])
+    == "diagnostic assign variables"
+  lenient.skills["variables"].mastery_score = 30
+  expect next_in(lenient, variables(-45) + loops(-1) + [failed("table")]) == "new bubble sorting"
+}
+
 test "a failed diagnostic is followed down to its own prerequisites" {
   shaky = variables(-45) + loops(-1) + [failed("merge"), failed("table")]
   expect next(shaky) == "diagnostic assign variables"
