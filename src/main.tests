@@ -1,6 +1,8 @@
 // These tests run the real server on a simulated network, disk and clock.
 import json
 import tasks
+import server/access_test { Customer }
+import server/request_search
 import server/scenarios { Reply, TestClient, anonymous, as_user, kill, start, wait }
 
 fn with_server(scene: fn()) {
@@ -320,4 +322,32 @@ test "a learner who fails at sorting is checked on loops" with scenarios {
     expect admin.get("/learners/ann/skills").int_at("skills.sorting.blame") == 40
     expect next_for_ann(admin) == "review merge"
   })
+}
+
+// The school shares all of its data, so the next two tests are about its roles. They find each
+// route by themselves, including any that are added later.
+fn set_up_staff(name: Str) -> Customer {
+  (admin, teacher) = (log_in("admin"), add_account("{name}-teacher", :teacher))
+  app = add_account("{name}-app", :classroom)
+  add_curriculum(teacher)
+  expect put_exercise(teacher, "insert", `{"sorting":40,"loops":20}`) == 200
+  expect teacher.put("/skills/unused", `{"title":"Unused"}`).status() == 200
+  expect submit(app, "count", true).status() == 201
+  expect submit(app, "bubble", false).status() == 201
+  Customer {
+    people: [teacher, app],
+    staff: [admin],
+    staff_only: ["/accounts/*"],
+    refused: [(app, "PUT DELETE /*")],
+  }
+}
+
+test "each route refuses the roles that may not use it" with scenarios {
+  set_time_limit(5m)
+  access_test.run(with_server, set_up_staff, [:shared("/*")])
+}
+
+// This fails if a generated request breaks a rule in state.stet, causes a panic or gets a 500.
+test "no sequence of requests breaks a rule" (seed: request_search.Seed) with scenarios {
+  request_search.run(with_server, seed, set_up_staff)
 }
