@@ -54,7 +54,8 @@ fn standing_for(skill: Skill, credits: Credits, blame: Int) -> Standing {
   Standing { status, score: (remaining.sum() - blame).clamp(0, 100), credits, blame }
 }
 
-pub data Failure { exercise: Id, age: Size, shares: List<Share> }
+// A failure can have over 200 shares, which is too many to keep for thousands of failures.
+pub data Failure { exercise: Id, age: Size, large_shares: List<Share> }
 
 pub data Assessment { trials: List<Trial>, failures: List<Failure>, standings: Map<Id, Standing> }
 
@@ -99,8 +100,7 @@ fn weigh(skills: Map<Id, Skill>, trials: [Trial]) -> Assessment {
   }
 
   by_skill = credit.credits_by_skill(skills, trials)
-  failures = failures_in(trials, skills, by_skill)
-  blames = blame_by_skill(failures)
+  (failures, blames) = spread_failures(trials, skills, by_skill)
 
   var standings = Map<Id, Standing>()
   for id, credits in by_skill {
@@ -110,28 +110,27 @@ fn weigh(skills: Map<Id, Skill>, trials: [Trial]) -> Assessment {
   Assessment { trials, failures, standings }
 }
 
-fn failures_in(
+// Returns the failures, and the blame on each skill that any of them involves.
+fn spread_failures(
   trials: [Trial],
   skills: Map<Id, Skill>,
   by_skill: Map<Id, Credits>,
-) -> List<Failure> {
+) -> (List<Failure>, Map<Id, Int>) {
   clean_passes = CleanPasses(trials)
-  totals = Map.of(by_skill.keys(), id => (id, credit.total(by_skill[id])))
-  trials.filter(trial => not trial.outcome.passed).map(trial => Failure {
-    exercise: trial.exercise,
-    age: trial.outcome.age,
-    shares: blame.spread(trial, skills, totals, clean_passes),
-  })
-}
-
-// A skill that no failure involves has no entry.
-fn blame_by_skill(failures: [Failure]) -> Map<Id, Int> {
-  var totals = Map<Id, Int>()
-  for failure in failures {
-    for share in failure.shares { totals.get_or_insert(share.skill, 0) += share.remaining }
+  credit_totals = Map.of(by_skill.keys(), id => (id, credit.total(by_skill[id])))
+  var failures = List<Failure>(), blames = Map<Id, Int>()
+  for trial in trials {
+    if trial.outcome.passed { continue }
+    shares = blame.spread(trial, skills, credit_totals, clean_passes)
+    for share in shares { blames.get_or_insert(share.skill, 0) += share.remaining }
+    failures.push(Failure {
+      exercise: trial.exercise,
+      age: trial.outcome.age,
+      large_shares: blame.large(shares),
+    })
   }
 
-  totals
+  (failures, blames)
 }
 
 // Replaying the same attempts gives the same assessment, in any order and with any duplicates.

@@ -79,3 +79,9 @@ pub fn spread(
 
   shares
 }
+
+// The shares of one failure that are at least a tenth of its blame.
+pub fn large(shares: [Share]) -> List<Share> {
+  whole = shares.sum(share => Int(share.given))
+  shares.filter(share => share.given * 10 >= whole)
+}

@@ -8,18 +8,13 @@ import ./evidence { CleanPasses }
 // Older failures still count toward scores, and are left to review.
 const max_failures_followed_up = 10
 
-// A skill is a likely gap if it takes this much of a failure's blame, unless its score is still
-// full.
-const likely_percent = 10
-
 // The failure's likely gaps are `tested`, which the exercise uses, and `untested`.
 pub data Diagnosis { exercise: Id, failed_exercise: Id, tested: List<Id>, untested: List<Id> }
 
+// A skill that takes a large share of the blame is a likely gap, unless its score is still full.
 fn likely_gaps(failure: Failure, learner: Assessment, clean_passes: CleanPasses) -> List<Share> {
-  whole = failure.shares.sum(share => Int(share.given))
-  failure.shares.filter(share => {
-    share.given * 100 >= whole * likely_percent
-      and share.remaining > 0
+  failure.large_shares.filter(share => {
+    share.remaining > 0
       and learner.standings[share.skill].score < 100
       and not clean_passes.has_since(share.skill, failure.age)
   })
