@@ -17,3 +17,22 @@
    for more than the exercise is worth.
 5. Only teachers change the rules, and no skill is ever its own prerequisite.
 6. An attempt that was acknowledged is kept as it was sent, until a teacher removes it.
+
+## Other rules
+- A learner needn't be registered. One who has no attempts gets the first new material.
+- An attempt may have any past date, but is refused until its date has begun somewhere in the world.
+- An exercise can't be deleted, only retired. Attempts at a retired one are still accepted, and count.
+- Under an earlier revision, attempts at exercises that it didn't have are ignored.
+- A PUT replaces the whole skill or exercise, and makes no revision if nothing changes.
+- A likely gap takes at least a tenth of a failure's blame, which hasn't all faded. It scores under 100,
+  and has had no pass without hints on that day or since.
+- Only the ten latest failures get diagnostics. One gets none if its likely gaps are all mastered, or if
+  an exercise that separates them was failed on that day or since.
+- A diagnostic is never an exercise that was tried on the failure's day or since. The best has no other
+  unmastered skill, and tests nearest to half of the blame.
+- An exercise that uses a skill that hasn't been started is never called a review.
+- Among exercises that serve the same need, the one with the fewest unmastered skills is chosen, then
+  one that wasn't tried, then the one that adds the most, and then the first by id.
+- A skill whose exercises are too few for its mastery rule is accepted. Learners then get `nothing`
+  once there's no other work, with that skill's name.
+- Admins come only from the settings, and can't be removed through the API by another admin.

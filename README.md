@@ -1,2 +1,92 @@
 # Next Coding Exercise
-An HTTP service that infers a learner's skills from exercise results, and recommends what to do next.
+An HTTP service for a coding school. Teachers store skills and exercises, and the classroom application
+reports attempts. The service scores each learner's skills, and recommends new material, a review or a
+diagnostic exercise, with its reason.
+
+## Running it
+    stet build
+    ADMIN_NAME=admin ADMIN_PASSWORD='a long password' tmp/main
+
+It listens on `HOST` (127.0.0.1) and `PORT` (8080), and keeps its data in `DATA` (data/). In another shell:
+
+    TOKEN=$(curl -s 127.0.0.1:8080/login --json '{"name":"admin","password":"a long password"}' |
+      sed 's/.*"token":"\([^"]*\)".*/\1/')
+    api() { curl -s -w '\n' -H "Authorization: Bearer $TOKEN" "127.0.0.1:8080$@"; }
+
+    api /skills/loops -X PUT --json '{"title":"Loops"}'
+    api /skills/sorting -X PUT --json '{"title":"Sorting","prerequisites":["loops"]}'
+    api /exercises/count -X PUT --json '{"title":"Count to ten","skills":{"loops":40}}'
+    api /exercises/bubble -X PUT --json '{"title":"Bubble sort","skills":{"sorting":40}}'
+    api /learners/ann/attempts --json '{"exercise":"bubble","date":"2027-01-05","passed":false,"hints":1}'
+    api '/learners/ann/skills?date=2027-01-05'
+    api '/learners/ann/next?date=2027-01-05'
+
+The last one answers:
+
+    {"date":"2027-01-05","revision":4,"kind":"diagnostic","exercise":"count","skills":["loops"],
+     "explanation":"Failing \"Bubble sort\" could come from a gap in Loops or Sorting. \"Count to ten\"
+     tests Loops and not Sorting, so its result helps to tell them apart."}
+
+## Routes
+The roles are `classroom`, `teacher` and `admin`, and each may do all that those before it may.
+
+| Route | Role | Body or query |
+|-|-|-|
+| `POST /login` | anyone | `name`, `password`. It returns a bearer `token`, which lasts 30 days |
+| `POST /logout`, `POST /password` | classroom | For the second, `password` and `new_password` |
+| `POST /accounts` | admin | `name`, `password`, and a `role` of `teacher` or `classroom` |
+| `GET /accounts`, `DELETE /accounts/:id` | admin | |
+| `PUT /skills/:id` | teacher | `title`, `prerequisites` ([]), `mastery_score` (70), `mastery_exercises` (2), `half_life_days` (60), `hint_cost_percent` (25) |
+| `DELETE /skills/:id` | teacher | Nothing may refer to it |
+| `PUT /exercises/:id` | teacher | `title`, `skills` (1 to 100 points for each), `is_retired` (false) |
+| `GET /curriculum` | classroom | `?revision=` |
+| `POST /learners/:learner/attempts` | classroom | `exercise`, `date`, `passed`, `hints` (0) |
+| `GET /learners/:learner/attempts` | classroom | `?limit=`, and `?from=` the last page's `next` |
+| `DELETE /learners/:learner/attempts/:id`, `DELETE /learners/:learner` | teacher | |
+| `GET /learners/:learner/skills`, `GET /learners/:learner/next` | classroom | `?date=` (today in UTC), `?revision=` (the latest) |
+| `GET /healthz` | anyone | |
+
+Defaults are in brackets. Each change to the curriculum returns its new `revision`. A write that repeats an
+`idempotency-key` header is saved once. An id has up to 64 of a-z, 0-9, - and _. There can be 1,000 skills
+with 20 prerequisites each, 5,000 exercises with 10 skills each, and 20,000 attempts for each learner.
+
+## Scores
+1. **Each exercise counts once,** by the last day on which it was tried. It passed if any attempt that day
+   did, with the most hints that any of them used.
+2. **A pass** gives each of its skills that skill's points, less `hint_cost_percent` for each hint, rounded down.
+3. **A failure** costs the sum of its points. That's spread over its skills by their points, and over their
+   direct prerequisites at half of that, each times its doubt: 110 less its credit, and at least 10. A skill
+   that has had a pass without hints on that day or since takes none, unless it has the failed exercise's
+   most points.
+4. **Credit and blame halve** every `half_life_days`, in straight lines, rounded to the nearest point.
+5. **The score** is credit less blame, kept within 0 to 100. A skill is `mastered` if it reaches
+   `mastery_score`, and at least `mastery_exercises` different exercises (two or more) still give credit.
+   Otherwise it's `not_started`, `struggling` (it has blame), `faded` or `learning`.
+
+## Recommendations
+Only exercises whose prerequisites are all mastered are considered.
+1. A `diagnostic` comes first, if a failure has several likely gaps, and an exercise uses some of them and
+   can't be blamed on them all.
+2. Otherwise it's a `review` of the skill with the most blame, or of one that has faded.
+3. Otherwise it's `new` material, for a skill that was begun before one that wasn't.
+4. Otherwise it's a `review` that repeats an exercise for more credit, or `nothing`.
+
+An exercise that was already tried that day comes after all others that help.
+
+## What's proved and what's tested
+These are proved of the scoring and recommending code, for every curriculum and history:
+- A mastered skill has passes of two different exercises that use it, on or before the date.
+- No exercise is recommended unless every prerequisite of its skills is mastered, however far down. Nor is
+  a retired one.
+- The same attempts, date and curriculum give the same scores, whatever the attempts' order, and whatever
+  duplicates or later attempts there are.
+- A failure's shares of blame add up to the exercise's points, go only to its skills and their direct
+  prerequisites, and are never more after fading.
+
+These are checked on every write: only teachers change the curriculum, it has no cycles or missing skills,
+and revisions and attempts are never rewritten.
+
+The rest is only tested: the scores' values (against a slow model), which exercise is chosen and that one
+is, the explanations, loading the right attempts and revision, who may call each route, and that
+acknowledged attempts survive crashes. test/largest.stet runs the largest sizes, at which a
+recommendation takes under a second.

@@ -14,7 +14,7 @@ pub type HalfLife = Int where 1 <= it <= 36_500
 // It starts at two, so that teachers can't let one exercise establish mastery.
 pub type ExerciseCount = Int where 2 <= it <= 100
 
-pub type Prerequisites = List<Id> where it.size <= 20
+pub type Prerequisites = List<Id> where it.size <= 20 and Set.of(it).size == it.size
 
 pub data Skill is Json {
   title: Title,

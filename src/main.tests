@@ -68,6 +68,7 @@ test "a skill whose rules make no sense is refused" with scenarios {
     admin = log_in("admin")
     for body in [
       `{"title":" "}`,
+      `{"title":"Loops","prerequisites":["a","a"]}`,
       `{"title":"Loops","mastery_exercises":1}`,
       `{"title":"Loops","mastery_score":101}`,
       `{"title":"Loops","half_life_days":0}`,
