@@ -117,13 +117,7 @@ pub proof fn same_attempts_give_same_trials(
   claim identical(trials(curriculum, a, date), trials(curriculum, b, date))
 
   (from_a, from_b) = (latest_outcomes(a, date), latest_outcomes(b, date))
-  prove every id: Id { from_a.get(id) == from_b.get(id) } by { same_outcome(a, b, date, id) }
   same_outcomes_give_same_trials(curriculum, from_a, from_b)
-}
-
-proof fn same_outcome(a: [Attempt], b: [Attempt], date: Date, id: Id) {
-  require are_among(a, b, date), are_among(b, a, date)
-  claim latest_outcomes(a, date).get(id) == latest_outcomes(b, date).get(id)
 }
 
 proof fn same_outcomes_give_same_trials(
