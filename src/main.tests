@@ -332,7 +332,9 @@ fn set_up_staff(name: Str) -> Customer {
   app = add_account("{name}-app", :classroom)
   add_curriculum(teacher)
   expect put_exercise(teacher, "insert", `{"sorting":40,"loops":20}`) == 200
-  expect teacher.put("/skills/unused", `{"title":"Unused"}`).status() == 200
+  expect teacher.put("/skills/unused", `{"title":"Unused","prerequisites":["loops","sorting"]}`)
+      .status()
+    == 200
   expect submit(app, "count", true).status() == 201
   expect submit(app, "bubble", false).status() == 201
   Customer {
