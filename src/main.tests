@@ -1,5 +1,5 @@
 // These tests run the real server on a simulated network, disk and clock.
-import json
+import json { Json }
 import tasks
 import server/access_test { Customer }
 import server/request_search
@@ -231,26 +231,67 @@ test "attempts are listed in pages, and only a teacher removes them" with scenar
   })
 }
 
-fn submit_with_key(client: TestClient, key: Int) -> Reply {
-  submit(client.with_header("idempotency-key", "key-{key}"), "count", true)
+data Sent is Json { exercise: Text, date: Text, passed: Bool, hints: Int }
+data Listed is Json { attempts: List<Sent> }
+
+fn send(client: TestClient, attempt: Sent) -> Reply {
+  submit(client, attempt.exercise, attempt.passed, attempt.date, attempt.hints)
+}
+
+// No two of these have the same exercise, date or hints, so a mix-up would show.
+const varied: List<Sent> = [
+  Sent { exercise: "count", date: today, passed: true, hints: 1 },
+  Sent { exercise: "sum", date: "2026-12-31", passed: true, hints: 2 },
+  Sent { exercise: "bubble", date: "0001-01-01", passed: false, hints: 1_000 },
+]
+
+test "an attempt's hints are kept, listed and counted" with scenarios {
+  with_server(() => {
+    add_curriculum(log_in("admin"))
+    app = add_account("app", :classroom)
+    for attempt in varied { expect json.decode<Sent>(send(app, attempt).body) == attempt }
+    expect submit(app, "count", true, hints: 1_001).status() == 400
+
+    kill()
+    start([])
+    expect json.decode<Listed>(app.get("/learners/ann/attempts").body).attempts == varied
+
+    // One hint leaves 30 of 40 points. Two leave 20, which have halved in 60 days.
+    expect app.get("/learners/ann/skills").int_at("skills.loops.credit") == 30 + 10
+
+    // Hints that aren't sent are none, and passing again that day doesn't hide the earlier ones.
+    again = `{"exercise":"count","date":"2027-03-01","passed":true}`
+    expect app.post("/learners/ann/attempts", again).int_at("hints") == 0
+    expect app.get("/learners/ann/skills").int_at("skills.loops.credit") == 30 + 10
+  })
+}
+
+fn send_with_key(client: TestClient, i: Int) -> Reply {
+  send(client.with_header("idempotency-key", "key-{i}"), varied[i])
 }
 
 // This runs many times, each with a different crash, power loss or disk fault inside `simulate`.
-test "whatever fails, an acknowledged attempt is kept and a retry doesn't save it twice"
+test "whatever fails, an acknowledged attempt is kept as it was sent, and a retry saves it once"
     with scenarios {
   with_server(() => {
     admin = log_in("admin")
     add_curriculum(admin)
-    replies = simulate(() => tasks.map_index(3, i => submit_with_key(admin, i)))
+    replies = simulate(() => tasks.map_index(varied.size, i => send_with_key(admin, i)))
 
-    saved = admin.get("/learners/ann/attempts")
-    for reply in replies {
-      if reply.end is :status(201) { expect saved.contains(reply.text_at("id")) }
+    // A reply has the attempt's id and fields, just as the list does.
+    saved = admin.get("/learners/ann/attempts").body
+    expect json.decode<Listed>(saved).attempts.all(attempt => varied.has(attempt))
+    for i, reply in replies {
+      if reply.end is :status(201) {
+        expect json.decode<Sent>(reply.body) == varied[i] and saved.contains(reply.body)
+      }
     }
 
-    retries = tasks.map_index(3, i => submit_with_key(admin, i))
+    retries = tasks.map_index(varied.size, i => send_with_key(admin, i))
     expect retries.all(reply => reply.status() == 201)
-    expect admin.get("/learners/ann/attempts").int_at("attempts.size") == 3
+    listed = admin.get("/learners/ann/attempts").body
+    expect retries.all(reply => listed.contains(reply.body))
+    expect json.decode<Listed>(listed).attempts.sorted_by(attempt => attempt.hints) == varied
   })
 }
 
