@@ -1,74 +1,42 @@
-// Generated schools and histories. The scores are compared with a slow model, which is written from
-// README.md and calls none of the scoring code.
+// A slow model of the scores. It's written from README.md, and calls none of the scoring code.
 import decimal
-import ./assessment
-import ./curriculum { Curriculum, Exercise, Id, Percent, Points, Skill }
+import time { Date }
+import ./assessment { Status }
+import ./credit
+import ./curriculum { Curriculum, Exercise, Id, Skill }
 import ./evidence { Attempt }
 import ./explanation
 import ./recommendation
 import ./samples { day, passed }
+import ./schools { Day, Plan, Small, Try, attempts_for }
 
-// There are few names and days, so that they often overlap.
-type SkillName = a | b | c | d
-type ExerciseName = p | q | r | s | t | u
-type Small = Int where 0 <= it <= 4
+// The last day on which an exercise was tried, which was `age` days ago.
+pub data Result { id: Id, exercise: Exercise, age: Int, passed: Bool, hints: Int }
 
-data SkillPlan { needs: List<SkillName>, score: Points, half_life: Points, hint_cost: Percent }
-data ExercisePlan { main: (SkillName, Points), others: List<(SkillName, Points)> }
-data Plan { skills: [SkillPlan; 4], exercises: [ExercisePlan; 6] }
-data Try { exercise: ExerciseName, on: Small, passed: Bool, hints: Small }
+pub data Model { rules: Curriculum, results: List<Result> }
 
-fn id(name: Str) -> Id { Id.of(name) else panic("that's an id") }
-
-// A skill only needs those before it, since the server refuses a cycle.
-fn Plan.curriculum(self) -> Curriculum {
-  var rules = Curriculum {}
-  for i, plan in @skills {
-    needed = SkillName.all.filter(name => Int(name) < i and plan.needs.has(name))
-    rules.skills[id(SkillName.all[i].name)] = Skill {
-      title: "A skill",
-      prerequisites: needed.map(name => id(name.name)),
-      mastery_score: plan.score,
-      half_life_days: plan.half_life,
-      hint_cost_percent: plan.hint_cost,
-    }
-  }
-
-  for i, plan in @exercises {
-    used = Map.of(plan.others + [plan.main], ((name, points)) => (id(name.name), points))
-    rules.exercises[id(ExerciseName.all[i].name)] = Exercise { title: "An exercise", skills: used }
-  }
-
-  rules
-}
-
-fn attempts_for(tries: [Try]) -> List<Attempt> {
-  tries.map(one => Attempt {
-    exercise: id(one.exercise.name),
-    date: day(one.on),
-    passed: one.passed,
-    hints: one.hints,
-  })
-}
-
-data Result { exercise: Exercise, on: Int, passed: Bool, hints: Int }
-
-fn model_results(rules: Curriculum, tries: [Try], today: Int) -> List<Result> {
+pub fn Model.new(rules: Curriculum, attempts: [Attempt], today: Date) -> Model {
   var results = List<Result>()
-  for name, exercise in rules.exercises {
-    so_far = tries.filter(one => one.exercise.name == name and one.on <= today)
-    on = so_far.map(one => Int(one.on)).max() else continue
-    last_day = so_far.filter(one => one.on == on)
-    hints = last_day.map(one => Int(one.hints)).max() else panic("that day has an attempt")
-    results.push(Result { exercise, on, passed: last_day.any(one => one.passed), hints })
+  for id, exercise in rules.exercises {
+    so_far = attempts.filter(one => one.exercise == id and one.date <= today)
+    on = so_far.map(one => one.date.day_number()).max() else continue
+    last_day = so_far.filter(one => one.date.day_number() == on)
+    results.push(Result {
+      id,
+      exercise,
+      age: today.day_number() - on,
+      passed: last_day.any(one => one.passed),
+      hints: last_day.map(one => Int(one.hints)).max() else panic("that day has an attempt"),
+    })
   }
 
-  results
+  Model { rules, results }
 }
 
-fn model_fade(points: Int, days: Int, half_life: Int) -> Int {
+pub fn fade(points: Int, days: Int, half_life: Int) -> Int {
   var left = days, divisor = 2 * half_life
   while left >= half_life {
+    if divisor > 1_000_000_000_000 { return 0 }  // Nothing is left, and it would soon overflow.
     left -= half_life
     divisor *= 2
   }
@@ -76,60 +44,90 @@ fn model_fade(points: Int, days: Int, half_life: Int) -> Int {
   points.mul_div(2 * half_life - left, divisor, :half_up) else panic("it's small")
 }
 
+pub fn less_hints(points: Int, hints: Int, skill: Skill) -> Int {
+  points * max(100 - hints * skill.hint_cost_percent, 0) / 100
+}
+
 // What each exercise gives the skill.
-fn model_credits(name: Id, skill: Skill, results: [Result], today: Int) -> List<Int> {
-  results.filter(one => one.passed).filter_map(one => {
-    points = try one.exercise.skills.get(name)
-    kept = max(100 - one.hints * skill.hint_cost_percent, 0)
-    model_fade(points * kept / 100, today - one.on, skill.half_life_days)
+fn Model.credits(self, name: Id, fades: Bool = true) -> List<Int> {
+  skill = @rules.skills[name]
+  @results.filter(one => one.passed).filter_map(one => {
+    earned = less_hints(try one.exercise.skills.get(name), one.hints, skill)
+    if fades { fade(earned, one.age, skill.half_life_days) } else { earned }
   })
 }
 
-fn model_suspicion(
-  name: Id,
-  failure: Result,
-  rules: Curriculum,
-  results: [Result],
-  today: Int,
-) -> Int {
-  used = failure.exercise.skills
-  is_shown = results.any(one => {
-    one.passed and one.hints == 0 and one.on >= failure.on and one.exercise.skills.has(name)
+pub fn Model.has_clean_pass_since(self, name: Id, failure: Result) -> Bool {
+  @results.any(one => {
+    one.passed and one.hints == 0 and one.age <= failure.age and one.exercise.skills.has(name)
   })
+}
 
-  if is_shown and used.get(name) != used.values().max() { return 0 }
+fn Model.suspicion(self, name: Id, failure: Result) -> Int {
+  used = failure.exercise.skills
+  if @has_clean_pass_since(name, failure) and used.get(name) != used.values().max() { return 0 }
   var weight = 2 * (used.get(name) else 0)
   for user, points in used {
-    if rules.skills[user].prerequisites.has(name) { weight = max(weight, points) }
+    if @rules.skills[user].prerequisites.has(name) { weight = max(weight, points) }
   }
 
-  weight * (110 - min(model_credits(name, rules.skills[name], results, today).sum(), 100))
+  weight * (110 - min(@credits(name).sum(), 100))
 }
 
-fn model_blame(at: Int, rules: Curriculum, results: [Result], today: Int) -> Int {
-  names = rules.skills.keys()
-  results.filter(one => not one.passed).sum(failure => {
-    suspicions = names.map(name => model_suspicion(name, failure, rules, results, today))
-    shares = decimal.split_by_weights(failure.exercise.skills.values().sum(), suspicions)
-      else panic("something is suspect")
-    model_fade(shares[at], today - failure.on, rules.skills[names[at]].half_life_days)
+// Each skill's share of a failure's blame, before it fades.
+pub fn Model.shares(self, failure: Result) -> Map<Id, Int> {
+  names = @rules.skills.keys().sorted()
+  suspicions = names.map(name => @suspicion(name, failure))
+  shares = decimal.split_by_weights(failure.exercise.skills.values().sum(), suspicions)
+    else panic("something is suspect")
+  Map.of_pairs(List.filled_by(names.size, i => (names[i], shares[i])))
+}
+
+// This has the fields that /skills shows.
+pub data Standing { score: Int, status: Status, credit: Int, blame: Int, exercises: Int }
+
+pub fn Model.standing(self, name: Id) -> Standing {
+  (skill, credits) = (@rules.skills[name], @credits(name))
+  blame = @results.filter(one => not one.passed).sum(failure => {
+    fade(@shares(failure)[name], failure.age, skill.half_life_days)
   })
+
+  score = (credits.sum() - blame).clamp(0, 100)
+  exercises = credits.count(points => points > 0)
+  unfaded = @credits(name, fades: false).filter(points => points > 0)
+  status: Status = if score >= skill.mastery_score and exercises >= skill.mastery_exercises {
+    :mastered
+  } else if not @results.any(one => one.exercise.skills.has(name)) {
+    :not_started
+  } else if blame > 0 {
+    :struggling
+  } else if unfaded.sum() >= skill.mastery_score and unfaded.size >= skill.mastery_exercises {
+    :faded
+  } else {
+    :learning
+  }
+
+  Standing { score, status, credit: credits.sum(), blame, exercises }
 }
 
-type Day = Int where 0 <= it <= 40
+fn expect_model_standings(rules: Curriculum, attempts: [Attempt], today: Date) {
+  (learner, model) = (assessment.assess(rules, attempts, today), Model(rules, attempts, today))
+  expect learner.standings.size == rules.skills.size
+  for name, found in learner.standings {
+    expect model.standing(name) == Standing {
+      score: found.score,
+      status: found.status,
+      credit: credit.total(found.credits),
+      blame: found.blame,
+      exercises: credit.exercise_count(found.credits),
+    }
 
-test "scores and mastery agree with the model" (plan: Plan, tries: List<Try>, today: Day) {
-  rules = plan.curriculum()
-  learner = assessment.assess(rules, attempts_for(tries), day(today))
-  results = model_results(rules, tries, today)
-  for at, name in rules.skills.keys() {
-    credits = model_credits(name, rules.skills[name], results, today)
-    blame = model_blame(at, rules, results, today)
-    score = (credits.sum() - blame).clamp(0, 100)
-    expect learner.standings[name].score == score and learner.standings[name].blame == blame
-    expect learner.has_mastered(name)
-      == (score >= rules.skills[name].mastery_score and credits.count(points => points > 0) >= 2)
+    expect learner.has_mastered(name) == (found.status is :mastered)
   }
+}
+
+test "scores and statuses agree with the model" (plan: Plan, tries: List<Try>, today: Day) {
+  expect_model_standings(plan.curriculum(), attempts_for(tries), day(today))
 }
 
 fn reversed<V: Copy>(map: Map<Id, V>) -> Map<Id, V> {
