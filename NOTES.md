@@ -26,11 +26,13 @@
 - A PUT replaces the whole skill or exercise, and makes no revision if nothing changes.
 - A likely gap takes at least a tenth of a failure's blame, which hasn't all faded. It scores under 100,
   and has had no pass without hints on that day or since.
-- Only the ten latest failures get diagnostics. One gets none if its likely gaps are all mastered, or if
-  an exercise that separates them was failed on that day or since.
+- Only the ten latest failures get diagnostics, and one day's are taken in the order of their exercises'
+  ids. One gets none if its likely gaps are all mastered, or if an exercise that separates them was
+  failed on that day or since.
 - A diagnostic is never an exercise that was tried on the failure's day or since. The best has no other
   unmastered skill, and tests nearest to half of the blame.
 - An exercise that uses a skill that hasn't been started is never called a review.
+- A skill with no exercise tried is `not_started` even if it has blame. The one with the most is begun first.
 - Among exercises that serve the same need, the one with the fewest unmastered skills is chosen, then
   one that wasn't tried, then the one that adds the most, and then the first by id.
 - A skill whose exercises are too few for its mastery rule is accepted. Learners then get `nothing`

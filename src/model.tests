@@ -8,7 +8,7 @@ import ./evidence { Attempt }
 import ./explanation
 import ./recommendation
 import ./samples { day, passed }
-import ./schools { Day, Plan, Small, Try, attempts_for }
+import ./schools { Case, Day, Plan, Small, Try, attempts_for, draw_case }
 
 // The last day on which an exercise was tried, which was `age` days ago.
 pub data Result { id: Id, exercise: Exercise, age: Int, passed: Bool, hints: Int }
@@ -128,6 +128,11 @@ fn expect_model_standings(rules: Curriculum, attempts: [Attempt], today: Date) {
 
 test "scores and statuses agree with the model" (plan: Plan, tries: List<Try>, today: Day) {
   expect_model_standings(plan.curriculum(), attempts_for(tries), day(today))
+}
+
+test "they agree in larger schools too" (seed: u64) {
+  Case { rules, attempts, today } = draw_case(seed)
+  expect_model_standings(rules, attempts, today)
 }
 
 fn reversed<V: Copy>(map: Map<Id, V>) -> Map<Id, V> {

@@ -109,3 +109,32 @@ test "the diagnostic tests half of the blame, and no other unmastered skill" {
   expect next_in(rules, [failed("all")]) == "diagnostic two b,c"
   expect next_in(rules, [failed("all"), passed("two")]) == "diagnostic one a"
 }
+
+// The failure at sorting, and then this many more, which each have only one likely gap.
+fn next_after_more_failures(count: Int, on: Int) -> Text {
+  var rules = school(), attempts = failed_at_sorting()
+  rules.skills["text"] = curriculum.Skill { title: "Text" }
+  for i in 0..count {
+    id = Id.of("drill-{i}") else panic("that's an id")
+    rules.exercises[id] = exercise_using("Drill", [("text", 40)])
+    attempts.push(failed(id, on))
+  }
+
+  next_in(rules, attempts, on: 2)
+}
+
+test "only the ten latest failures get diagnostics" {
+  expect next_after_more_failures(9, on: 1) == "diagnostic table loops"
+  expect next_after_more_failures(10, on: 1) == "review drill-0 text"
+  expect next_after_more_failures(30, on: -1) == "diagnostic table loops"
+
+  // One day's failures go by their exercises' ids, and "drill" comes before "merge".
+  expect next_after_more_failures(10, on: 0) == "review drill-0 text"
+}
+
+test "an exercise that begins a skill is new, even if it's chosen to close a gap" {
+  var rules = school()
+  rules.skills["text"] = curriculum.Skill { title: "Text" }
+  rules.exercises["swap"] = exercise_using("Swap", [("variables", 60), ("text", 10)])
+  expect next_in(rules, [failed("assign")]) == "new swap variables"
+}

@@ -1,6 +1,8 @@
 // Generated schools and histories. There are few names and days, so that they often overlap.
+import random { Rng }
+import time { Date }
 import ./curriculum { Curriculum, Exercise, Id, Percent, Points, Skill }
-import ./evidence { Attempt }
+import ./evidence { Attempt, Hints }
 import ./samples { day }
 
 pub type SkillName = a | b | c | d
@@ -58,4 +60,60 @@ pub fn attempts_for(tries: [Try]) -> List<Attempt> {
     passed: one.passed,
     hints: one.hints,
   })
+}
+
+// Few plans lead to a diagnostic, and none has over six failures. So these larger cases are drawn
+// from a seed, with values that a real school might have.
+pub data Case { rules: Curriculum, attempts: List<Attempt>, today: Date }
+
+pub fn one_of<T: Copy>(edit rng: Rng, choices: [T]) -> T { choices[rng.below(choices.size)] }
+
+pub fn draw_skill(edit rng: Rng, title: curriculum.Title, earlier: [Id]) -> Skill {
+  Skill {
+    title,
+    prerequisites: rng.sample(earlier, rng.below(3)),
+    mastery_score: one_of<Points>(edit rng, [10, 30, 50, 70, 100]),
+    mastery_exercises: one_of<FewExercises>(edit rng, [2, 2, 2, 3, 4]),
+    half_life_days: one_of<Points>(edit rng, [1, 5, 20, 60, 60]),
+    hint_cost_percent: one_of<Percent>(edit rng, [0, 25, 25, 100]),
+  }
+}
+
+pub fn draw_exercise(edit rng: Rng, title: curriculum.Title, skills: [Id]) -> Exercise {
+  var used = Map<Id, Points>()
+  for _ in 0..one_of(edit rng, [1, 1, 2, 2, 3, 4]) {
+    used[one_of(edit rng, skills)] = one_of<Points>(edit rng, [5, 20, 20, 40, 40, 100])
+  }
+
+  Exercise { title, skills: used, is_retired: rng.below(8) == 0 }
+}
+
+pub fn draw_attempt(edit rng: Rng, exercise: Id, on: Int, pass_percent: Int) -> Attempt {
+  Attempt {
+    exercise,
+    date: day(on),
+    passed: rng.below(100) < pass_percent,
+    hints: one_of<Hints>(edit rng, [0, 0, 0, 1, 2, 4]),
+  }
+}
+
+// The ids come in no order, and each title is its id. A few attempts are after `today`.
+pub fn draw_case(seed: u64) -> Case {
+  var rng = random.new(seed), rules = Curriculum {}
+  for name in rng.sample(List.filled_by(6, i => id("s{i}")), rng.between(1, 6)) {
+    rules.skills[name] = draw_skill(edit rng, name, rules.skills.keys())
+  }
+
+  for name in rng.sample(List.filled_by(24, i => id("e{i}")), rng.between(1, 24)) {
+    rules.exercises[name] = draw_exercise(edit rng, name, rules.skills.keys())
+  }
+
+  (last_day, pass_percent) = (one_of(edit rng, [2, 10, 40]), one_of(edit rng, [20, 60, 90]))
+  var attempts = List<Attempt>()
+  for _ in 0..rng.below(40) {
+    exercise = one_of(edit rng, rules.exercises.keys())
+    attempts.push(draw_attempt(edit rng, exercise, rng.between(0, last_day + 1), pass_percent))
+  }
+
+  Case { rules, attempts, today: day(last_day) }
 }
