@@ -4,6 +4,7 @@ import tasks
 import server/access_test { Customer }
 import server/request_search
 import server/scenarios { Reply, TestClient, anonymous, as_user, kill, start, wait }
+import ./server_model
 
 fn with_server(scene: fn()) {
   scenarios.run(main, settings: ["ADMIN_NAME=admin", "ADMIN_PASSWORD=admin password"], scene)
@@ -363,6 +364,31 @@ test "a learner who fails at sorting is checked on loops" with scenarios {
     expect submit(admin, "count", true).status() == 201
     expect admin.get("/learners/ann/skills").int_at("skills.sorting.blame") == 40
     expect next_for_ann(admin) == "review merge"
+  })
+}
+
+test "a recommendation can be replayed under an earlier revision" with scenarios {
+  with_server(() => {
+    admin = log_in("admin")
+    add_curriculum(admin)
+    for id in ["count", "sum"] { expect submit(admin, id, true).status() == 201 }
+    first = admin.get("/learners/ann/next")
+    expect first.text_at("exercise") == "bubble" and first.int_at("revision") == 6
+
+    expect admin.put("/skills/loops", `{"title":"Loops","mastery_exercises":3}`).status() == 200
+    expect admin.get("/learners/ann/next").text_at("kind") == "nothing"
+    expect admin.get("/learners/ann/next?revision=6").body == first.body
+
+    // "sum" came in revision 4, so before that Ann's pass of it is ignored.
+    expect admin.get("/learners/ann/next?revision=3").json_at("skills") == `["loops"]`
+    expect admin.get("/learners/ann/next?revision=8").status() == 404
+  })
+}
+
+test "the replies agree with the models, for any learner, date and revision" (seed: u64)
+    with scenarios {
+  with_server(() => {
+    server_model.compare(seed, add_account("tess", :teacher), add_account("app", :classroom))
   })
 }
 

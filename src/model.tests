@@ -1,5 +1,6 @@
 // A slow model of the scores. It's written from README.md, and calls none of the scoring code.
 import decimal
+import json { Json }
 import time { Date }
 import ./assessment { Status }
 import ./credit
@@ -84,7 +85,7 @@ pub fn Model.shares(self, failure: Result) -> Map<Id, Int> {
 }
 
 // This has the fields that /skills shows.
-pub data Standing { score: Int, status: Status, credit: Int, blame: Int, exercises: Int }
+pub data Standing is Json { score: Int, status: Status, credit: Int, blame: Int, exercises: Int }
 
 pub fn Model.standing(self, name: Id) -> Standing {
   (skill, credits) = (@rules.skills[name], @credits(name))

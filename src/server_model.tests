@@ -1,0 +1,180 @@
+// Sends drawn requests to the server that main.tests starts, and keeps a plain record of what it
+// should hold. Its replies are compared with the slow models, for any learner, date and revision.
+import json { Json }
+import random { Rng }
+import time { Date }
+import server/scenarios { Reply, TestClient, kill, power_loss, start, wait }
+import ./assessment
+import ./curriculum { Curriculum, Exercise, Id, Skill }
+import ./evidence { Attempt, Hints }
+import ./explanation
+import ./model { Model, Standing }
+import ./next_model
+import ./recommendation { Kind }
+import ./samples { day }
+import ./schools { one_of }
+
+// One name begins with another, so that a search by prefix would mix them up.
+const learners: List<Id> = ["ann", "anna", "bo"]
+
+// A scene begins on this day of `samples.day`.
+const first_day = 59
+
+data Row is Json { id: Text, exercise: Id, date: Date, passed: Bool, hints: Hints }
+
+type School {
+  teacher: TestClient,
+  app: TestClient,
+  today: Int = first_day,
+  revisions: List<Curriculum> = [Curriculum {}],
+  rows: Map<Id, List<Row>> = Map.of(learners, learner => (learner, List<Row>())),
+}
+
+fn School.latest(self) -> Curriculum { @revisions[@revisions.size - 1] }
+
+// Whether every way down from this skill ends within so many steps, and only meets skills that
+// exist.
+fn ends_within(steps: Int, id: Id, skills: Map<Id, Skill>) -> Bool {
+  steps > 0
+    and skills.get(id) is some(skill)
+    and skill.prerequisites.all(needed => ends_within(steps - 1, needed, skills))
+}
+
+fn is_sound(rules: Curriculum) -> Bool {
+  rules.skills.all((id, _) => ends_within(rules.skills.size, id, rules.skills))
+    and rules.exercises.all((_, exercise) => exercise.skills.all((id, _) => rules.skills.has(id)))
+}
+
+// The request has to be accepted if it leaves a sound curriculum, and refused otherwise.
+fn School.expect_revision(edit self, reply: Reply, wanted: Curriculum) {
+  expect reply.status() == if is_sound(wanted) { 200 } else { 409 }
+  if not is_sound(wanted) { return }
+  if wanted != @latest() { @revisions.push(wanted) }
+  expect reply.int_at("revision") == @revisions.size - 1
+}
+
+fn School.put_skill(edit self, id: Id, skill: Skill) {
+  var wanted = @latest()
+  wanted.skills[id] = skill
+  @expect_revision(@teacher.put("/skills/{id}", json.encode(skill)), wanted)
+}
+
+fn School.put_exercise(edit self, id: Id, exercise: Exercise) {
+  var wanted = @latest()
+  wanted.exercises[id] = exercise
+  @expect_revision(@teacher.put("/exercises/{id}", json.encode(exercise)), wanted)
+}
+
+fn School.delete_skill(edit self, id: Id) {
+  var wanted = @latest()
+  reply = @teacher.delete("/skills/{id}")
+  if wanted.skills.swap_remove(id) is none {
+    expect reply.status() == 404
+  } else {
+    @expect_revision(reply, wanted)
+  }
+}
+
+data NewAttempt is Json { exercise: Id, date: Date, passed: Bool, hints: Hints }
+
+fn School.submit(edit self, learner: Id, attempt: Attempt) {
+  Attempt { exercise, date, passed, hints } = attempt
+  body = json.encode(NewAttempt { exercise, date, passed, hints })
+  reply = @app.post("/learners/{learner}/attempts", body)
+  is_valid = @latest().exercises.has(exercise) and date <= day(@today)
+  expect reply.status() == if is_valid { 201 } else { 400 }
+  if is_valid {
+    @rows[learner].push(Row { id: reply.text_at("id"), exercise, date, passed, hints })
+  }
+}
+
+// The attempt may be another learner's, and then nothing is removed.
+fn School.remove_attempt(edit self, learner: Id, id: Str) {
+  status = @teacher.delete("/learners/{learner}/attempts/{id}").status()
+  expect status == if @rows[learner].any(row => row.id == id) { 204 } else { 404 }
+  @rows[learner].retain(row => row.id != id)
+}
+
+fn School.take_a_step(edit self, edit rng: Rng) {
+  skills = Set.of(@latest().skills.keys() + [schools.id("other")]).keys()
+  (skill, learner) = (one_of(edit rng, skills), one_of(edit rng, learners))
+  exercise = one_of(edit rng, @latest().exercises.keys() + [schools.id("another")])
+  match rng.below(20) {
+    0..=3 => @put_skill(skill, schools.draw_skill(edit rng, skill, skills))
+    4..=5 => @delete_skill(one_of(edit rng, [skill, schools.id("other")]))
+    6..=8 => @put_exercise(exercise, schools.draw_exercise(edit rng, exercise, skills))
+    9..=13 =>
+      @submit(learner, schools.draw_attempt(edit rng, exercise, @today + 1 - rng.below(9), 60))
+    14..=15 => if rng.choice(@rows["ann"]) is some(row) { @remove_attempt(learner, row.id) }
+    16 => {
+      expect @teacher.delete("/learners/{learner}").status() == 204
+      @rows[learner].clear()
+    }
+    17 => {
+      wait(24h)
+      @today += 1
+    }
+    else => {
+      if rng.below(2) == 0 { kill() } else { power_loss() }
+      start([])
+    }
+  }
+}
+
+data AttemptsReply is Json { attempts: List<Row> }
+data CurriculumReply is Json { revision: Int, skills: Map<Id, Skill>, exercises: Map<Id, Exercise> }
+data SkillsReply is Json { date: Date, revision: Int, skills: Map<Id, Standing> }
+
+data NextReply is Json {
+  date: Date,
+  revision: Int,
+  kind: Kind,
+  exercise: Id?,
+  skills: List<Id>,
+  explanation: Text,
+}
+
+fn School.expect_replies(self, learner: Id, asked_date: Date?, asked_revision: Int?) {
+  (date, revision) = (asked_date else day(@today), asked_revision else @revisions.size - 1)
+  by_revision = if asked_revision is none { "" } else { "revision={revision}" }
+  query = if asked_date is none { by_revision } else { "{by_revision}&date={date}" }
+
+  rules = @revisions[revision]
+  expect json.decode<CurriculumReply>(@app.get("/curriculum?{by_revision}").body)
+    == CurriculumReply { revision, skills: rules.skills, exercises: rules.exercises }
+  expect json.decode<AttemptsReply>(@app.get("/learners/{learner}/attempts").body).attempts
+    == @rows[learner]
+
+  attempts = @rows[learner].map(row => {
+    Attempt { exercise: row.exercise, date: row.date, passed: row.passed, hints: row.hints }
+  })
+
+  scores = Model(rules, attempts, date)
+  standings = Map.of(rules.skills.keys(), id => (id, scores.standing(id)))
+  expect json.decode_strict<SkillsReply>(@app.get("/learners/{learner}/skills?{query}").body)
+    == SkillsReply { date, revision, skills: standings }
+
+  // The words have no model, so this only shows that they're about the right attempts and rules.
+  assessed = assessment.assess(rules, attempts, date)
+  words = explanation.explain(recommendation.recommend(rules, assessed), rules, assessed)
+  next_model.Choice { kind, exercise, skills, .. } = next_model.choose(scores)
+  expect json.decode_strict<NextReply>(@app.get("/learners/{learner}/next?{query}").body)
+    == NextReply { date, revision, kind, exercise, skills, explanation: words }
+}
+
+pub fn compare(seed: u64, teacher: TestClient, app: TestClient) {
+  var school = School { teacher, app }, rng = random.new(seed)
+  drawn = schools.draw_case(rng.next())
+  for id, skill in drawn.rules.skills { school.put_skill(id, skill) }
+  for id, exercise in drawn.rules.exercises { school.put_exercise(id, exercise) }
+  for attempt in drawn.attempts { school.submit("ann", attempt) }
+  school.expect_replies("ann", drawn.today, none)
+
+  for _ in 0..20 {
+    school.take_a_step(edit rng)
+    date = one_of<Date?>(edit rng, [none, drawn.today, day(rng.below(100))])
+    count = school.revisions.size
+    revision = one_of<Int?>(edit rng, [none, rng.below(count), max(count - 1 - rng.below(4), 0)])
+    school.expect_replies(one_of(edit rng, learners + [learners[0]]), date, revision)
+  }
+}
