@@ -19,6 +19,9 @@ pub spec fn is_offered_within(id: Id, rules: Curriculum, unlocked: Set<Id>) -> B
 
 pub fn list(rules: Curriculum, learner: Assessment, unlocked: Set<Id>) -> List<Candidate> {
   claim every candidate in result { is_offered_within(candidate.id, rules, unlocked) }
+  claim every candidate in result {
+    identical(rules.exercises.get(candidate.id), some(candidate.exercise))
+  }
 
   outcomes = Map.of(learner.trials, trial => (trial.exercise, trial.outcome))
   var found = List<Candidate>()

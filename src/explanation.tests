@@ -1,5 +1,6 @@
 import ./evidence { Attempt }
 import ./samples { day, failed, passed, school }
+import ./schools { Case, draw_case }
 
 fn explained_in(rules: Curriculum, attempts: List<Attempt>) -> Text {
   learner = assessment.assess(rules, attempts, day(0))
@@ -36,3 +37,34 @@ test "having nothing to recommend is explained too" {
 }
 
 expect titles(["variables", "loops", "sorting"], "or", school()) == "Variables, Loops or Sorting"
+
+// This tries both results of the diagnostic, and doesn't ask how it was chosen.
+test "in any school, a diagnostic's result tells apart the gaps that it names" (seed: u64) {
+  Case { rules, attempts, today } = draw_case(seed)
+  learner = assessment.assess(rules, attempts, today)
+  choice = recommendation.recommend(rules, learner)
+  :diagnostic(chosen) = choice else return
+
+  // Each title is its id, and the skills' begin with "s".
+  words = explain(choice, rules, learner)
+  (gaps, tests) = words.cut('.')
+  (tested, untested) = (tests else panic("there are two sentences")).cut_text(" and not ")
+  expect gaps.starts_with("Failing \"{chosen.failed_exercise}\"")
+  expect tested.starts_with(" \"{chosen.exercise}\" tests")
+  for id, _ in rules.skills {
+    expect tested.contains(id) == chosen.tested.has(id)
+    expect untested?.contains(id) == chosen.untested.has(id)
+    expect gaps.contains(id) == (chosen.tested + chosen.untested).has(id)
+  }
+
+  // After a pass, the skills that it tested are no longer suspected.
+  passing = Attempt { exercise: chosen.exercise, date: today, passed: true, hints: 0 }
+  after_pass = assessment.assess(rules, attempts + [passing], today)
+  if recommendation.recommend(rules, after_pass) is :diagnostic(next) {
+    expect not (next.tested + next.untested).any(id => chosen.tested.has(id))
+  }
+
+  // Failing it can't be held against all of the others, even with no credit to speak for them.
+  alone = assessment.assess(rules, [Attempt { ..passing, passed: false }], today)
+  expect chosen.untested.any(id => alone.standings[id].blame == 0)
+}

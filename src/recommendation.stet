@@ -62,6 +62,13 @@ pub fn recommend(rules: Curriculum, learner: Assessment) -> Recommendation {
 
   claim if result.exercise() is some(id) { rules.exercises.get(id)?.is_retired == false }
 
+  // A diagnostic separates the likely gaps that its explanation names.
+  claim if result is :diagnostic(chosen) {
+    chosen.names_likely_gaps(learner)
+      and rules.exercises.get(chosen.exercise) is some(exercise)
+      and chosen.is_separated_by(exercise.skills, rules.skills)
+  }
+
   mastered = learner.mastered()
   unlocked = curriculum.unlocked_skills(rules.skills, mastered)
   prove every path: [Id] {
