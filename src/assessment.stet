@@ -26,7 +26,7 @@ fn is_enough(skill: Skill, credit: [Int], blame: Int) -> Bool {
 }
 
 fn standing_for(skill: Skill, credits: Credits, blame: Int) -> Standing {
-  claim identical(result.credits, credits)
+  claim identical(result.credits, credits) and result.blame == blame
   claim result.score == (credit.total(credits) - blame).clamp(0, 100)
   claim (result.status is :mastered)
     == (result.score >= skill.mastery_score
@@ -75,6 +75,14 @@ pub spec fn shows_skill(attempt: Attempt, skill: Id, curriculum: Curriculum, dat
     and exercise.skills.has(skill)
 }
 
+// Whether this attempt is a failure, by the date, of an exercise that uses or builds on the skill.
+pub spec fn casts_doubt(attempt: Attempt, skill: Id, curriculum: Curriculum, date: Date) -> Bool {
+  not attempt.passed
+    and evidence.age_of(attempt, date) >= 0
+    and curriculum.exercises.get(attempt.exercise) is some(exercise)
+    and blame.is_suspect(skill, exercise.skills, curriculum.skills)
+}
+
 pub fn assess(curriculum: Curriculum, attempts: [Attempt], date: Date) -> Assessment {
   // Repeating one exercise never establishes mastery.
   claim every id, standing in result.standings {
@@ -87,7 +95,31 @@ pub fn assess(curriculum: Curriculum, attempts: [Attempt], date: Date) -> Assess
     }
   }
 
+  // A skill is only blamed, or called a gap, if the learner failed an exercise that needs it.
+  claim every id, standing in result.standings {
+    standing.blame == 0 or any a in attempts { casts_doubt(a, id, curriculum, date) }
+  }
+
+  claim every failure in result.failures {
+    every share in failure.large_shares {
+      any a in attempts {
+        a.exercise == failure.exercise and casts_doubt(a, share.skill, curriculum, date)
+      }
+    }
+  }
+
   weigh(curriculum.skills, evidence.trials(curriculum, attempts, date))
+}
+
+spec fn is_blamed_by(trial: Trial, id: Id, skills: Map<Id, Skill>) -> Bool {
+  not trial.outcome.passed and blame.is_suspect(id, trial.skills, skills)
+}
+
+spec fn is_from(failure: Failure, trials: [Trial], skills: Map<Id, Skill>) -> Bool {
+  any trial in trials {
+    trial.exercise == failure.exercise
+      and every share in failure.large_shares { is_blamed_by(trial, share.skill, skills) }
+  }
 }
 
 fn weigh(skills: Map<Id, Skill>, trials: [Trial]) -> Assessment {
@@ -97,6 +129,11 @@ fn weigh(skills: Map<Id, Skill>, trials: [Trial]) -> Assessment {
         a != b and credit.has_pass(trials, a, id) and credit.has_pass(trials, b, id)
       }
     }
+  }
+
+  claim every failure in result.failures { is_from(failure, trials, skills) }
+  claim every id, standing in result.standings {
+    standing.blame == 0 or any trial in trials { is_blamed_by(trial, id, skills) }
   }
 
   by_skill = credit.credits_by_skill(skills, trials)
@@ -116,6 +153,11 @@ fn spread_failures(
   skills: Map<Id, Skill>,
   by_skill: Map<Id, Credits>,
 ) -> (List<Failure>, Map<Id, Int>) {
+  claim every failure in result.0 { is_from(failure, trials, skills) }
+  claim every id, _ in result.1 {
+    any trial in trials { is_blamed_by(trial, id, skills) }
+  }
+
   clean_passes = CleanPasses(trials)
   credit_totals = Map.of(by_skill.keys(), id => (id, credit.total(by_skill[id])))
   var failures = List<Failure>(), blames = Map<Id, Int>()

@@ -26,7 +26,10 @@ pub spec fn covers(outcome: Outcome, attempt: Attempt, date: Date) -> Bool {
 // Whether there are attempts at this exercise that show all that the outcome says.
 pub spec fn is_backed(outcome: Outcome, id: Id, attempts: [Attempt], date: Date) -> Bool {
   (any a in attempts {
-    a.exercise == id and age_of(a, date) == outcome.age and a.hints == outcome.hints
+    a.exercise == id
+      and age_of(a, date) == outcome.age
+      and a.hints == outcome.hints
+      and (outcome.passed or not a.passed)
   })
     and (not outcome.passed or any a in attempts {
       a.exercise == id and age_of(a, date) == outcome.age and a.passed
