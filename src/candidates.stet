@@ -17,10 +17,24 @@ pub spec fn is_offered_within(id: Id, rules: Curriculum, unlocked: Set<Id>) -> B
     and every skill, _ in exercise.skills { unlocked.has(skill) }
 }
 
+pub spec fn is_untried(id: Id, learner: Assessment) -> Bool {
+  every trial in learner.trials { trial.exercise != id }
+}
+
 pub fn list(rules: Curriculum, learner: Assessment, unlocked: Set<Id>) -> List<Candidate> {
   claim every candidate in result { is_offered_within(candidate.id, rules, unlocked) }
   claim every candidate in result {
     identical(rules.exercises.get(candidate.id), some(candidate.exercise))
+  }
+
+  claim every candidate in result {
+    (candidate.last is none) == is_untried(candidate.id, learner)
+  }
+
+  claim every id, _ in rules.exercises {
+    if is_offered_within(id, rules, unlocked) {
+      any candidate in result { candidate.id == id }
+    }
   }
 
   outcomes = Map.of(learner.trials, trial => (trial.exercise, trial.outcome))

@@ -2,7 +2,7 @@
 import ./assessment { Assessment, Status }
 import ./candidates { Candidate }
 import ./credit
-import ./curriculum { Id, Points, Skill }
+import ./curriculum { Id, Points, Skill, SkillPoints }
 import ./evidence { Outcome }
 
 // The most urgent comes first.
@@ -27,8 +27,23 @@ fn gain(skill: Skill, points: Points, last: Outcome?) -> Int {
     - credit.credit_for(skill, points, tried).remaining
 }
 
+// Whether an exercise with these skills adds to one that isn't mastered, and is only called a
+// review if the learner has begun them all.
+pub spec fn Practice.suits(self, used: SkillPoints, learner: Assessment) -> Bool {
+  used.has(@skill)
+    and not learner.has_mastered(@skill)
+    and 0 < @gain <= used[@skill]
+    and (@is_new or every id, _ in used { learner.standings.get(id)?.status != :not_started })
+}
+
 // Returns none if the exercise can do nothing for this skill today.
 fn practice_for(candidate: Candidate, id: Id, skill: Skill, learner: Assessment) -> Practice? {
+  claim if result is some(found) {
+    found.exercise == candidate.id and found.suits(candidate.exercise.skills, learner)
+  }
+
+  claim if candidate.last is none and not learner.has_mastered(id) { result is not none }
+
   purpose = try purpose_for(learner.standings[id].status, candidate.last is not none)
   points = gain(skill, candidate.exercise.skills[id], candidate.last)
   if points <= 0 { return none }
@@ -72,7 +87,15 @@ fn rank(practice: Practice, candidate: Candidate, learner: Assessment) -> Rank {
 
 pub fn choose(options: [Candidate], skills: Map<Id, Skill>, learner: Assessment) -> Practice? {
   claim if result is some(chosen) {
-    any option in options { option.id == chosen.exercise }
+    any option in options {
+      option.id == chosen.exercise and chosen.suits(option.exercise.skills, learner)
+    }
+  }
+
+  claim if result is none {
+    every option in options {
+      option.last is not none or every id, _ in option.exercise.skills { learner.has_mastered(id) }
+    }
   }
 
   var ranked = List<(Rank, Practice)>()

@@ -69,6 +69,22 @@ pub fn recommend(rules: Curriculum, learner: Assessment) -> Recommendation {
       and chosen.is_separated_by(exercise.skills, rules.skills)
   }
 
+  claim if result is :practice(chosen) {
+    rules.exercises.get(chosen.exercise) is some(exercise)
+      and chosen.suits(exercise.skills, learner)
+  }
+
+  // A learner isn't left with nothing while they're ready for an exercise that they've never tried.
+  claim if result.exercise() is none {
+    if curriculum.unlocked_skills(rules.skills, learner.mastered()) returns ready {
+      every id, exercise in rules.exercises {
+        if candidates.is_offered_within(id, rules, ready) and candidates.is_untried(id, learner) {
+          every skill, _ in exercise.skills { learner.has_mastered(skill) }
+        }
+      }
+    }
+  }
+
   mastered = learner.mastered()
   unlocked = curriculum.unlocked_skills(rules.skills, mastered)
   prove every path: [Id] {
