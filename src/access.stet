@@ -1,4 +1,5 @@
 // Who may do what. The server holds one school, so every account may read all of its data.
+import error
 import json { Json }
 import server/http
 import server/saved_state { Tx }
@@ -24,3 +25,8 @@ pub type Teacher = verbs.HasRole<Text, teacher_rank>
 pub type Admin = http.Staff<Text>
 
 pub fn is_teacher(tx: Tx) -> Bool { tx.role >= teacher_rank }
+
+// A teacher's change calls this, since the proof of `State.rules` can't see whom a route admits.
+pub fn check_teacher(tx: Tx) {
+  if not is_teacher(tx) { fail error.forbidden() }
+}

@@ -62,7 +62,8 @@ fn list(_: SignedIn<Text>, request: Request, learner: Id, wanted: Wanted) -> Att
 }
 
 fn delete(teacher: Teacher, request: Request, learner: Id, id: Str) -> Response {
-  database.write(request, teacher.caller, (state, _) => {
+  database.write(request, teacher.caller, (state, tx) => {
+    access.check_teacher(tx)
     if not state.attempts.has((learner, id)) { fail error.not_found() }
     state.attempts.remove((learner, id))
     http.empty(204)
@@ -70,7 +71,8 @@ fn delete(teacher: Teacher, request: Request, learner: Id, id: Str) -> Response 
 }
 
 fn delete_all(teacher: Teacher, request: Request, learner: Id) -> Response {
-  database.write(request, teacher.caller, (state, _) => {
+  database.write(request, teacher.caller, (state, tx) => {
+    access.check_teacher(tx)
     _ = state.attempts.remove_range(:under(learner))
     http.empty(204)
   })

@@ -2,6 +2,7 @@
 import error
 import json { Json }
 import server/http { Request, Response, SignedIn }
+import server/saved_state { Tx }
 import server/verbs { Verbs }
 import ./access { Teacher }
 import ./curriculum { Edit, Exercise, Id, Skill }
@@ -32,24 +33,27 @@ fn show(_: SignedIn<Text>, request: Request, wanted: Wanted) -> CurriculumReply 
 data RevisionReply is Json { revision: Int }
 
 // `State.rules` refuses an edit that would leave a cycle, or a reference to a missing skill.
-fn revise(edit state: State, change: Edit) -> Response {
+fn revise(edit state: State, tx: Tx, change: Edit) -> Response {
+  access.check_teacher(tx)
   state.revise(change)
   http.json_of(200, RevisionReply { revision: state.revision() })
 }
 
 fn put_skill(teacher: Teacher, request: Request, id: Id, skill: Skill) -> Response {
-  database.write(request, teacher.caller, (state, _) => revise(edit state, :put_skill(id, skill)))
+  database.write(request, teacher.caller, (state, tx) => {
+    revise(edit state, tx, :put_skill(id, skill))
+  })
 }
 
 fn delete_skill(teacher: Teacher, request: Request, id: Id) -> Response {
-  database.write(request, teacher.caller, (state, _) => {
+  database.write(request, teacher.caller, (state, tx) => {
     if not state.skills.has(id) { fail error.not_found() }
-    revise(edit state, :delete_skill(id))
+    revise(edit state, tx, :delete_skill(id))
   })
 }
 
 fn put_exercise(teacher: Teacher, request: Request, id: Id, exercise: Exercise) -> Response {
-  database.write(request, teacher.caller, (state, _) => {
-    revise(edit state, :put_exercise(id, exercise))
+  database.write(request, teacher.caller, (state, tx) => {
+    revise(edit state, tx, :put_exercise(id, exercise))
   })
 }

@@ -78,11 +78,15 @@ pub State is saved_state.Stored {
     // A new table won't compile until it's listed here.
     State { edits, skills, exercises, attempts } = after
 
-    by_teacher = skills.all_changes(before.skills, (_, _, _) => access.is_teacher(tx))
+    by_teacher = edits.all_changes(before.edits, (_, _, _) => access.is_teacher(tx))
+      and skills.all_changes(before.skills, (_, _, _) => access.is_teacher(tx))
       and exercises.all_changes(before.exercises, (_, _, _) => access.is_teacher(tx))
-    tx.guard_rule("only a teacher changes the curriculum", by_teacher)
+    kept_by_teacher = tx.keeps_rule("only a teacher changes the curriculum", by_teacher)
+    proved require kept_by_teacher
 
-    tx.guard_rule("a revision never changes", edits.all_old_rows(before.edits, _ => false))
+    are_revisions_fixed = edits.all_old_rows(before.edits, _ => false)
+    kept_revisions = tx.keeps_rule("a revision never changes", are_revisions_fixed)
+    proved require kept_revisions
 
     are_skills_unchanged = skills.all_changes(before.skills, (_, _, _) => false)
     tx.guard_rule(
@@ -117,7 +121,9 @@ pub State is saved_state.Stored {
       was is none or (now is none and access.is_teacher(tx))
     })
 
-    tx.guard_rule("an attempt never changes, and only a teacher removes one", keeps_attempts)
+    kept_attempts =
+      tx.keeps_rule("an attempt never changes, and only a teacher removes one", keeps_attempts)
+    proved require kept_attempts
 
     is_within_quota = attempts.all_changes(before.attempts, ((learner, _), _, now) => {
       now is none or attempts.count_under(learner) <= max_attempts_per_learner

@@ -41,6 +41,7 @@ test "only a teacher changes the curriculum" {
   role = each(Role.all)
   expect is_allowed(role, state => add_skills(edit state, 1)) == (role is not :classroom)
   expect is_allowed(role, state => add_exercises(edit state, 1)) == (role is not :classroom)
+  expect not is_allowed(:classroom, state => state.edits.insert(3, :delete_skill("loops")))
 }
 
 test "a revision never changes" {
