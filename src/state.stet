@@ -1,5 +1,7 @@
 // The stored data, and the rules that it follows. Rows are kept in memory, and each change is
 // synced to a log on disk before its response is sent.
+part proofs/state
+
 import server/saved_state { Tx }
 import server/store
 import ./access
@@ -35,15 +37,60 @@ pub State is store.Tables
 
 pub fn State.revision(self) -> Int { @edits.size() }
 
+type Edits = store.Table<Int, Edit>
+
+// A skill as it's left by the last edit that names it, up to this revision.
+spec fn skill_at(edits: Edits, revision: Int, id: Id) -> Skill? {
+  if revision <= 0 { return none }
+  match edits.row(revision) {
+    some(:put_skill(key, skill)) if key == id => skill
+    some(:delete_skill(key)) if key == id => none
+    else => skill_at(edits, revision - 1, id)
+  }
+}
+
+spec fn exercise_at(edits: Edits, revision: Int, id: Id) -> Exercise? {
+  if revision <= 0 { return none }
+  match edits.row(revision) {
+    some(:put_exercise(key, exercise)) if key == id => exercise
+    else => exercise_at(edits, revision - 1, id)
+  }
+}
+
+// Whether the edits are numbered without a gap, and the latest curriculum is what they replay to.
+pub spec fn State.matches_its_edits(self) -> Bool {
+  (every n: Int { (@edits.row(n) is not none) == (1 <= n <= @revision()) }) and every id: Id {
+    identical(@skills.row(id), skill_at(@edits, @revision(), id))
+      and identical(@exercises.row(id), exercise_at(@edits, @revision(), id))
+  }
+}
+
+pub proof fn new_state_is_valid() { claim State {}.matches_its_edits() }
+
+spec fn is_replay_of(found: Curriculum, edits: Edits, revision: Int) -> Bool {
+  every id: Id {
+    identical(found.skills.get(id), skill_at(edits, revision, id))
+      and identical(found.exercises.get(id), exercise_at(edits, revision, id))
+  }
+}
+
 // Returns none if there's no such revision.
 pub fn State.curriculum_at(self, revision: Int) -> Curriculum? {
+  claim (result is not none) == (0 <= revision <= @revision())
+  claim if @matches_its_edits() and result is some(found) { is_replay_of(found, @edits, revision) }
+
   if not (0 <= revision <= @revision()) { return none }
   if revision == @revision() {
     return Curriculum { skills: @skills.all().to_map(), exercises: @exercises.all().to_map() }
   }
 
   var replayed = Curriculum {}
-  for row in @edits.all().through(revision) { replayed.apply(row.value()) }
+  for done in 0..revision {
+    invariant is_replay_of(replayed, @edits, done)
+
+    replayed.apply(@edits.get(done + 1) else panic("the edits are numbered from 1"))
+  }
+
   replayed
 }
 
@@ -58,8 +105,21 @@ fn State.reflects(self, change: Edit) -> Bool {
 
 // Makes a new revision, unless the edit changes nothing.
 pub fn State.revise(edit self, change: Edit) {
+  claim if old @matches_its_edits() { @matches_its_edits() }
+
   if @reflects(change) { return }
+  spec earlier = @edits
   @edits.insert(@revision() + 1, change)
+  prove every id: Id {
+    identical(skill_at(@edits, earlier.size(), id), skill_at(earlier, earlier.size(), id))
+      and identical(
+        exercise_at(@edits, earlier.size(), id),
+        exercise_at(earlier, earlier.size(), id),
+      )
+  } by {
+    later_edits_are_ignored(@edits, earlier, earlier.size(), id)
+  }
+
   match change {
     :put_skill(id, skill) => @skills.put(id, skill)
     :delete_skill(id) => @skills.remove(id)
@@ -134,5 +194,10 @@ pub State is saved_state.Stored {
       is_within_quota,
       message: "This learner has too many attempts.",
     )
+
+    // Only the tests that break a rule on purpose skip the proof.
+    if not tx.skips_proof {
+      proved require if before.matches_its_edits() { after.matches_its_edits() }
+    }
   }
 }
