@@ -173,6 +173,16 @@ test "each edit that changes something makes a revision, which can be read later
   })
 }
 
+test "a revision is shown in the same order once it's no longer the latest" with scenarios {
+  with_server(() => {
+    admin = log_in("admin")
+    add_curriculum(admin)
+    latest = admin.get("/curriculum").body
+    expect put_exercise(admin, "count", `{"loops":10}`) == 200
+    expect admin.get("/curriculum?revision=6").body == latest
+  })
+}
+
 // A scene begins on this day, just after 09:00 UTC.
 const today = "2027-03-01"
 

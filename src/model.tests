@@ -140,7 +140,7 @@ fn reversed<V: Copy>(map: Map<Id, V>) -> Map<Id, V> {
   Map.of(map.keys().reversed(), key => (key, map[key]))
 }
 
-// An earlier revision is rebuilt from its edits, so it comes in another order than the latest did.
+// A PUT that only reorders an exercise's skills makes no revision, so their order mustn't matter.
 test "the order of the curriculum makes no difference" (plan: Plan, tries: List<Try>, today: Day) {
   rules = plan.curriculum()
   var other = Curriculum { skills: reversed(rules.skills), exercises: reversed(rules.exercises) }

@@ -74,12 +74,26 @@ spec fn is_replay_of(found: Curriculum, edits: Edits, revision: Int) -> Bool {
   }
 }
 
-// Returns none if there's no such revision.
+// Returns none if there's no such revision. The result is sorted, so that a revision's order stays
+// the same once it's no longer the latest.
 pub fn State.curriculum_at(self, revision: Int) -> Curriculum? {
   claim (result is not none) == (0 <= revision <= @revision())
   claim if @matches_its_edits() and result is some(found) { is_replay_of(found, @edits, revision) }
+  claim if result is some(found) {
+    curriculum.is_by_id(found.skills) and curriculum.is_by_id(found.exercises)
+  }
 
   if not (0 <= revision <= @revision()) { return none }
+  Curriculum { skills, exercises } = take @unsorted_at(revision)
+  Curriculum {
+    skills: curriculum.sorted_by_id(skills),
+    exercises: curriculum.sorted_by_id(exercises),
+  }
+}
+
+fn State.unsorted_at(self, revision: Size) -> Curriculum {
+  claim if @matches_its_edits() { is_replay_of(result, @edits, revision) }
+
   if revision == @revision() {
     return Curriculum { skills: @skills.all().to_map(), exercises: @exercises.all().to_map() }
   }
@@ -94,6 +108,32 @@ pub fn State.curriculum_at(self, revision: Int) -> Curriculum? {
   replayed
 }
 
+// Whether it has all of the edits that `earlier` had.
+pub spec fn State.follows(self, earlier: State) -> Bool {
+  @revision() >= earlier.revision()
+    and every n in 1..=earlier.revision() { identical(@edits.row(n), earlier.edits.row(n)) }
+}
+
+// A revision reads back exactly as it did, whatever has been edited since.
+pub proof fn revisions_are_fixed(earlier: State, later: State, revision: Int) {
+  require earlier.matches_its_edits(), later.matches_its_edits(), later.follows(earlier)
+  claim if earlier.curriculum_at(revision) returns some(first) {
+    if later.curriculum_at(revision) returns second { identical(second, some(first)) }
+  }
+
+  if earlier.curriculum_at(revision) is some(a) and later.curriculum_at(revision) is some(b) {
+    prove every id: Id {
+      identical(a.skills.get(id), b.skills.get(id))
+        and identical(a.exercises.get(id), b.exercises.get(id))
+    } by {
+      later_edits_are_ignored(earlier.edits, later.edits, revision, id)
+    }
+
+    curriculum.only_one_is_by_id(a.skills, b.skills)
+    curriculum.only_one_is_by_id(a.exercises, b.exercises)
+  }
+}
+
 // Whether the latest revision is already as this edit would leave it.
 fn State.reflects(self, change: Edit) -> Bool {
   match change {
@@ -105,7 +145,7 @@ fn State.reflects(self, change: Edit) -> Bool {
 
 // Makes a new revision, unless the edit changes nothing.
 pub fn State.revise(edit self, change: Edit) {
-  claim if old @matches_its_edits() { @matches_its_edits() }
+  claim if old @matches_its_edits() { @matches_its_edits() and @follows(old self) }
 
   if @reflects(change) { return }
   spec earlier = @edits
@@ -198,6 +238,7 @@ pub State is saved_state.Stored {
     // Only the tests that break a rule on purpose skip the proof.
     if not tx.skips_proof {
       proved require if before.matches_its_edits() { after.matches_its_edits() }
+      proved require if before.matches_its_edits() { after.follows(before) }
     }
   }
 }
