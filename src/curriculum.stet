@@ -1,4 +1,6 @@
 // The teachers' rules: the skills, what it takes to master each, and the exercises that use them.
+part proofs/curriculum
+
 import json { Json }
 
 const id_bytes = ascii_set("abcdefghijklmnopqrstuvwxyz0123456789-_")
@@ -104,13 +106,17 @@ pub fn unlocked_skills(skills: Map<Id, Skill>, mastered: Set<Id>) -> Set<Id> {
     }
   }
 
+  claim avoids_cycles(result, skills)
+
   var unlocked = Set<Id>()
   loop {
     invariant is_earned(unlocked, skills, mastered)
+    invariant avoids_cycles(unlocked, skills)
 
     var has_grown = false
     for id, skill in skills {
       invariant is_earned(unlocked, skills, mastered)
+      invariant avoids_cycles(unlocked, skills)
       invariant has_grown or every seen, other in skills {
         _rest.has(seen)
           or unlocked.has(seen)
@@ -119,6 +125,12 @@ pub fn unlocked_skills(skills: Map<Id, Skill>, mastered: Set<Id>) -> Set<Id> {
 
       if unlocked.has(id) { continue }
       if skill.prerequisites.all(needed => unlocked.has(needed) and mastered.has(needed)) {
+        prove every path: [Id] {
+          if is_cycle(path, skills) { path[0] != id }
+        } by {
+          if path[0] == id { paths_are_mastered(path[1..], unlocked, skills, mastered) }
+        }
+
         unlocked.add(id)
         has_grown = true
       }
@@ -132,6 +144,16 @@ pub fn unlocked_skills(skills: Map<Id, Skill>, mastered: Set<Id>) -> Set<Id> {
 pub spec fn is_prerequisite_path(path: [Id], skills: Map<Id, Skill>) -> Bool {
   every i in 1..path.size {
     skills.get(path[i - 1]) is some(skill) and skill.prerequisites.has(path[i])
+  }
+}
+
+pub spec fn is_cycle(path: [Id], skills: Map<Id, Skill>) -> Bool {
+  path.size > 1 and path[0] == path[path.size - 1] and is_prerequisite_path(path, skills)
+}
+
+spec fn avoids_cycles(ids: Set<Id>, skills: Map<Id, Skill>) -> Bool {
+  every path: [Id] {
+    if is_cycle(path, skills) { not ids.has(path[0]) }
   }
 }
 
@@ -151,7 +173,24 @@ pub proof fn paths_are_mastered(
   }
 }
 
-// This is false if a prerequisite doesn't exist, or if a skill depends on itself.
+pub spec fn has_every_prerequisite(skills: Map<Id, Skill>) -> Bool {
+  every _, skill in skills {
+    every needed in skill.prerequisites { skills.has(needed) }
+  }
+}
+
 pub fn can_all_be_learned(skills: Map<Id, Skill>) -> Bool {
-  unlocked_skills(skills, Set.of(skills.keys())).size == skills.size
+  claim result
+    == (has_every_prerequisite(skills) and every path: [Id] { not is_cycle(path, skills) })
+
+  unlocked = unlocked_skills(skills, Set.of(skills.keys()))
+  prove every id, _ in skills {
+    if has_every_prerequisite(skills) and not unlocked.has(id) {
+      any path: [Id] { is_cycle(path, skills) }
+    }
+  } by {
+    locked_skills_form_a_cycle([id], unlocked, skills)
+  }
+
+  skills.all((id, _) => unlocked.has(id))
 }
