@@ -32,7 +32,7 @@ fn show(_: SignedIn<Text>, request: Request, wanted: Wanted) -> CurriculumReply 
 
 data RevisionReply is Json { revision: Int }
 
-// `State.rules` refuses an edit that would leave a cycle, or a reference to a missing skill.
+// `State.revise` refuses an edit that would leave a cycle, or a reference to a missing skill.
 fn revise(edit state: State, tx: Tx, change: Edit) -> Response {
   access.check_teacher(tx)
   state.revise(change)

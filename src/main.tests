@@ -147,12 +147,30 @@ test "a skill can be deleted once nothing refers to it" with scenarios {
     expect admin.put("/skills/a", `{"title":"A skill"}`).status() == 200
     expect admin.put("/skills/b", skill_needing("a")).status() == 200
     expect put_exercise(admin, "x", `{"b":40}`) == 200
-    expect admin.delete("/skills/a").status() == 409
-    expect admin.delete("/skills/b").status() == 409
+    (needed, used) = (admin.delete("/skills/a"), admin.delete("/skills/b"))
+    expect needed.status() == 409 and needed.text_at("message").starts_with("Every prerequisite")
+    expect used.status() == 409 and used.text_at("message").contains("that an exercise uses")
+    expect needed.text_at("error") == "conflict" and used.text_at("error") == "conflict"
 
     expect put_exercise(admin, "x", `{"a":40}`) == 200
     expect admin.delete("/skills/b").status() == 200
     expect admin.delete("/skills/b").status() == 404
+  })
+}
+
+test "a skill can't be deleted at the same time as an exercise starts to use it" with scenarios {
+  with_server(() => {
+    admin = log_in("admin")
+    expect admin.put("/skills/a", `{"title":"A skill"}`).status() == 200
+    statuses = simulate(only: [], () => tasks.map_index(2, i => {
+      if i == 0 { admin.delete("/skills/a").status() } else { put_exercise(admin, "x", `{"a":40}`) }
+    }))
+
+    expect statuses.sorted() == [200, 409]
+    shown = admin.get("/curriculum")
+    expect shown.int_at("revision") == 2
+    expect (shown.json_at("skills") == `{}`) == (statuses[0] == 200)
+    expect (shown.json_at("exercises") == `{}`) == (statuses[0] == 200)
   })
 }
 

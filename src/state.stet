@@ -2,6 +2,7 @@
 // synced to a log on disk before its response is sent.
 part proofs/state
 
+import error
 import server/saved_state { Tx }
 import server/store
 import ./access
@@ -16,6 +17,10 @@ data ExerciseIndexes { skill: store.Index<Id> }
 
 ExerciseIndexes is store.Indexes<Id, Exercise> {
   fn add_keys(edit self, _id: Id, exercise: Exercise) {
+    claim every id: Id {
+      @skill.has(id) == ((old @skill).has(id) or exercise.skills.has(id))
+    }
+
     for skill, _ in exercise.skills { @skill.add(skill) }
   }
 }
@@ -65,7 +70,7 @@ pub spec fn State.matches_its_edits(self) -> Bool {
   }
 }
 
-pub proof fn new_state_is_valid() { claim State {}.matches_its_edits() }
+pub proof fn new_state_is_valid() { claim State {}.matches_its_edits() and State {}.is_sound() }
 
 spec fn is_replay_of(found: Curriculum, edits: Edits, revision: Int) -> Bool {
   every id: Id {
@@ -143,11 +148,85 @@ fn State.reflects(self, change: Edit) -> Bool {
   }
 }
 
-// Makes a new revision, unless the edit changes nothing.
+type Skills = store.Table<Id, Skill>
+
+// Whether every prerequisite exists, and no skill depends on itself, however far down.
+spec fn is_learnable(skills: Skills) -> Bool {
+  (every id: Id {
+    if skills.row(id) is some(skill) {
+      every needed in skill.prerequisites { skills.row(needed) is not none }
+    }
+  }) and every path: [Id] { not is_cycle_in(path, skills) }
+}
+
+spec fn is_cycle_in(path: [Id], skills: Skills) -> Bool {
+  path.size > 1 and path[0] == path[path.size - 1] and every i in 1..path.size {
+    skills.row(path[i - 1]) is some(skill) and skill.prerequisites.has(path[i])
+  }
+}
+
+fn can_all_be_learned(skills: Skills) -> Bool {
+  claim result == is_learnable(skills)
+
+  by_id = skills.all().to_map()
+  prove every id: Id { identical(by_id.get(id), skills.row(id)) }
+  prove every path: [Id] {
+    is_cycle_in(path, skills) == curriculum.is_cycle(path, by_id)
+  }
+
+  curriculum.can_all_be_learned(by_id)
+}
+
+spec fn State.has_every_used_skill(self) -> Bool {
+  every id: Id {
+    if @exercises.row(id) is some(exercise) {
+      every used, _ in exercise.skills { @skills.row(used) is not none }
+    }
+  }
+}
+
+// Whether the latest curriculum has no cycle, and refers to no skill that's missing.
+pub spec fn State.is_sound(self) -> Bool { is_learnable(@skills) and @has_every_used_skill() }
+
+// Makes a new revision, unless the edit changes nothing. A failure leaves the edit in place, so let
+// it end the change, which then saves nothing.
 pub fn State.revise(edit self, change: Edit) {
   claim if old @matches_its_edits() { @matches_its_edits() and @follows(old self) }
+  claim if old @reflects(change) {
+    identical(self, old self)
+  } else {
+    @revision() == old @revision() + 1 and identical(@edits.row(@revision()), some(change))
+  }
+
+  // An edit is refused just if it would leave a cycle or a missing skill.
+  claim if old @is_sound() { succeeds == @is_sound() }
 
   if @reflects(change) { return }
+  @record(change)
+  prove @reflects(change)
+  if change is not :put_exercise(_, _) and not can_all_be_learned(@skills) {
+    fail error.conflict("Every prerequisite has to exist, and no skill may depend on itself.")
+  }
+
+  if @lacks_a_used_skill_after(change) {
+    fail error.conflict("Every skill that an exercise uses has to exist.")
+  }
+}
+
+// This only reads the rows that the edit could affect.
+fn State.lacks_a_used_skill_after(self, change: Edit) -> Bool {
+  claim if result and @reflects(change) { not @has_every_used_skill() }
+
+  match change {
+    :put_skill(_, _) => false
+    :delete_skill(id) => @exercises.count_by(it => it.skill, id) > 0
+    :put_exercise(_, exercise) => exercise.skills.any((id, _) => not @skills.has(id))
+  }
+}
+
+fn State.record(edit self, change: Edit) {
+  claim if old @matches_its_edits() { @matches_its_edits() and @follows(old self) }
+
   spec earlier = @edits
   @edits.insert(@revision() + 1, change)
   prove every id: Id {
@@ -188,13 +267,6 @@ pub State is saved_state.Stored {
     kept_revisions = tx.keeps_rule("a revision never changes", are_revisions_fixed)
     proved require kept_revisions
 
-    are_skills_unchanged = skills.all_changes(before.skills, (_, _, _) => false)
-    tx.guard_rule(
-      "every prerequisite exists, and no skill depends on itself",
-      are_skills_unchanged or curriculum.can_all_be_learned(skills.all().to_map()),
-      message: "Every prerequisite has to exist, and no skill may depend on itself.",
-    )
-
     uses_known_skills = exercises.all_new_values(
       before.exercises,
       exercise => exercise.skills,
@@ -205,11 +277,12 @@ pub State is saved_state.Stored {
       skills.has(id) or exercises.count_by(it => it.skill, id) == 0
     })
 
-    tx.guard_rule(
+    kept_used_skills = tx.keeps_rule(
       "every skill that an exercise uses exists",
       uses_known_skills and keeps_used_skills,
-      message: "Every skill that an exercise uses has to exist.",
     )
+
+    proved require kept_used_skills
 
     tx.guard_rule(
       "the curriculum is within its limits",
@@ -239,6 +312,7 @@ pub State is saved_state.Stored {
     if not tx.skips_proof {
       proved require if before.matches_its_edits() { after.matches_its_edits() }
       proved require if before.matches_its_edits() { after.follows(before) }
+      proved require if before.is_sound() { after.is_sound() }
     }
   }
 }

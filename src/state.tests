@@ -49,6 +49,14 @@ test "a revision never changes" {
   expect not is_allowed(:teacher, state => state.edits.put(1, :delete_skill("loops")))
 }
 
+test "every skill that an exercise uses exists" {
+  expect not is_allowed(:teacher, state => state.record(:delete_skill("loops")))
+  expect not is_allowed(
+    :teacher,
+    state => state.record(:put_exercise("walk", exercise_of("trees", 1))),
+  )
+}
+
 test "there are at most 1,000 skills and 5,000 exercises" {
   expect is_allowed(:teacher, state => add_skills(edit state, 999))
   expect not is_allowed(:teacher, state => add_skills(edit state, 1_000))
@@ -76,6 +84,7 @@ type Step = skill(Slot, Points) | delete(Slot) | exercise(Slot, Points)
 
 test "each revision reads back as it was when it was the latest" (steps: List<Step>) {
   var state = State {}, seen: List<(Int, Curriculum?)> = []
+  state.revise(:put_skill("loops", Skill { title: "Loops" }))
   for step in steps {
     state.revise(match step {
       :skill(slot, score) =>
