@@ -7,6 +7,7 @@ import server/verbs { Verbs }
 import ./assessment { Assessment, Score, Standing, Status }
 import ./credit
 import ./curriculum { Curriculum, Id }
+import ./evidence { Attempt }
 import ./explanation
 import ./recommendation { Kind }
 import ./state { database, State }
@@ -19,13 +20,21 @@ pub fn add_routes(edit router: http.Router<Text>) {
 // The date defaults to today's in UTC, and the revision to the latest.
 data AsOf is http.Query { date: Date?, revision: Int? }
 
+spec fn AsOf.has_revision_in(self, state: State) -> Bool {
+  0 <= (@revision else 0) <= state.revision()
+}
+
+spec fn AsOf.gives(self, date: Date, revision: Int, state: State, now: Moment) -> Bool {
+  date == (@date else time.date(now)) and revision == (@revision else state.revision())
+}
+
 data Replay { date: Date, revision: Int, curriculum: Curriculum, assessment: Assessment }
 
 fn replay(state: State, learner: Id, as_of: AsOf, now: Moment) -> Replay {
   date = as_of.date else time.date(now)
   revision = as_of.revision else state.revision()
   rules = error.found(state.curriculum_at(revision))
-  attempts = state.attempts.all().under(learner).values()
+  attempts = state.attempts_of(learner)
   Replay { date, revision, assessment: assessment.assess(rules, attempts, date), curriculum: rules }
 }
 
@@ -42,14 +51,94 @@ fn skill_reply(standing: Standing) -> SkillReply {
   }
 }
 
+fn skill_replies(standings: Map<Id, Standing>) -> Map<Id, SkillReply> {
+  claim every id: Id {
+    result.get(id)?.status == standings.get(id)?.status
+      and result.get(id)?.score == standings.get(id)?.score
+  }
+
+  Map.of(standings.keys().sorted(), id => (id, skill_reply(standings[id])))
+}
+
+// Whether the learner's saved attempts show the skill in two different exercises, by the date.
+spec fn has_two_passes(
+  state: State,
+  learner: Id,
+  skill: Id,
+  rules: Curriculum,
+  date: Date,
+) -> Bool {
+  any a: Attempt {
+    any b: Attempt {
+      a.exercise != b.exercise
+        and state.has_attempt(learner, a)
+        and state.has_attempt(learner, b)
+        and assessment.shows_skill(a, skill, rules, date)
+        and assessment.shows_skill(b, skill, rules, date)
+    }
+  }
+}
+
+fn skills_for(state: State, learner: Id, as_of: AsOf, now: Moment) -> SkillsReply {
+  claim succeeds == as_of.has_revision_in(state)
+  claim if succeeds { as_of.gives(result.date, result.revision, state, now) }
+
+  // Repeating one exercise never establishes mastery, and nor does anyone else's work.
+  claim if succeeds and state.curriculum_at(result.revision) is some(rules) {
+    every id, shown in result.skills {
+      shown.status is not :mastered or has_two_passes(state, learner, id, rules, result.date)
+    }
+  }
+
+  found = replay(state, learner, as_of, now)
+  SkillsReply {
+    date: found.date,
+    revision: found.revision,
+    skills: skill_replies(found.assessment.standings),
+  }
+}
+
+// Once /skills has answered for a date and revision, asking for those again gives the same reply.
+// Anything may have changed in between, except the learner's attempts up to that date.
+pub proof fn replies_agree(
+  earlier: State,
+  later: State,
+  learner: Id,
+  as_of: AsOf,
+  times: (Moment, Moment),
+) {
+  require earlier.matches_its_edits(), later.matches_its_edits(), later.follows(earlier)
+  claim if skills_for(earlier, learner, as_of, times.0) returns first {
+    if have_same_attempts(earlier, later, learner, first.date) {
+      if skills_for(
+        later,
+        learner,
+        AsOf { date: first.date, revision: first.revision },
+        times.1,
+      ) returns second {
+        identical(first, second)
+      }
+    }
+  }
+
+  (date, revision) = (as_of.date else time.date(times.0), as_of.revision else earlier.revision())
+  state.revisions_are_fixed(earlier, later, revision)
+  if earlier.curriculum_at(revision) is some(rules)
+      and have_same_attempts(earlier, later, learner, date) {
+    assessment.replays_agree(rules, earlier.attempts_of(learner), later.attempts_of(learner), date)
+  }
+}
+
+spec fn have_same_attempts(a: State, b: State, learner: Id, date: Date) -> Bool {
+  every attempt: Attempt {
+    evidence.age_of(attempt, date) < 0
+      or a.has_attempt(learner, attempt) == b.has_attempt(learner, attempt)
+  }
+}
+
 fn show_skills(_: SignedIn<Text>, request: Request, learner: Id, as_of: AsOf) -> SkillsReply {
   now = Clock.now()
-  database.read(request, state => {
-    found = replay(state, learner, as_of, now)
-    standings = found.assessment.standings
-    skills = Map.of(standings.keys().sorted(), id => (id, skill_reply(standings[id])))
-    SkillsReply { date: found.date, revision: found.revision, skills }
-  })
+  database.read(request, state => skills_for(state, learner, as_of, now))
 }
 
 data NextReply {
@@ -63,18 +152,34 @@ data NextReply {
 
 NextReply is Json { writes_null = true }
 
+fn next_for(state: State, learner: Id, as_of: AsOf, now: Moment) -> NextReply {
+  claim succeeds == as_of.has_revision_in(state)
+  claim if succeeds { as_of.gives(result.date, result.revision, state, now) }
+
+  // An exercise is only named if /skills, asked the same, shows all its prerequisites as mastered.
+  claim if succeeds and result.exercise is some(id) {
+    if skills_for(state, learner, as_of, now) returns shown {
+      state.curriculum_at(result.revision) is some(rules) and every path: [Id] {
+        if recommendation.leads_down_from(id, path, rules) {
+          every i in 1..path.size { shown.skills.get(path[i])?.status is some(:mastered) }
+        }
+      }
+    }
+  }
+
+  found = replay(state, learner, as_of, now)
+  choice = recommendation.recommend(found.curriculum, found.assessment)
+  NextReply {
+    date: found.date,
+    revision: found.revision,
+    kind: choice.kind(),
+    exercise: choice.exercise(),
+    skills: choice.skills(),
+    explanation: explanation.explain(choice, found.curriculum, found.assessment),
+  }
+}
+
 fn show_next(_: SignedIn<Text>, request: Request, learner: Id, as_of: AsOf) -> NextReply {
   now = Clock.now()
-  database.read(request, state => {
-    found = replay(state, learner, as_of, now)
-    choice = recommendation.recommend(found.curriculum, found.assessment)
-    NextReply {
-      date: found.date,
-      revision: found.revision,
-      kind: choice.kind(),
-      exercise: choice.exercise(),
-      skills: choice.skills(),
-      explanation: explanation.explain(choice, found.curriculum, found.assessment),
-    }
-  })
+  database.read(request, state => next_for(state, learner, as_of, now))
 }

@@ -246,6 +246,19 @@ fn State.record(edit self, change: Edit) {
   }
 }
 
+pub spec fn State.has_attempt(self, learner: Id, attempt: Attempt) -> Bool {
+  any key: (Id, Text) { key.0 == learner and @attempts.row(key) == attempt }
+}
+
+pub fn State.attempts_of(self, learner: Id) -> List<Attempt> {
+  claim every attempt in result { @has_attempt(learner, attempt) }
+  claim every attempt: Attempt {
+    if @has_attempt(learner, attempt) { result.has(attempt) }
+  }
+
+  @attempts.all().under(learner).values()
+}
+
 pub const database = saved_state.Database<State>.new()
 
 pub State is saved_state.Stored {
