@@ -7,7 +7,7 @@ import server/verbs { Verbs }
 import ./access { Teacher }
 import ./curriculum { Id }
 import ./evidence { Attempt, Hints }
-import ./state { database }
+import ./state { database, State }
 
 pub fn add_routes(edit router: http.Router<Text>) {
   router.write("POST /learners/:learner/attempts", create)
@@ -20,6 +20,9 @@ data NewAttempt is Json { exercise: Id, date: Date, passed: Bool, hints: Hints =
 data AttemptReply is Json { id: Text, exercise: Id, date: Date, passed: Bool, hints: Hints }
 
 fn reply_for(id: Str, attempt: Attempt) -> AttemptReply {
+  claim (result.exercise, result.date) == (attempt.exercise, attempt.date)
+  claim (result.passed, result.hints) == (attempt.passed, attempt.hints) and result.id == id
+
   Attempt { exercise, date, passed, hints } = attempt
   AttemptReply { id, exercise, date, passed, hints }
 }
@@ -27,23 +30,30 @@ fn reply_for(id: Str, attempt: Attempt) -> AttemptReply {
 // The classroom's time zone isn't known, and the earliest is 14 hours ahead of UTC.
 fn has_begun_somewhere(date: Date, now: Moment) -> Bool { date <= time.date(now + 14h) }
 
-fn create(caller: SignedIn<Text>, request: Request, learner: Id, new: NewAttempt) -> Response {
+fn save(edit state: State, learner: Id, id: Str, new: NewAttempt, now: Moment) -> AttemptReply {
+  claim succeeds == (has_begun_somewhere(new.date, now) and (old state).exercises.has(new.exercise))
+
+  // The attempt is saved for this learner as it was sent, and the reply shows what was saved.
+  claim if succeeds {
+    state.attempts.row((learner, id)) is some(saved)
+      and (saved.exercise, saved.date) == (new.exercise, new.date)
+      and (saved.passed, saved.hints) == (new.passed, new.hints)
+      and result == reply_for(id, saved)
+  }
+
+  claim state.attempts.differs_only_at(old state.attempts, (learner, id))
+
   NewAttempt { exercise, date, passed, hints } = new
+  error.check(has_begun_somewhere(date, now), "The date is in the future.", code: "future_date")
+  error.check(state.exercises.has(exercise), "There is no such exercise.", code: "unknown_exercise")
   attempt = Attempt { exercise, date, passed, hints }
+  state.attempts.insert((learner, id), attempt)
+  reply_for(id, attempt)
+}
+
+fn create(caller: SignedIn<Text>, request: Request, learner: Id, new: NewAttempt) -> Response {
   database.write(request, caller, (state, tx) => {
-    error.check(
-      has_begun_somewhere(date, tx.now),
-      "The date is in the future.",
-      code: "future_date",
-    )
-    error.check(
-      state.exercises.has(exercise),
-      "There is no such exercise.",
-      code: "unknown_exercise",
-    )
-    id = tx.new_id()
-    state.attempts.insert((learner, id), attempt)
-    http.json_of(201, reply_for(id, attempt))
+    http.json_of(201, save(edit state, learner, tx.new_id(), new, tx.now))
   })
 }
 
