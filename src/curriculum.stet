@@ -116,7 +116,6 @@ pub fn unlocked_skills(skills: Map<Id, Skill>, mastered: Set<Id>) -> Set<Id> {
     var has_grown = false
     for id, skill in skills {
       invariant is_earned(unlocked, skills, mastered)
-      invariant avoids_cycles(unlocked, skills)
       invariant has_grown or every seen, other in skills {
         _rest.has(seen)
           or unlocked.has(seen)
@@ -125,6 +124,7 @@ pub fn unlocked_skills(skills: Map<Id, Skill>, mastered: Set<Id>) -> Set<Id> {
 
       if unlocked.has(id) { continue }
       if skill.prerequisites.all(needed => unlocked.has(needed) and mastered.has(needed)) {
+        // A cycle through this skill would lead from unlocked skills back to it, but it's locked.
         prove every path: [Id] {
           if is_cycle(path, skills) { path[0] != id }
         } by {

@@ -140,10 +140,8 @@ fn diagnose(
   }
 
   prove any option in options { identical(option, best) }
-  prove any id in ids { best.exercise.skills.has(id) }
   prove any id in ids { not blame.is_suspect(id, best.exercise.skills, skills) }
   prove chosen.tested.size > 0
-  prove any id in chosen.untested { not blame.is_suspect(id, best.exercise.skills, skills) }
   prove chosen.is_separated_by(best.exercise.skills, skills)
   chosen
 }

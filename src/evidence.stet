@@ -121,7 +121,6 @@ pub fn CleanPasses.new(tried: [Trial]) -> CleanPasses {
     Outcome { age, passed, hints } = trial.outcome
     if not passed or hints > 0 { continue }
     for id, _ in trial.skills {
-      invariant every noted, latest in ages { has_clean_pass(tried, noted, latest) }
       invariant every done in tried[..at] { is_noted(done, ages) }
       invariant every used, _ in trial.skills {
         _rest.has(used) or (ages.get(used) is some(latest) and latest <= age)

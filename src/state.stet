@@ -227,18 +227,7 @@ fn State.lacks_a_used_skill_after(self, change: Edit) -> Bool {
 fn State.record(edit self, change: Edit) {
   claim if old @matches_its_edits() { @matches_its_edits() and @follows(old self) }
 
-  spec earlier = @edits
   @edits.insert(@revision() + 1, change)
-  prove every id: Id {
-    identical(skill_at(@edits, earlier.size(), id), skill_at(earlier, earlier.size(), id))
-      and identical(
-        exercise_at(@edits, earlier.size(), id),
-        exercise_at(earlier, earlier.size(), id),
-      )
-  } by {
-    later_edits_are_ignored(@edits, earlier, earlier.size(), id)
-  }
-
   match change {
     :put_skill(id, skill) => @skills.put(id, skill)
     :delete_skill(id) => @skills.remove(id)

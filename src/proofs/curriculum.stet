@@ -17,12 +17,9 @@ proof fn locked_skills_form_a_cycle(path: [Id], unlocked: Set<Id>, skills: Map<I
   needs = skills[path[path.size - 1]].prerequisites
   if needs.first_where(id => skills.has(id) and not unlocked.has(id)) is some(next) {
     longer = path + [next]
-    prove is_prerequisite_path(longer, skills)
     if path.find(next) is some(at) {
       prove is_cycle(longer[at..], skills)
     } else {
-      prove every id in path { id != next }
-      prove longer.all_distinct(id => id)
       prove every id in longer { skills.has(id) and not unlocked.has(id) }
       prove every id in longer { skills.keys().has(id) }
       pigeonhole(longer, id => id, skills.keys())
