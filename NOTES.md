@@ -30,7 +30,7 @@
   ids. One gets none if its likely gaps are all mastered, or if an exercise that separates them was
   failed on that day or since.
 - A diagnostic is never an exercise that was tried on the failure's day or since. The best has no other
-  unmastered skill, and tests nearest to half of the blame.
+  unmastered skill, and tests nearest to half of the blame, as it was before it faded.
 - An exercise that uses a skill that hasn't been started is never called a review.
 - A skill with no exercise tried is `not_started` even if it has blame. The one with the most is begun first.
 - Among exercises that serve the same need, the one with the fewest unmastered skills is chosen, then

@@ -138,3 +138,15 @@ test "an exercise that begins a skill is new, even if it's chosen to close a gap
   rules.exercises["swap"] = exercise_using("Swap", [("variables", 60), ("text", 10)])
   expect next_in(rules, [failed("assign")]) == "new swap variables"
 }
+
+test "the half is of the blame as it was given, however fast each skill fades" {
+  var rules = Curriculum {}
+  for id in ["a", "b", "c"] {
+    rules.skills[id] = curriculum.Skill { title: "A skill" }
+    rules.exercises[id] = exercise_using("One", [(id, 9)])
+  }
+
+  rules.skills["c"].half_life_days = 1
+  rules.exercises["all"] = exercise_using("All", [("a", 20), ("b", 20), ("c", 40)])
+  expect next_in(rules, [failed("all", -3)]) == "diagnostic c c"
+}
