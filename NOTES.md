@@ -23,6 +23,7 @@
 - An attempt may have any past date, but is refused until its date has begun somewhere in the world.
 - An exercise can't be deleted, only retired. Attempts at a retired one are still accepted, and count.
 - Under an earlier revision, attempts at exercises that it didn't have are ignored.
+- Every revision lists its skills and exercises in the order of their ids.
 - A PUT replaces the whole skill or exercise, and makes no revision if nothing changes.
 - A likely gap takes at least a tenth of a failure's blame, which hasn't all faded. It scores under 100,
   and has had no pass without hints on that day or since.

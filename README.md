@@ -74,19 +74,52 @@ Only exercises whose prerequisites are all mastered are considered.
 An exercise that was already tried that day comes after all others that help.
 
 ## What's proved and what's tested
-These are proved of the scoring and recommending code, for every curriculum and history:
-- A mastered skill has passes of two different exercises that use it, on or before the date.
-- No exercise is recommended unless every prerequisite of its skills is mastered, however far down. Nor is
-  a retired one.
-- The same attempts, date and curriculum give the same scores, whatever the attempts' order, and whatever
-  duplicates or later attempts there are.
+**Proved of the replies** of `/skills` and `/next`, for any saved data:
+- A skill is only shown as mastered if that learner has saved passes of two different exercises that use
+  it, on or before the date.
+- An exercise is only recommended if `/skills`, for the same learner, date and revision, shows every
+  prerequisite of its skills as mastered, however far down.
+- Asking `/skills` again for the same date and revision gives the same reply, so long as the learner's
+  attempts up to that date are the same. Their order, duplicates, later attempts, other learners and later
+  changes to the rules make no difference.
+- Both give the date and revision that were asked for, and refuse only a revision that doesn't exist.
+
+**Proved of the scoring and recommending code,** for every curriculum and history:
 - A failure's shares of blame add up to the exercise's points, go only to its skills and their direct
-  prerequisites, and are never more after fading.
+  prerequisites, and are never more after fading. A skill only has blame if the learner failed an exercise
+  that uses it or directly builds on it. Adding up a skill's shares is only tested.
+- A diagnostic names just the likely gaps of one failed exercise. It uses those that it's said to test, at
+  least one, and none of the rest, and at least one of the rest couldn't be blamed for failing it. Which
+  shares of blame are large enough to count is only tested.
+- Any other recommended exercise uses the skill that it names, which isn't mastered. It's never called a
+  review if it uses a skill that hasn't been started. No retired exercise is recommended.
+- The answer is never `nothing` while an exercise that's unlocked, untried and not retired uses a skill
+  that isn't mastered. That one is repeated when it would help is only tested.
 
-These are checked on every write: only teachers change the curriculum, it has no cycles or missing skills,
-and revisions and attempts are never rewritten.
+**Proved of the saved data,** for every route:
+- Only a teacher or an admin changes the curriculum or removes an attempt. No revision or attempt is
+  rewritten. These are checked on every write too.
+- The curriculum never has a cycle, or refers to a missing skill. Each edit is checked for those, and the
+  check is proved to refuse exactly the edits that would cause one.
+- The latest curriculum is what its edits replay to, and a revision always reads back as it first did.
 
-The rest is only tested: the scores' values (against a slow model), which exercise is chosen and that one
-is, the explanations, loading the right attempts and revision, who may call each route, and that
-acknowledged attempts survive crashes. test/largest.stet runs the largest sizes, at which a
-recommendation takes under a second.
+It's also proved that `POST /learners/:learner/attempts` saves an attempt as it was sent, and that its own
+checks refuse only an unknown exercise or a future date.
+
+**Where the proofs stop.** They take the store's word for its tables, and cover the calls that return, so
+they don't rule out a panic or a request that runs out of time. Those about replies and saving an attempt
+are of the function that each route calls, so reading the request and writing the JSON are only tested.
+The proofs about the curriculum and about asking again start from an empty server. Nothing checks for data
+that was changed by other means.
+
+**Checked on every write, and not proved:** the limits on the numbers of skills, exercises and attempts.
+
+**Only tested:**
+- The scores' values, the statuses other than `mastered`, and which exercise is chosen and its kind, against
+  slow models on generated schools.
+- The server's replies against those models, for several learners, dates and revisions, between edits,
+  removals and crashes.
+- The explanations' words, and that a diagnostic's result does narrow the gaps down.
+- Signing in, who may call each route, and requests that race.
+- That an acknowledged attempt survives crashes and disk faults, with all of its fields.
+- The largest sizes, in test/largest.stet, at which a recommendation takes under a second.
