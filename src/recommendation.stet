@@ -16,6 +16,10 @@ pub type Kind = new | review | diagnostic | nothing
 pub Kind is Json
 
 pub fn Recommendation.kind(self) -> Kind {
+  claim (result is :nothing) == (@exercise() is none)
+  claim (result is :diagnostic) == (self is :diagnostic(_))
+  claim (result is :review) == (self is :practice(chosen) and not chosen.is_new)
+
   match self {
     :diagnostic(_) => :diagnostic
     :practice(chosen) => if chosen.is_new { :new } else { :review }
