@@ -150,3 +150,20 @@ test "the half is of the blame as it was given, however fast each skill fades" {
   rules.exercises["all"] = exercise_using("All", [("a", 20), ("b", 20), ("c", 40)])
   expect next_in(rules, [failed("all", -3)]) == "diagnostic c c"
 }
+
+test "a failed exercise is repeated to lift its blame, even if hints have used up its credit" {
+  stumbled = variables() + loops() + [failed("table", hints: 4)]
+  expect next(stumbled) == "review table loops"
+  expect next(stumbled + [passed("table")]) == "new bubble sorting"
+}
+
+test "an exercise with all of its credit is repeated, if that would clear a skill of blame" {
+  var strict = school()
+  strict.skills["loops"].mastery_score = 100
+  strict.exercises["table"].skills["loops"] = 20
+
+  // Loops take 2 points of the blame, which is too few for a diagnostic.
+  slipped = variables(-1) + loops(-1) + [passed("table", -1), failed("merge")]
+  expect next_in(strict, slipped) == "review count loops"
+  expect next_in(strict, slipped + [passed("count")]) == "review bubble sorting"
+}
