@@ -3,6 +3,7 @@ import decimal
 import json { Json }
 import time { Date }
 import ./assessment { Status }
+import ./blame
 import ./credit
 import ./curriculum { Curriculum, Exercise, Id, Skill }
 import ./evidence { Attempt }
@@ -169,6 +170,41 @@ test "a learner who keeps passing is never given the same exercise twice in a da
     expect not given.has(exercise)
     given.add(exercise)
     attempts.push(passed(exercise, 4))
+  }
+}
+
+// Passes what's recommended, without hints, until the answer is `nothing`.
+fn after_passing_all(rules: Curriculum, take attempts: List<Attempt>, date: Date) -> List<Attempt> {
+  for _ in 0..=rules.exercises.size {
+    choice = recommendation.recommend(rules, assessment.assess(rules, attempts, date))
+    exercise = choice.exercise() else return attempts
+    attempts.push(Attempt { exercise, date, passed: true, hints: 0 })
+  }
+
+  panic("the learner never finishes")
+}
+
+// This tries each pass, and doesn't ask how exercises are chosen.
+test "when the answer is nothing, no pass that day would help an unmastered skill" (seed: u64) {
+  Case { rules, attempts, today } = draw_case(seed)
+  so_far = after_passing_all(rules, attempts, today)
+  before = assessment.assess(rules, so_far, today)
+  unlocked = curriculum.unlocked_skills(rules.skills, before.mastered())
+  for exercise, details in rules.exercises {
+    if details.is_retired or not details.skills.all((id, _) => unlocked.has(id)) { continue }
+    one_more = Attempt { exercise, date: today, passed: true, hints: 0 }
+    after = assessment.assess(rules, so_far + [one_more], today)
+    for id in unlocked.difference(before.mastered()) {
+      (was, now) = (before.standings[id], after.standings[id])
+      expect credit.total(now.credits) == credit.total(was.credits)
+
+      // When a failure's blame is spread again, rounding can move a point of it to another skill.
+      rounding = after.failures.count(failure => {
+        blame.could_blame(id, rules.exercises[failure.exercise].skills, rules.skills)
+      })
+
+      expect was.blame - now.blame <= rounding
+    }
   }
 }
 
