@@ -69,9 +69,10 @@ Only exercises whose prerequisites are all mastered are considered.
    can't be blamed on them all.
 2. Otherwise it's a `review` of the skill with the most blame, or of one that has faded.
 3. Otherwise it's `new` material, for a skill that was begun before one that wasn't.
-4. Otherwise it's a `review` that repeats an exercise for more credit, or `nothing`.
+4. Otherwise it's a `review` that repeats an exercise for more credit.
+5. Otherwise it's a `review` whose pass would only lift blame, or `nothing`.
 
-An exercise that was already tried that day comes after all others that help.
+An exercise that was already tried that day comes after all others that add credit.
 
 ## What's proved and what's tested
 **Proved of the replies** of `/skills` and `/next`, for any saved data:

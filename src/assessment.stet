@@ -1,7 +1,7 @@
 // Where a learner stands in each skill on a date.
 import json { Json }
 import time { Date }
-import ./blame { Share }
+import ./blame { Remedies, Share }
 import ./credit { Credits }
 import ./curriculum { Curriculum, Id, Skill }
 import ./evidence { Attempt, CleanPasses, Trial }
@@ -57,7 +57,12 @@ fn standing_for(skill: Skill, credits: Credits, blame: Int) -> Standing {
 // A failure can have over 200 shares, which is too many to keep for thousands of failures.
 pub data Failure { exercise: Id, age: Size, large_shares: List<Share> }
 
-pub data Assessment { trials: List<Trial>, failures: List<Failure>, standings: Map<Id, Standing> }
+pub data Assessment {
+  trials: List<Trial>,
+  failures: List<Failure>,
+  remedies: Remedies,
+  standings: Map<Id, Standing>,
+}
 
 pub fn Assessment.has_mastered(self, skill: Id) -> Bool {
   @standings.get(skill)?.status is some(:mastered)
@@ -137,22 +142,22 @@ fn weigh(skills: Map<Id, Skill>, trials: [Trial]) -> Assessment {
   }
 
   by_skill = credit.credits_by_skill(skills, trials)
-  (failures, blames) = spread_failures(trials, skills, by_skill)
+  (failures, blames, remedies) = spread_failures(trials, skills, by_skill)
 
   var standings = Map<Id, Standing>()
   for id, credits in by_skill {
     standings[id] = standing_for(skills[id], credits, blames.get(id) else 0)
   }
 
-  Assessment { trials, failures, standings }
+  Assessment { trials, failures, remedies, standings }
 }
 
-// Returns the failures, and the blame on each skill that any of them involves.
+// Returns the failures, the blame on each skill that any of them involves, and what would lift it.
 fn spread_failures(
   trials: [Trial],
   skills: Map<Id, Skill>,
   by_skill: Map<Id, Credits>,
-) -> (List<Failure>, Map<Id, Int>) {
+) -> (List<Failure>, Map<Id, Int>, Remedies) {
   claim every failure in result.0 { is_from(failure, trials, skills) }
   claim every id, _ in result.1 {
     any trial in trials { is_blamed_by(trial, id, skills) }
@@ -160,11 +165,12 @@ fn spread_failures(
 
   clean_passes = CleanPasses(trials)
   credit_totals = Map.of(by_skill.keys(), id => (id, credit.total(by_skill[id])))
-  var failures = List<Failure>(), blames = Map<Id, Int>()
+  var failures = List<Failure>(), blames = Map<Id, Int>(), remedies = Remedies {}
   for trial in trials {
     if trial.outcome.passed { continue }
     shares = blame.spread(trial, skills, credit_totals, clean_passes)
     for share in shares { blames.get_or_insert(share.skill, 0) += share.remaining }
+    remedies.add(trial, shares)
     failures.push(Failure {
       exercise: trial.exercise,
       age: trial.outcome.age,
@@ -172,7 +178,7 @@ fn spread_failures(
     })
   }
 
-  (failures, blames)
+  (failures, blames, remedies)
 }
 
 // Replaying the same attempts gives the same assessment, in any order and with any duplicates.

@@ -2,7 +2,7 @@
 import decimal
 import ./credit { Amount }
 import ./curriculum { Id, Skill, SkillPoints }
-import ./evidence { CleanPasses, Trial }
+import ./evidence { CleanPasses, Hints, Trial }
 
 // Even a skill with full credit can be the one that slipped.
 const least_doubt = 10
@@ -46,9 +46,11 @@ pub data Share { skill: Id, given: Amount, remaining: Amount }
 // A pass without hints clears a skill of earlier failures at exercises that are mainly about
 // something else. Otherwise their blame could lock those exercises, and so never be lifted.
 fn is_cleared(id: Id, failure: Trial, clean_passes: CleanPasses) -> Bool {
-  is_main_skill =
-    failure.skills.get(id) is some(points) and failure.skills.all((_, other) => other <= points)
-  clean_passes.has_since(id, failure.outcome.age) and not is_main_skill
+  clean_passes.has_since(id, failure.outcome.age) and not is_main_skill(id, failure)
+}
+
+fn is_main_skill(id: Id, failure: Trial) -> Bool {
+  failure.skills.get(id) is some(points) and failure.skills.all((_, other) => other <= points)
 }
 
 // A failure costs as many points as a pass would earn. It's spread by all that's known now, so
@@ -84,4 +86,22 @@ pub fn spread(
 pub fn large(shares: [Share]) -> List<Share> {
   whole = shares.sum(share => Int(share.given))
   shares.filter(share => share.given * 10 >= whole)
+}
+
+// Which passes would take blame off a skill that they use.
+pub data Remedies {
+  by_repeating: Set<(Id, Id)> = Set(),  // a failed exercise, and a skill of its own that it blames
+  by_clean_pass: Set<Id> = Set(),       // the skills that any pass without hints would relieve
+}
+
+pub fn Remedies.add(edit self, failure: Trial, shares: [Share]) {
+  for share in shares {
+    if share.remaining == 0 { continue }
+    if failure.skills.has(share.skill) { @by_repeating.add((failure.exercise, share.skill)) }
+    if not is_main_skill(share.skill, failure) { @by_clean_pass.add(share.skill) }
+  }
+}
+
+pub fn Remedies.has(self, exercise: Id, skill: Id, hints: Hints) -> Bool {
+  @by_repeating.has((exercise, skill)) or (hints == 0 and @by_clean_pass.has(skill))
 }

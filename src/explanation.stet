@@ -52,10 +52,11 @@ fn explain_practice(chosen: Practice, rules: Curriculum, learner: Assessment) ->
   }
 
   exercises = credit.exercise_count(standing.credits).with_noun("exercise", "exercises")
+  effect = if chosen.gain > 0 { "add {points(chosen.gain)}" } else { "win points back" }
   [
     reason,
     "It scores {standing.score} from {exercises}, and mastery takes {skill.mastery_score} from {skill.mastery_exercises}.",
-    "Passing \"{rules.exercises[chosen.exercise].title}\" can add {points(chosen.gain)}.",
+    "Passing \"{rules.exercises[chosen.exercise].title}\" can {effect}.",
   ].join(" ")
 }
 

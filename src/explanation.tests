@@ -23,6 +23,13 @@ test "practice is explained by what the skill lacks, and what the exercise adds"
   expect explained([failed("assign")]).starts_with("Variables has lost 60 points to failed")
 }
 
+test "a repeat that only lifts blame doesn't promise credit" {
+  expect explained([passed("assign"), failed("swap", hints: 4)])
+    == "Variables has lost 60 points to failed exercises."
+      + " It scores 0 from 1 exercise, and mastery takes 70 from 2."
+      + ` Passing "Swap" can win points back.`
+}
+
 test "a diagnostic is explained by the gaps that it separates" {
   expect explained([passed("assign"), passed("swap"), failed("merge")])
     == `Failing "Merge sort" could come from a gap in Loops or Sorting.`

@@ -65,9 +65,13 @@ pub fn Model.has_clean_pass_since(self, name: Id, failure: Result) -> Bool {
   })
 }
 
+pub fn Model.is_main_skill(self, name: Id, failure: Result) -> Bool {
+  failure.exercise.skills.get(name) == failure.exercise.skills.values().max()
+}
+
 fn Model.suspicion(self, name: Id, failure: Result) -> Int {
   used = failure.exercise.skills
-  if @has_clean_pass_since(name, failure) and used.get(name) != used.values().max() { return 0 }
+  if @has_clean_pass_since(name, failure) and not @is_main_skill(name, failure) { return 0 }
   var weight = 2 * (used.get(name) else 0)
   for user, points in used {
     if @rules.skills[user].prerequisites.has(name) { weight = max(weight, points) }

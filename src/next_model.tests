@@ -92,6 +92,16 @@ fn Learner.gain(self, id: Id, name: Id) -> Int {
   (if last.age == 0 { earned } else { points }) - held
 }
 
+// Whether a pass today would take some failure's blame off the skill.
+fn Learner.would_lift_blame(self, id: Id, name: Id) -> Bool {
+  has_hints_today = @last_try(id) is some(last) and last.age == 0 and last.hints > 0
+  @model.results.filter(one => not one.passed).any(failure => {
+    half_life = @model.rules.skills[name].half_life_days
+    (failure.id == id or not (has_hints_today or @model.is_main_skill(name, failure)))
+      and model.fade(@model.shares(failure)[name], failure.age, half_life) > 0
+  })
+}
+
 fn Learner.practice(self) -> Choice? {
   var ranked = List<((Bool, Int, Int, Int, Bool, Int, Id, Id), Choice)>()
   for (id, exercise) in @considered() {
@@ -106,7 +116,7 @@ fn Learner.practice(self) -> Choice? {
       }
 
       gain = @gain(id, skill)
-      if gain == 0 { continue }
+      if gain == 0 and not @would_lift_blame(id, skill) { continue }
       is_review = need is :close_gap | :refresh | :repeat
         and used.all(other => @standings[other].status is not :not_started)
       kind: Kind = if is_review { :review } else { :new }
@@ -117,7 +127,7 @@ fn Learner.practice(self) -> Choice? {
     }
   }
 
-  ranked.min_by(pair => pair.0)?.1
+  ranked.min_by(((rank, choice)) => (choice.reason is :need(_, 0), rank))?.1
 }
 
 pub fn choose(model: Model) -> Choice {

@@ -3,7 +3,7 @@ import ./assessment { Assessment, Status }
 import ./candidates { Candidate }
 import ./credit
 import ./curriculum { Id, Points, Skill, SkillPoints }
-import ./evidence { Outcome }
+import ./evidence { Hints, Outcome }
 
 // The most urgent comes first.
 pub type Purpose = close_gap | refresh | carry_on | begin | repeat
@@ -17,22 +17,29 @@ table purpose_for(status: Status, was_tried: Bool) -> Purpose? {
   :learning    | true  => :repeat
 }
 
-// `gain` is the credit that `skill` would gain from a pass with no more hints.
+// `gain` is the credit that `skill` would gain from a pass with no more hints. It's 0 if the pass
+// would only lift blame.
 pub data Practice { exercise: Id, skill: Id, purpose: Purpose, gain: Int, is_new: Bool }
+
+// The hints that were already used today count toward any pass today.
+fn hints_today(last: Outcome?) -> Hints {
+  if last is some(tried) and tried.age == 0 { tried.hints } else { 0 }
+}
 
 fn gain(skill: Skill, points: Points, last: Outcome?) -> Int {
   tried = last else return points
-  at_best = Outcome { age: 0, passed: true, hints: if tried.age == 0 { tried.hints } else { 0 } }
+  at_best = Outcome { age: 0, passed: true, hints: hints_today(last) }
   credit.credit_for(skill, points, at_best).remaining
     - credit.credit_for(skill, points, tried).remaining
 }
 
-// Whether an exercise with these skills adds to one that isn't mastered, and is only called a
-// review if the learner has begun them all.
+// Whether an exercise with these skills gives credit or lifts blame for one that isn't mastered,
+// and is only called a review if the learner has begun them all.
 pub spec fn Practice.suits(self, used: SkillPoints, learner: Assessment) -> Bool {
   used.has(@skill)
     and not learner.has_mastered(@skill)
-    and 0 < @gain <= used[@skill]
+    and 0 <= @gain <= used[@skill]
+    and (@gain > 0 or learner.remedies.has(@exercise, @skill, hints: 0))
     and (@is_new or every id, _ in used { learner.standings.get(id)?.status != :not_started })
 }
 
@@ -46,7 +53,10 @@ fn practice_for(candidate: Candidate, id: Id, skill: Skill, learner: Assessment)
 
   purpose = try purpose_for(learner.standings[id].status, candidate.last is not none)
   points = gain(skill, candidate.exercise.skills[id], candidate.last)
-  if points <= 0 { return none }
+  if points == 0 and not learner.remedies.has(candidate.id, id, hints_today(candidate.last)) {
+    return none
+  }
+
   begins_a_skill =
     candidate.exercise.skills.any((used, _) => learner.standings[used].status is :not_started)
   Practice {
@@ -60,6 +70,7 @@ fn practice_for(candidate: Candidate, id: Id, skill: Skill, learner: Assessment)
 
 // The lowest is chosen, and the fields are compared in this order.
 data Rank {
+  only_lifts_blame: Bool,
   was_tried_today: Bool,
   purpose: Int,
   negated_blame: Int,
@@ -74,6 +85,7 @@ Rank is Ordered
 
 fn rank(practice: Practice, candidate: Candidate, learner: Assessment) -> Rank {
   Rank {
+    only_lifts_blame: practice.gain == 0,
     was_tried_today: candidate.was_tried_since(0),
     purpose: Int(practice.purpose),
     negated_blame: -learner.standings[practice.skill].blame,

@@ -33,7 +33,8 @@ test "a faded skill is reviewed with an exercise that the learner hasn't seen" {
 test "a failed exercise is only given again on the same day if nothing else helps" {
   expect next([failed("assign")]) == "review swap variables"
   expect next([failed("assign"), passed("swap")]) == "review assign variables"
-  expect next([failed("assign", hints: 4), passed("swap")]) == "nothing - variables"
+  expect next([failed("assign", hints: 4), passed("swap")]) == "review assign variables"
+  expect next([passed("assign", hints: 4), passed("swap")]) == "nothing - variables"
   expect next([failed("assign", hints: 4), passed("swap")], on: 1) == "review assign variables"
 }
 
