@@ -168,3 +168,28 @@ test "an exercise with all of its credit is repeated, if that would clear a skil
   expect next_in(strict, slipped) == "review count loops"
   expect next_in(strict, slipped + [passed("count")]) == "review bubble sorting"
 }
+
+test "a failure doesn't lock its own exercise, whatever points a prerequisite has in it" {
+  var rules = school()
+  rules.exercises["table"].is_retired = true
+  rules.exercises["bubble"].skills["loops"] = each(40, 60)
+  stumbled = variables(-1) + loops(-1) + [failed("bubble")]
+  expect next_in(rules, stumbled) == "diagnostic count loops"
+  expect next_in(rules, stumbled + [passed("count")]) == "review merge sorting"
+}
+
+test "two failures don't lock each other's exercises" {
+  var rules = school()
+  rules.exercises["table"].is_retired = true
+  rules.skills["text"] = curriculum.Skill { title: "Text" }
+  rules.skills["parsing"] = curriculum.Skill { title: "Parsing", prerequisites: ["text"] }
+  for id in ["greet", "shout"] {
+    rules.exercises[id] = exercise_using("Print", [("text", 40)])
+  }
+
+  rules.exercises["names"] = exercise_using("Sort names", [("text", 60), ("sorting", 10)])
+  rules.exercises["scan"] = exercise_using("Scan", [("variables", 100), ("parsing", 10)])
+
+  basics = variables() + loops() + [passed("greet"), passed("shout")]
+  expect next_in(rules, basics + [failed("names", -1), failed("scan", -1)]) == "review scan parsing"
+}
