@@ -212,6 +212,28 @@ test "when the answer is nothing, no pass that day would help an unmastered skil
   }
 }
 
+// Brings back every retired exercise, and gives each skill just enough of its own to be mastered.
+fn with_enough_exercises(take rules: Curriculum) -> Curriculum {
+  for key in rules.exercises.keys() { rules.exercises[key].is_retired = false }
+  for name, skill in rules.skills {
+    points = curriculum.Points.of(skill.mastery_score.ceil_div(skill.mastery_exercises))
+      else panic("it's at most the mastery score")
+    for i in 0..skill.mastery_exercises {
+      rules.exercises[schools.id("{name}-{i}")] = samples.exercise_using("Drill", [(name, points)])
+    }
+  }
+
+  rules
+}
+
+test "in any school with enough exercises, a day of passes makes up for any history" (seed: u64) {
+  drawn = draw_case(seed)
+  rules = with_enough_exercises(drawn.rules)
+  fresh_day = drawn.today.plus_days(2) else panic("that's a date")  // It's after every attempt.
+  attempts = after_passing_all(rules, drawn.attempts, fresh_day)
+  expect assessment.assess(rules, attempts, fresh_day).mastered() == Set.of(rules.skills.keys())
+}
+
 test "whatever went wrong before, passing what's recommended masters every skill" (
   history: List<(Small, Day, Bool, Small)>,
 ) {
