@@ -56,8 +56,8 @@ with 20 prerequisites each, 5,000 exercises with 10 skills each, and 20,000 atte
 2. **A pass** gives each of its skills that skill's points, less `hint_cost_percent` for each hint, rounded down.
 3. **A failure** costs the sum of its points. That's spread over its skills by their points, and over their
    direct prerequisites at half of that, each times its doubt: 110 less its credit, and at least 10. A skill
-   that has had a pass without hints on that day or since takes none, unless it has the failed exercise's
-   most points.
+   that has had a pass without hints on that day or since takes none, unless it's the failed exercise's main
+   skill. That's the one with the longest chain of prerequisites, and among those, with the most points.
 4. **Credit and blame halve** every `half_life_days`, in straight lines, rounded to the nearest point.
 5. **The score** is credit less blame, kept within 0 to 100. A skill is `mastered` if it reaches
    `mastery_score`, and at least `mastery_exercises` different exercises (two or more) still give credit.

@@ -163,14 +163,14 @@ fn spread_failures(
     any trial in trials { is_blamed_by(trial, id, skills) }
   }
 
-  clean_passes = CleanPasses(trials)
+  (clean_passes, levels) = (CleanPasses(trials), curriculum.levels_of(skills))
   credit_totals = Map.of(by_skill.keys(), id => (id, credit.total(by_skill[id])))
   var failures = List<Failure>(), blames = Map<Id, Int>(), remedies = Remedies {}
   for trial in trials {
     if trial.outcome.passed { continue }
-    shares = blame.spread(trial, skills, credit_totals, clean_passes)
+    shares = blame.spread(trial, skills, levels, credit_totals, clean_passes)
     for share in shares { blames.get_or_insert(share.skill, 0) += share.remaining }
-    remedies.add(trial, shares)
+    remedies.add(trial, shares, levels)
     failures.push(Failure {
       exercise: trial.exercise,
       age: trial.outcome.age,

@@ -47,6 +47,15 @@ test "a later pass without hints clears every skill but the failed exercise's ma
   expect blames([failed("sum"), passed("count"), passed("swap")]) == [0, 40, 0]
 }
 
+test "the main skill is the most advanced, and points only decide between those that tie" {
+  var rules = school()
+  rules.skills["text"] = curriculum.Skill { title: "Text", prerequisites: ["variables"] }
+  rules.exercises["greet"] = exercise_using("Greet", [("text", 40)])
+  rules.exercises["mix"] = exercise_using("Mix", [("variables", 50), ("loops", 10), ("text", 20)])
+  found = assess(rules, [failed("mix"), passed("swap"), passed("count"), passed("greet")], day(0))
+  expect found.standings["text"].blame == 80
+}
+
 test "blame fades, isn't added to by failing again, and is lifted by a pass" {
   expect blames([failed("assign")]) == [60, 0, 0]
   expect blames([failed("assign")], on: 60) == [30, 0, 0]

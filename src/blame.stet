@@ -1,7 +1,7 @@
 // A failure doesn't say which skill was lacking, so its blame is spread over all that could be.
 import decimal
 import ./credit { Amount }
-import ./curriculum { Id, Skill, SkillPoints }
+import ./curriculum { Id, Levels, Skill, SkillPoints }
 import ./evidence { CleanPasses, Hints, Trial }
 
 // Even a skill with full credit can be the one that slipped.
@@ -45,12 +45,15 @@ pub data Share { skill: Id, given: Amount, remaining: Amount }
 
 // A pass without hints clears a skill of earlier failures at exercises that are mainly about
 // something else. Otherwise their blame could lock those exercises, and so never be lifted.
-fn is_cleared(id: Id, failure: Trial, clean_passes: CleanPasses) -> Bool {
-  clean_passes.has_since(id, failure.outcome.age) and not is_main_skill(id, failure)
+fn is_cleared(id: Id, failure: Trial, clean_passes: CleanPasses, levels: Levels) -> Bool {
+  clean_passes.has_since(id, failure.outcome.age) and not is_main_skill(id, failure, levels)
 }
 
-fn is_main_skill(id: Id, failure: Trial) -> Bool {
-  failure.skills.get(id) is some(points) and failure.skills.all((_, other) => other <= points)
+// A main skill stays blamed until the exercise is passed, so it mustn't be what locks the exercise.
+// It's the most advanced of its skills, and among those, the one with the most points.
+fn is_main_skill(id: Id, failure: Trial, levels: Levels) -> Bool {
+  points = failure.skills.get(id) else return false
+  failure.skills.all((other, its_points) => (levels[other], its_points) <= (levels[id], points))
 }
 
 // A failure costs as many points as a pass would earn. It's spread by all that's known now, so
@@ -58,6 +61,7 @@ fn is_main_skill(id: Id, failure: Trial) -> Bool {
 pub fn spread(
   failure: Trial,
   skills: Map<Id, Skill>,
+  levels: Levels,
   credit_totals: Map<Id, Int>,
   clean_passes: CleanPasses,
 ) -> List<Share> {
@@ -68,7 +72,7 @@ pub fn spread(
   weights = suspects(failure.skills, skills)
 
   // They're sorted because rounding goes by their order.
-  ids = weights.keys().filter(id => not is_cleared(id, failure, clean_passes)).sorted()
+  ids = weights.keys().filter(id => not is_cleared(id, failure, clean_passes, levels)).sorted()
   suspicions = ids.map(id => weights[id] * doubt(credit_totals[id]))
   amounts = decimal.split_by_weights(failure.skills.values().sum(), suspicions)
     else panic("the main skill is a suspect, and every skill has some doubt")
@@ -94,11 +98,11 @@ pub data Remedies {
   by_clean_pass: Set<Id> = Set(),       // the skills that any pass without hints would relieve
 }
 
-pub fn Remedies.add(edit self, failure: Trial, shares: [Share]) {
+pub fn Remedies.add(edit self, failure: Trial, shares: [Share], levels: Levels) {
   for share in shares {
     if share.remaining == 0 { continue }
     if failure.skills.has(share.skill) { @by_repeating.add((failure.exercise, share.skill)) }
-    if not is_main_skill(share.skill, failure) { @by_clean_pass.add(share.skill) }
+    if not is_main_skill(share.skill, failure, levels) { @by_clean_pass.add(share.skill) }
   }
 }
 

@@ -81,6 +81,28 @@ pub proof fn only_one_is_by_id<V: Copy>(a: Map<Id, V>, b: Map<Id, V>) {
   prove identical(a.entry_list(), b.entry_list())
 }
 
+// How advanced each skill is: the length of its longest chain of prerequisites.
+pub type Levels = Map<Id, Int>
+
+// The skills mustn't have a cycle.
+pub fn levels_of(skills: Map<Id, Skill>) -> Levels {
+  var levels = Map<Id, Int>()
+  for id, _ in skills { _ = find_level(id, skills, edit levels) }
+  levels
+}
+
+// allow(may-not-terminate): A saved curriculum has no cycle, and at most 1,000 skills.
+fn find_level(id: Id, skills: Map<Id, Skill>, edit known: Levels) -> Int {
+  if known.get(id) is some(level) { return level }
+  var level = 0
+  for needed in skills[id].prerequisites {
+    level = max(level, find_level(needed, skills, edit known) + 1)
+  }
+
+  known[id] = level
+  level
+}
+
 pub spec fn has_prerequisites_in(skill: Skill, ids: Set<Id>) -> Bool {
   every needed in skill.prerequisites { ids.has(needed) }
 }

@@ -65,8 +65,15 @@ pub fn Model.has_clean_pass_since(self, name: Id, failure: Result) -> Bool {
   })
 }
 
+fn Model.longest_chain(self, name: Id) -> Int {
+  @rules.skills[name].prerequisites.map(needed => 1 + @longest_chain(needed)).max() else 0
+}
+
 pub fn Model.is_main_skill(self, name: Id, failure: Result) -> Bool {
-  failure.exercise.skills.get(name) == failure.exercise.skills.values().max()
+  used = failure.exercise.skills
+  longest = used.keys().map(other => @longest_chain(other)).max()
+  advanced = used.keys().filter(other => @longest_chain(other) == longest)
+  advanced.has(name) and advanced.all(other => used[other] <= used[name])
 }
 
 fn Model.suspicion(self, name: Id, failure: Result) -> Int {
