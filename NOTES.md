@@ -4,19 +4,38 @@
   same scores, and also that teachers set the rules. Here a score uses today's rules, even for a past
   date, unless the request names an earlier revision of them. Every revision is kept.
 - **In what order did one day's attempts happen?** They only have dates, so their order is ignored. An
-  exercise that was passed and failed on one day counts as passed.
+  exercise that was passed and failed on one day counts as passed. A learner who passes loops without
+  hints and then fails sorting on the same day gets no diagnostic on loops. Attempts could have times.
 - **Is it one school, with one curriculum?** It's taken to be. Every account may see every learner,
-  and learners have no accounts.
+  and learners have no accounts. Nothing limits how many learners an account adds.
+- **Should a failure still count once its exercise is retired?** It does, and that exercise is never
+  recommended again, so its blame only fades. With the default rules and 80 points of other exercises,
+  a failure worth 40 holds a skill back for about four months, unless a teacher adds an exercise or
+  removes the attempt. Retiring could drop the blame instead, which would raise scores.
+- **Which day is "today"?** Without `?date=`, it's today in UTC. A school east of there has attempts
+  accepted each morning that don't count yet, so it's given the same exercise again until UTC catches
+  up. The date could be required, or the school's time zone could be a setting.
+- **How much does the second exercise have to show?** One point is enough. A learner who passed a
+  40-point exercise a year ago masters the skill by passing one 100-point exercise today. One
+  exercise's part of the mastery score could be capped.
+- **Should a worse result replace an earlier pass?** It does. A learner with two passes of 40 who then
+  fails one of them goes from 80 to 0, by losing its credit and taking its blame. The best pass could
+  be kept instead, and left to fade.
+- **How does an admin lose access?** They don't: no admin can be removed, and a new `ADMIN_PASSWORD`
+  doesn't reset one's password. Only that admin can change it. A setting could remove an admin.
 
 ## Rules that must always hold
 1. Repeating one exercise never gives me mastery of a skill.
 2. I'm never recommended an exercise before I've mastered its prerequisites, and theirs in turn.
 3. The same attempts, date and rules always give me the same whole-number scores, whatever order the
    attempts arrived in and however often they were sent.
-4. A failure only counts against the skills that the exercise uses and their prerequisites, and never
-   for more than the exercise is worth.
+4. A failure is only blamed on the skills that the exercise uses and their prerequisites, and never for
+   more than the exercise is worth. It also ends the credit from my earlier pass of that exercise.
 5. Only teachers change the rules, and no skill is ever its own prerequisite.
 6. An attempt that was acknowledged is kept as it was sent, until a teacher removes it.
+7. I'm never told that nothing can help while a pass would add credit or lift blame.
+8. If each skill has enough exercises of its own, a new day of passing what's recommended masters them
+   all, whatever I've failed before, unless I failed an exercise that's now retired.
 
 ## Other rules
 - A learner needn't be registered. One who has no attempts gets the first new material.
@@ -27,6 +46,8 @@
 - A PUT replaces the whole skill or exercise, and makes no revision if nothing changes.
 - A likely gap takes at least a tenth of a failure's blame, which hasn't all faded. It scores under 100,
   and has had no pass without hints on that day or since.
+- A pass without hints only clears a skill while it's that exercise's last result. If the exercise is
+  later failed, or passed with a hint, the blame comes back.
 - Only the ten latest failures get diagnostics, and one day's are taken in the order of their exercises'
   ids. One gets none if its likely gaps are all mastered, or if an exercise that separates them was
   failed on that day or since.
@@ -38,4 +59,5 @@
   one that wasn't tried, then the one that adds the most, and then the first by id.
 - A skill whose exercises are too few for its mastery rule is accepted. Learners then get `nothing`
   once there's no other work, with that skill's name.
-- Admins come only from the settings, and can't be removed through the API by another admin.
+- A title has at most 200 bytes.
+- Admins come only from the settings.

@@ -47,8 +47,9 @@ The roles are `classroom`, `teacher` and `admin`, and each may do all that those
 | `GET /healthz` | anyone | |
 
 Defaults are in brackets. Each change to the curriculum returns its new `revision`. A write that repeats an
-`idempotency-key` header is saved once. An id has up to 64 of a-z, 0-9, - and _. There can be 1,000 skills
-with 20 prerequisites each, 5,000 exercises with 10 skills each, and 20,000 attempts for each learner.
+`idempotency-key` header is saved once. Send `?date=` if the school's day isn't UTC's, since attempts after
+the date are left out. An id has up to 64 of a-z, 0-9, - and _. There can be 1,000 skills with 20
+prerequisites each, 5,000 exercises with 10 skills each, and 20,000 attempts for each learner.
 
 ## Scores
 1. **Each exercise counts once,** by the last day on which it was tried. It passed if any attempt that day
@@ -95,7 +96,7 @@ An exercise that was already tried that day comes after all others that add cred
 - Any other recommended exercise uses the skill that it names, which isn't mastered. It's never called a
   review if it uses a skill that hasn't been started. No retired exercise is recommended.
 - The answer is never `nothing` while an exercise that's unlocked, untried and not retired uses a skill
-  that isn't mastered. That one is repeated when it would help is only tested.
+  that isn't mastered.
 
 **Proved of the saved data,** for every route:
 - Only a teacher or an admin changes the curriculum or removes an attempt. No revision or attempt is
@@ -116,8 +117,12 @@ that was changed by other means.
 **Checked on every write, and not proved:** the limits on the numbers of skills, exercises and attempts.
 
 **Only tested:**
-- The scores' values, the statuses other than `mastered`, and which exercise is chosen and its kind, against
-  slow models on generated schools.
+- The scores' values, the statuses, and which exercise is chosen and its kind, against slow models on
+  generated schools. That includes whether a mastered skill meets the teachers' `mastery_score` and
+  `mastery_exercises`.
+- That `nothing` is only the answer when no pass would add credit or lift blame, apart from rounding.
+- That a learner can recover from any failures in a day, if each skill has enough exercises of its own and
+  none is retired.
 - The server's replies against those models, for several learners, dates and revisions, between edits,
   removals and crashes.
 - The explanations' words, and that a diagnostic's result does narrow the gaps down.
