@@ -413,6 +413,108 @@ test "a recommendation can be replayed under an earlier revision" with scenarios
   })
 }
 
+// Sorting needs loops. This makes revision 6, which has three exercises on loops and one on
+// sorting.
+fn add_drills(teacher: TestClient) {
+  expect teacher.put("/skills/loops", `{"title":"Loops"}`).status() == 200
+  expect teacher.put("/skills/sorting", skill_needing("loops")).status() == 200
+  for id in ["a", "b", "c"] { expect put_exercise(teacher, id, `{"loops":40}`) == 200 }
+  expect put_exercise(teacher, "bubble", `{"sorting":40}`) == 200
+}
+
+fn retire(teacher: TestClient, id: Str, skill: Str) {
+  body = json.object()
+    .put("title", "An exercise")
+    .object("skills", json.object().put(skill, 40))
+    .put("is_retired", true)
+  expect teacher.put("/exercises/{id}", body.finish()).status() == 200
+}
+
+const drill_day = "2027-01-04"
+
+fn ask_on_drill_day(client: TestClient, route: Str, revision: Int?) -> Reply {
+  by_revision = if revision is some(number) { "&revision={number}" } else { "" }
+  client.get("/learners/ann/{route}?date={drill_day}{by_revision}")
+}
+
+fn drill_standing(client: TestClient, skill: Str, revision: Int? = none) -> Text {
+  ask_on_drill_day(client, "skills", revision).json_at("skills.{skill}")
+}
+
+fn drill_next(client: TestClient, revision: Int? = none) -> Text {
+  reply = ask_on_drill_day(client, "next", revision)
+  "{reply.text_at("kind")} {reply.text_at("exercise")}"
+}
+
+test "a failure only counts under the revisions in which its exercise isn't retired"
+    with scenarios {
+  with_server(() => {
+    admin = log_in("admin")
+    add_drills(admin)
+    for id in ["a", "b", "c"] {
+      expect submit(admin, id, id != "c", drill_day).status() == 201
+    }
+
+    retire(admin, "c", "loops")
+    expect drill_standing(admin, "loops")
+      == `{"score":80,"status":"mastered","credit":80,"blame":0,"exercises":2}`
+    expect drill_next(admin) == "new bubble"
+    expect admin.get("/learners/ann/attempts").int_at("attempts.size") == 3
+
+    held_back = `{"score":40,"status":"struggling","credit":80,"blame":40,"exercises":2}`
+    expect drill_standing(admin, "loops", 6) == held_back and drill_next(admin, 6) == "review c"
+
+    expect put_exercise(admin, "c", `{"loops":40}`) == 200
+    expect drill_standing(admin, "loops") == held_back and drill_next(admin) == "review c"
+  })
+}
+
+test "an earlier pass is a retired exercise's last result again" with scenarios {
+  with_server(() => {
+    admin = log_in("admin")
+    add_drills(admin)
+    retire(admin, "c", "loops")
+    for id in ["a", "c"] { expect submit(admin, id, true, "2027-01-01").status() == 201 }
+    expect submit(admin, "c", false, drill_day).status() == 201
+    expect drill_standing(admin, "loops", 7)
+      == `{"score":78,"status":"mastered","credit":78,"blame":0,"exercises":2}`
+    expect drill_standing(admin, "loops", 6)
+      == `{"score":0,"status":"struggling","credit":39,"blame":40,"exercises":1}`
+  })
+}
+
+test "the hints of a failure at a retired exercise don't count against that day's pass"
+    with scenarios {
+  with_server(() => {
+    admin = log_in("admin")
+    add_drills(admin)
+    expect submit(admin, "c", false, drill_day, hints: 2).status() == 201
+    expect submit(admin, "c", true, drill_day).status() == 201
+    retire(admin, "c", "loops")
+    expect drill_standing(admin, "loops", 7)
+      == `{"score":40,"status":"learning","credit":40,"blame":0,"exercises":1}`
+    expect drill_standing(admin, "loops", 6)
+      == `{"score":20,"status":"learning","credit":20,"blame":0,"exercises":1}`
+  })
+}
+
+test "a failure at a retired exercise starts no skill, and gets no diagnostic" with scenarios {
+  with_server(() => {
+    admin = log_in("admin")
+    add_drills(admin)
+    retire(admin, "c", "loops")
+    expect submit(admin, "bubble", false, drill_day).status() == 201
+    expect drill_next(admin) == "diagnostic a"
+
+    retire(admin, "bubble", "sorting")
+    expect drill_next(admin) == "new a"
+    for skill in ["loops", "sorting"] {
+      expect drill_standing(admin, skill)
+        == `{"score":0,"status":"not_started","credit":0,"blame":0,"exercises":0}`
+    }
+  })
+}
+
 test "the replies agree with the models, for any learner, date and revision" (seed: u64)
     with scenarios {
   with_server(() => {
