@@ -181,9 +181,10 @@ fn spread_failures(
   (failures, blames, remedies)
 }
 
-// Replaying the same attempts gives the same assessment, in any order and with any duplicates.
+// Replaying the same attempts gives the same assessment, in any order, with any duplicates and with
+// any failures at retired exercises.
 pub proof fn replays_agree(curriculum: Curriculum, a: [Attempt], b: [Attempt], date: Date) {
-  require evidence.are_among(a, b, date), evidence.are_among(b, a, date)
+  require evidence.are_among(a, b, curriculum, date), evidence.are_among(b, a, curriculum, date)
   claim if assess(curriculum, a, date) returns first {
     if assess(curriculum, b, date) returns second { identical(first, second) }
   }

@@ -138,19 +138,32 @@ pub fn CleanPasses.has_since(self, skill: Id, age: Size) -> Bool {
   @ages.get(skill) is some(latest) and latest <= age
 }
 
-// Whether every attempt in `some_attempts` is also in `others`, apart from those after the date.
-pub spec fn are_among(some_attempts: [Attempt], others: [Attempt], date: Date) -> Bool {
-  every attempt in some_attempts { age_of(attempt, date) < 0 or others.has(attempt) }
+// Whether this attempt must make no difference: it's after the date, or failed a retired exercise.
+pub spec fn is_left_out(attempt: Attempt, curriculum: Curriculum, date: Date) -> Bool {
+  age_of(attempt, date) < 0
+    or (not attempt.passed and curriculum.exercises.get(attempt.exercise)?.is_retired == true)
 }
 
-// Order, duplicates and later attempts make no difference.
+// Whether every attempt in `some_attempts` is also in `others`, apart from those that are left out.
+pub spec fn are_among(
+  some_attempts: [Attempt],
+  others: [Attempt],
+  curriculum: Curriculum,
+  date: Date,
+) -> Bool {
+  every attempt in some_attempts {
+    is_left_out(attempt, curriculum, date) or others.has(attempt)
+  }
+}
+
+// Order, duplicates, later attempts and failures at retired exercises make no difference.
 pub proof fn same_attempts_give_same_trials(
   curriculum: Curriculum,
   a: [Attempt],
   b: [Attempt],
   date: Date,
 ) {
-  require are_among(a, b, date), are_among(b, a, date)
+  require are_among(a, b, curriculum, date), are_among(b, a, curriculum, date)
   claim identical(trials(curriculum, a, date), trials(curriculum, b, date))
 
   (from_a, from_b) = (latest_outcomes(a, date), latest_outcomes(b, date))

@@ -20,7 +20,8 @@ pub data Model { rules: Curriculum, results: List<Result> }
 pub fn Model.new(rules: Curriculum, attempts: [Attempt], today: Date) -> Model {
   var results = List<Result>()
   for id, exercise in rules.exercises {
-    so_far = attempts.filter(one => one.exercise == id and one.date <= today)
+    var so_far = attempts.filter(one => one.exercise == id and one.date <= today)
+    if exercise.is_retired { so_far.retain(one => one.passed) }
     on = so_far.map(one => one.date.day_number()).max() else continue
     last_day = so_far.filter(one => one.date.day_number() == on)
     results.push(Result {
@@ -219,9 +220,8 @@ test "when the answer is nothing, no pass that day would help an unmastered skil
   }
 }
 
-// Brings back every retired exercise, and gives each skill just enough of its own to be mastered.
+// Gives each skill just enough exercises of its own to be mastered. The retired ones stay retired.
 fn with_enough_exercises(take rules: Curriculum) -> Curriculum {
-  for key in rules.exercises.keys() { rules.exercises[key].is_retired = false }
   for name, skill in rules.skills {
     points = curriculum.Points.of(skill.mastery_score.ceil_div(skill.mastery_exercises))
       else panic("it's at most the mastery score")

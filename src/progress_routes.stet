@@ -99,7 +99,8 @@ fn skills_for(state: State, learner: Id, as_of: AsOf, now: Moment) -> SkillsRepl
 }
 
 // Once /skills has answered for a date and revision, asking for those again gives the same reply.
-// Anything may have changed in between, except the learner's attempts up to that date.
+// Anything may have changed in between, except the learner's attempts up to that date. Even among
+// those, failures at exercises that the revision has retired may have come or gone.
 pub proof fn replies_agree(
   earlier: State,
   later: State,
@@ -109,8 +110,22 @@ pub proof fn replies_agree(
 ) {
   require earlier.matches_its_edits(), later.matches_its_edits(), later.follows(earlier)
   claim if skills_for(earlier, learner, as_of, times.0) returns first {
-    if have_same_attempts(earlier, later, learner, first.date) {
+    if have_same_attempts(earlier, later, learner, first.date, first.revision) {
       if skills_for(
+        later,
+        learner,
+        AsOf { date: first.date, revision: first.revision },
+        times.1,
+      ) returns second {
+        identical(first, second)
+      }
+    }
+  }
+
+  // So does /next.
+  claim if next_for(earlier, learner, as_of, times.0) returns first {
+    if have_same_attempts(earlier, later, learner, first.date, first.revision) {
+      if next_for(
         later,
         learner,
         AsOf { date: first.date, revision: first.revision },
@@ -124,14 +139,14 @@ pub proof fn replies_agree(
   (date, revision) = (as_of.date else time.date(times.0), as_of.revision else earlier.revision())
   state.revisions_are_fixed(earlier, later, revision)
   if earlier.curriculum_at(revision) is some(rules)
-      and have_same_attempts(earlier, later, learner, date) {
+      and have_same_attempts(earlier, later, learner, date, revision) {
     assessment.replays_agree(rules, earlier.attempts_of(learner), later.attempts_of(learner), date)
   }
 }
 
-spec fn have_same_attempts(a: State, b: State, learner: Id, date: Date) -> Bool {
-  every attempt: Attempt {
-    evidence.age_of(attempt, date) < 0
+spec fn have_same_attempts(a: State, b: State, learner: Id, date: Date, revision: Int) -> Bool {
+  a.curriculum_at(revision) is some(rules) and every attempt: Attempt {
+    evidence.is_left_out(attempt, rules, date)
       or a.has_attempt(learner, attempt) == b.has_attempt(learner, attempt)
   }
 }
