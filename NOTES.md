@@ -8,10 +8,6 @@
   hints and then fails sorting on the same day gets no diagnostic on loops. Attempts could have times.
 - **Is it one school, with one curriculum?** It's taken to be. Every account may see every learner,
   and learners have no accounts. Nothing limits how many learners an account adds.
-- **Should a failure still count once its exercise is retired?** It does, and that exercise is never
-  recommended again, so its blame only fades. With the default rules and 80 points of other exercises,
-  a failure worth 40 holds a skill back for about four months, unless a teacher adds an exercise or
-  removes the attempt. Retiring could drop the blame instead, which would raise scores.
 - **Which day is "today"?** Without `?date=`, it's today in UTC. A school east of there has attempts
   accepted each morning that don't count yet, so it's given the same exercise again until UTC catches
   up. The date could be required, or the school's time zone could be a setting.
@@ -34,13 +30,15 @@
 5. Only teachers change the rules, and no skill is ever its own prerequisite.
 6. An attempt that was acknowledged is kept as it was sent, until a teacher removes it.
 7. I'm never told that nothing can help while a pass would add credit or lift blame.
-8. If each skill has enough exercises of its own, a new day of passing what's recommended masters them
-   all, whatever I've failed before, unless I failed an exercise that's now retired.
+8. If each skill has enough exercises of its own that aren't retired, a new day of passing what's
+   recommended masters them all, whatever I've failed before.
+9. Failing an exercise that's now retired makes no difference to my scores, or to what I'm recommended.
 
 ## Other rules
 - A learner needn't be registered. One who has no attempts gets the first new material.
 - An attempt may have any past date, but is refused until its date has begun somewhere in the world.
-- An exercise can't be deleted, only retired. Attempts at a retired one are still accepted, and count.
+- An exercise can't be deleted, only retired. Attempts at a retired one are still accepted, kept and
+  listed. Its failures count under any revision in which it isn't retired, earlier or later.
 - Under an earlier revision, attempts at exercises that it didn't have are ignored.
 - Every revision lists its skills and exercises in the order of their ids.
 - A PUT replaces the whole skill or exercise, and makes no revision if nothing changes.

@@ -53,7 +53,8 @@ prerequisites each, 5,000 exercises with 10 skills each, and 20,000 attempts for
 
 ## Scores
 1. **Each exercise counts once,** by the last day on which it was tried. It passed if any attempt that day
-   did, with the most hints that any of them used.
+   did, with the most hints that any of them used. Under a revision in which an exercise is retired, every
+   failed attempt at it is left out, as if it had never been sent. Its passes still count.
 2. **A pass** gives each of its skills that skill's points, less `hint_cost_percent` for each hint, rounded down.
 3. **A failure** costs the sum of its points. That's spread over its skills by their points, and over their
    direct prerequisites at half of that, each times its doubt: 110 less its credit, and at least 10. A skill
@@ -81,9 +82,9 @@ An exercise that was already tried that day comes after all others that add cred
   it, on or before the date.
 - An exercise is only recommended if `/skills`, for the same learner, date and revision, shows every
   prerequisite of its skills as mastered, however far down.
-- Asking `/skills` again for the same date and revision gives the same reply, so long as the learner's
+- Asking either again for the same date and revision gives the same reply, so long as the learner's
   attempts up to that date are the same. Their order, duplicates, later attempts, other learners and later
-  changes to the rules make no difference.
+  changes to the rules make no difference. Nor do failures at exercises that are retired in that revision.
 - Both give the date and revision that were asked for, and refuse only a revision that doesn't exist.
 
 **Proved of the scoring and recommending code,** for every curriculum and history:
@@ -119,10 +120,10 @@ that was changed by other means.
 **Only tested:**
 - The scores' values, the statuses, and which exercise is chosen and its kind, against slow models on
   generated schools. That includes whether a mastered skill meets the teachers' `mastery_score` and
-  `mastery_exercises`.
+  `mastery_exercises`, and that passes of retired exercises and failures at the others do count.
 - That `nothing` is only the answer when no pass would add credit or lift blame, apart from rounding.
-- That a learner can recover from any failures in a day, if each skill has enough exercises of its own and
-  none is retired.
+- That a learner can recover from any failures in a day, if each skill has enough exercises of its own that
+  aren't retired.
 - The server's replies against those models, for several learners, dates and revisions, between edits,
   removals and crashes.
 - The explanations' words, and that a diagnostic's result does narrow the gaps down.

@@ -30,7 +30,7 @@ pub data Skill is Json {
 // The points that a pass without hints earns for each skill that an exercise uses.
 pub type SkillPoints = Map<Id, Points> where 1 <= it.size <= 10
 
-// A retired exercise is no longer recommended, but its attempts still count.
+// A retired exercise is no longer recommended, and only its passes still count.
 pub data Exercise is Json { title: Title, skills: SkillPoints, is_retired: Bool = false }
 
 pub data Curriculum { skills: Map<Id, Skill> = Map(), exercises: Map<Id, Exercise> = Map() }

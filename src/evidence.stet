@@ -74,7 +74,12 @@ pub fn trials(curriculum: Curriculum, attempts: [Attempt], date: Date) -> List<T
       and is_backed(trial.outcome, trial.exercise, attempts, date)
   }
 
-  trials_of(curriculum, latest_outcomes(attempts, date))
+  trials_of(curriculum, latest_outcomes(without_retired_failures(curriculum, attempts), date))
+}
+
+// A retired exercise is never recommended, so nothing would lift the blame for failing it.
+fn without_retired_failures(curriculum: Curriculum, attempts: [Attempt]) -> List<Attempt> {
+  attempts.filter(one => one.passed or curriculum.exercises.get(one.exercise)?.is_retired != true)
 }
 
 fn trials_of(curriculum: Curriculum, outcomes: Map<Id, Outcome>) -> List<Trial> {
@@ -166,7 +171,11 @@ pub proof fn same_attempts_give_same_trials(
   require are_among(a, b, curriculum, date), are_among(b, a, curriculum, date)
   claim identical(trials(curriculum, a, date), trials(curriculum, b, date))
 
-  (from_a, from_b) = (latest_outcomes(a, date), latest_outcomes(b, date))
+  kept_a = without_retired_failures(curriculum, a)
+  kept_b = without_retired_failures(curriculum, b)
+  prove every one in kept_a { age_of(one, date) < 0 or kept_b.has(one) }
+  prove every one in kept_b { age_of(one, date) < 0 or kept_a.has(one) }
+  (from_a, from_b) = (latest_outcomes(kept_a, date), latest_outcomes(kept_b, date))
   same_outcomes_give_same_trials(curriculum, from_a, from_b)
 }
 

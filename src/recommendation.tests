@@ -51,7 +51,7 @@ test "gaps come before faded skills, then new material, and then repeats" {
   expect next_in(rules, done + [passed("greet", -1, hints: 2)]) == "review greet text"
 }
 
-test "a retired exercise is never recommended, but still counts" {
+test "a retired exercise is never recommended, but its passes still count" {
   var rules = school()
   rules.exercises["assign"].is_retired = true
   expect next_in(rules, []) == "new swap variables"
