@@ -1,9 +1,13 @@
 // These tests run the real server on a simulated network, disk and clock.
 import json { Json }
 import tasks
+import time
 import server/access_test { Customer }
 import server/request_search
-import server/scenarios { Reply, TestClient, anonymous, as_user, kill, start, wait }
+import server/scenarios {
+  Reply, TestClient, anonymous, as_user, checkpoint, count_files_containing, kill, move_clock,
+  start, start_command, wait,
+}
 import ./server_model
 
 fn with_server(scene: fn()) {
@@ -512,6 +516,49 @@ test "a failure at a retired exercise starts no skill, and gets no diagnostic" w
       expect drill_standing(admin, skill)
         == `{"score":0,"status":"not_started","credit":0,"blame":0,"exercises":0}`
     }
+  })
+}
+
+fn set_clock(to: Moment) { move_clock(to - Moment.from_ms(checkpoint().at)) }
+
+fn moment(text: Str) -> Moment { time.parse(text) else panic("that's a time") }
+
+// Returns the date that both replies show when none is asked for.
+fn shown_date(client: TestClient) -> Text {
+  date = client.get("/learners/ann/skills").text_at("date")
+  expect client.get("/learners/ann/next").text_at("date") == date
+  date
+}
+
+test "today is the date in the school's time zone, with its summer time" with scenarios {
+  with_server(() => {
+    start(["TIME_ZONE=Australia/Sydney"])
+    set_clock(moment("2026-07-06T13:30:00Z"))
+    expect shown_date(log_in("admin")) == "2026-07-06"
+
+    set_clock(moment("2027-01-06T13:30:00Z"))
+    admin = log_in("admin")
+    add_curriculum(admin)
+    expect shown_date(admin) == "2027-01-07" and next_for_ann(admin) == "new count"
+    expect submit(admin, "count", true, "2027-01-07").status() == 201
+    expect admin.get("/learners/ann/skills").int_at("skills.loops.score") == 40
+    expect next_for_ann(admin) == "new sum"
+
+    start(["TIME_ZONE=America/Los_Angeles"])
+    set_clock(moment("2027-01-07T02:00:00Z"))
+    expect shown_date(admin) == "2027-01-06"
+  })
+}
+
+test "an unknown time zone stops the start, before the data is touched" with scenarios {
+  name = each("Sydney", "Australia", "AEST-10", "../etc/localtime")
+  scenarios.run(main, autostart: false, () => {
+    refused = start_command("TIME_ZONE={name} ADMIN_NAME=first ADMIN_PASSWORD='first password'")
+    expect refused.wait_for_exit(10s) == 2 and refused.stderr().contains("TIME_ZONE")
+    expect count_files_containing("") == 0
+
+    start([])
+    expect count_files_containing("") > 0
   })
 }
 
