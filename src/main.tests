@@ -550,6 +550,57 @@ test "today is the date in the school's time zone, with its summer time" with sc
   })
 }
 
+// How many minutes each school's clocks are ahead of UTC. The last one has no setting.
+table School  | zone: Str             | in_january: Int | in_july: Int {
+  kiritimati  | "Pacific/Kiritimati"  | 840             | 840
+  sydney      | "Australia/Sydney"    | 660             | 600
+  kathmandu   | "Asia/Kathmandu"      | 345             | 345
+  london      | "Europe/London"       | 0               | 60
+  los_angeles | "America/Los_Angeles" | -480            | -420
+  pago_pago   | "Pacific/Pago_Pago"   | -660            | -660
+  utc         | ""                    | 0               | 0
+}
+
+type MinuteOfDay = Int where 0 <= it < 1_440
+
+// Sets the school's clocks to this minute of the date, and passes an exercise.
+fn expect_school_day(date: Str, minute: MinuteOfDay, minutes_ahead: Int, exercise: Str) {
+  now = moment("{date}T00:00:00Z") + 1m * (minute - minutes_ahead)
+  set_clock(now)
+  admin = log_in("admin")
+  expect next_for_ann(admin) == "new {exercise}"
+  expect submit(admin, exercise, true, date).status() == 201
+  expect shown_date(admin) == date
+  for route in ["skills", "next"] {
+    path = "/learners/ann/{route}"
+    expect admin.get(path).body == admin.get("{path}?date={date}").body
+    expect admin.get("{path}?date={today}").text_at("date") == today
+  }
+
+  // Wherever the school is, an attempt is accepted once its date has begun in Kiritimati.
+  for (hours, status) in [(14, 201), (38, 400)] {
+    body = json.object()
+      .put("exercise", exercise)
+      .put("date", time.date(now + 1h * hours))
+      .put("passed", true)
+    expect admin.post("/learners/bo/attempts", body.finish()).status() == status
+  }
+}
+
+test "in any school, at any time of its day, today's pass counts at once" (
+  school: School,
+  minute: MinuteOfDay,
+) with scenarios {
+  with_server(() => {
+    if school is not :utc { start(["TIME_ZONE={school.zone}"]) }
+    add_curriculum(log_in("admin"))
+
+    // The clocks change while the server runs.
+    expect_school_day("2027-07-15", minute, school.in_july, "count")
+    expect_school_day("2028-01-15", minute, school.in_january, "sum")
+  })
+}
+
 test "an unknown time zone stops the start, before the data is touched" with scenarios {
   name = each("Sydney", "Australia", "AEST-10", "../etc/localtime")
   scenarios.run(main, autostart: false, () => {
