@@ -8,9 +8,6 @@
   hints and then fails sorting on the same day gets no diagnostic on loops. Attempts could have times.
 - **Is it one school, with one curriculum?** It's taken to be. Every account may see every learner,
   and learners have no accounts. Nothing limits how many learners an account adds.
-- **Which day is "today"?** Without `?date=`, it's today in UTC. A school east of there has attempts
-  accepted each morning that don't count yet, so it's given the same exercise again until UTC catches
-  up. The date could be required, or the school's time zone could be a setting.
 - **How much does the second exercise have to show?** One point is enough. A learner who passed a
   40-point exercise a year ago masters the skill by passing one 100-point exercise today. One
   exercise's part of the mastery score could be capped.
@@ -37,6 +34,8 @@
 ## Other rules
 - A learner needn't be registered. One who has no attempts gets the first new material.
 - An attempt may have any past date, but is refused until its date has begun somewhere in the world.
+- `TIME_ZONE` changes no answer for a given `?date=`, nor which attempts are accepted. Its name has to
+  have IANA's capitals.
 - An exercise can't be deleted, only retired. Attempts at a retired one are still accepted, kept and
   listed. Its failures count under any revision in which it isn't retired, earlier or later.
 - Under an earlier revision, attempts at exercises that it didn't have are ignored.

@@ -7,7 +7,10 @@ diagnostic exercise, with its reason.
     stet build
     ADMIN_NAME=admin ADMIN_PASSWORD='a long password' tmp/main
 
-It listens on `HOST` (127.0.0.1) and `PORT` (8080), and keeps its data in `DATA` (data/). In another shell:
+It listens on `HOST` (127.0.0.1) and `PORT` (8080), and keeps its data in `DATA` (data/). `TIME_ZONE` (UTC)
+says which day is today. It takes a name from the IANA list, such as `Australia/Sydney`, and the service
+doesn't start with an unknown one. The list is built in, so rebuild with a newer Stet if your zone's rules
+change. In another shell:
 
     TOKEN=$(curl -s 127.0.0.1:8080/login --json '{"name":"admin","password":"a long password"}' |
       sed 's/.*"token":"\([^"]*\)".*/\1/')
@@ -43,13 +46,13 @@ The roles are `classroom`, `teacher` and `admin`, and each may do all that those
 | `POST /learners/:learner/attempts` | classroom | `exercise`, `date`, `passed`, `hints` (0) |
 | `GET /learners/:learner/attempts` | classroom | `?limit=`, and `?from=` the last page's `next` |
 | `DELETE /learners/:learner/attempts/:id`, `DELETE /learners/:learner` | teacher | |
-| `GET /learners/:learner/skills`, `GET /learners/:learner/next` | classroom | `?date=` (today in UTC), `?revision=` (the latest) |
+| `GET /learners/:learner/skills`, `GET /learners/:learner/next` | classroom | `?date=` (today in `TIME_ZONE`), `?revision=` (the latest) |
 | `GET /healthz` | anyone | |
 
 Defaults are in brackets. Each change to the curriculum returns its new `revision`. A write that repeats an
-`idempotency-key` header is saved once. Send `?date=` if the school's day isn't UTC's, since attempts after
-the date are left out. An id has up to 64 of a-z, 0-9, - and _. There can be 1,000 skills with 20
-prerequisites each, 5,000 exercises with 10 skills each, and 20,000 attempts for each learner.
+`idempotency-key` header is saved once. Attempts after `?date=` are left out of a reply. An id has up to 64
+of a-z, 0-9, - and _. There can be 1,000 skills with 20 prerequisites each, 5,000 exercises with 10 skills
+each, and 20,000 attempts for each learner.
 
 ## Scores
 1. **Each exercise counts once,** by the last day on which it was tried. It passed if any attempt that day
@@ -127,6 +130,7 @@ that was changed by other means.
 - The server's replies against those models, for several learners, dates and revisions, between edits,
   removals and crashes.
 - The explanations' words, and that a diagnostic's result does narrow the gaps down.
+- Which date is today in the school's time zone, and that an unknown zone stops the start.
 - Signing in, who may call each route, and requests that race.
 - That an acknowledged attempt survives crashes and disk faults, with all of its fields.
 - The largest sizes, in test/largest.stet, at which a recommendation takes under a second.

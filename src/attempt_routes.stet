@@ -27,7 +27,7 @@ fn reply_for(id: Str, attempt: Attempt) -> AttemptReply {
   AttemptReply { id, exercise, date, passed, hints }
 }
 
-// The classroom's time zone isn't known, and the earliest is 14 hours ahead of UTC.
+// This doesn't go by the school's time zone. The earliest anywhere is 14 hours ahead of UTC.
 fn has_begun_somewhere(date: Date, now: Moment) -> Bool { date <= time.date(now + 14h) }
 
 fn save(edit state: State, learner: Id, id: Str, new: NewAttempt, now: Moment) -> AttemptReply {

@@ -4,6 +4,8 @@
 import cores
 import settings
 import system
+import tzdata
+import zone { Zone }
 import server/auth
 import server/config
 import server/http
@@ -33,6 +35,8 @@ fn main() {
   system.private_file_modes()  // so that this machine's other users can't read what it saves
   host = settings.host("HOST") else "127.0.0.1"
   port = settings.port("PORT") else 8080
+  school_zone = settings.parsed("TIME_ZONE", tzdata.load, "an IANA name, such as Australia/Sydney")
+    else Zone.new_utc()
 
   http_config = http.Config {
     max_body: 65_536,
@@ -42,7 +46,7 @@ fn main() {
 
   // Check the settings first, since opening the data may upgrade it, and that can't be undone.
   http_config.validate(host)
-  with saved_state.Store = database.open() {
+  with saved_state.Store = database.open(), settings.Given = settings.give(school_zone) {
     members.add_admin_from_env("ADMIN_NAME", "ADMIN_PASSWORD", database, Role.admin.rank)
     cores.each(config.core_count(port), _ => {
       http.serve(

@@ -1,7 +1,9 @@
 // The routes that show what the service makes of a learner's attempts.
 import error
 import json { Json }
+import settings
 import time { Date }
+import zone { Zone }
 import server/http { Request, SignedIn }
 import server/verbs { Verbs }
 import ./assessment { Assessment, Score, Standing, Status }
@@ -17,21 +19,24 @@ pub fn add_routes(edit router: http.Router<Text>) {
   router.read("GET /learners/:learner/next", show_next)
 }
 
-// The date defaults to today's in UTC, and the revision to the latest.
+// Today's date in the school's time zone, which main gives.
+fn school_date() -> Date { settings.Given<Zone>.get().to_local(Clock.now()).date }
+
+// The date defaults to the school's, and the revision to the latest.
 data AsOf is http.Query { date: Date?, revision: Int? }
 
 spec fn AsOf.has_revision_in(self, state: State) -> Bool {
   0 <= (@revision else 0) <= state.revision()
 }
 
-spec fn AsOf.gives(self, date: Date, revision: Int, state: State, now: Moment) -> Bool {
-  date == (@date else time.date(now)) and revision == (@revision else state.revision())
+spec fn AsOf.gives(self, date: Date, revision: Int, state: State, today: Date) -> Bool {
+  date == (@date else today) and revision == (@revision else state.revision())
 }
 
 data Replay { date: Date, revision: Int, curriculum: Curriculum, assessment: Assessment }
 
-fn replay(state: State, learner: Id, as_of: AsOf, now: Moment) -> Replay {
-  date = as_of.date else time.date(now)
+fn replay(state: State, learner: Id, as_of: AsOf, today: Date) -> Replay {
+  date = as_of.date else today
   revision = as_of.revision else state.revision()
   rules = error.found(state.curriculum_at(revision))
   attempts = state.attempts_of(learner)
@@ -79,9 +84,9 @@ spec fn has_two_passes(
   }
 }
 
-fn skills_for(state: State, learner: Id, as_of: AsOf, now: Moment) -> SkillsReply {
+fn skills_for(state: State, learner: Id, as_of: AsOf, today: Date) -> SkillsReply {
   claim succeeds == as_of.has_revision_in(state)
-  claim if succeeds { as_of.gives(result.date, result.revision, state, now) }
+  claim if succeeds { as_of.gives(result.date, result.revision, state, today) }
 
   // Repeating one exercise never establishes mastery, and nor does anyone else's work.
   claim if succeeds and state.curriculum_at(result.revision) is some(rules) {
@@ -90,7 +95,7 @@ fn skills_for(state: State, learner: Id, as_of: AsOf, now: Moment) -> SkillsRepl
     }
   }
 
-  found = replay(state, learner, as_of, now)
+  found = replay(state, learner, as_of, today)
   SkillsReply {
     date: found.date,
     revision: found.revision,
@@ -106,16 +111,16 @@ pub proof fn replies_agree(
   later: State,
   learner: Id,
   as_of: AsOf,
-  times: (Moment, Moment),
+  todays: (Date, Date),
 ) {
   require earlier.matches_its_edits(), later.matches_its_edits(), later.follows(earlier)
-  claim if skills_for(earlier, learner, as_of, times.0) returns first {
+  claim if skills_for(earlier, learner, as_of, todays.0) returns first {
     if have_same_attempts(earlier, later, learner, first.date, first.revision) {
       if skills_for(
         later,
         learner,
         AsOf { date: first.date, revision: first.revision },
-        times.1,
+        todays.1,
       ) returns second {
         identical(first, second)
       }
@@ -123,20 +128,20 @@ pub proof fn replies_agree(
   }
 
   // So does /next.
-  claim if next_for(earlier, learner, as_of, times.0) returns first {
+  claim if next_for(earlier, learner, as_of, todays.0) returns first {
     if have_same_attempts(earlier, later, learner, first.date, first.revision) {
       if next_for(
         later,
         learner,
         AsOf { date: first.date, revision: first.revision },
-        times.1,
+        todays.1,
       ) returns second {
         identical(first, second)
       }
     }
   }
 
-  (date, revision) = (as_of.date else time.date(times.0), as_of.revision else earlier.revision())
+  (date, revision) = (as_of.date else todays.0, as_of.revision else earlier.revision())
   state.revisions_are_fixed(earlier, later, revision)
   if earlier.curriculum_at(revision) is some(rules)
       and have_same_attempts(earlier, later, learner, date, revision) {
@@ -152,8 +157,8 @@ spec fn have_same_attempts(a: State, b: State, learner: Id, date: Date, revision
 }
 
 fn show_skills(_: SignedIn<Text>, request: Request, learner: Id, as_of: AsOf) -> SkillsReply {
-  now = Clock.now()
-  database.read(request, state => skills_for(state, learner, as_of, now))
+  today = school_date()
+  database.read(request, state => skills_for(state, learner, as_of, today))
 }
 
 data NextReply {
@@ -167,13 +172,13 @@ data NextReply {
 
 NextReply is Json { writes_null = true }
 
-fn next_for(state: State, learner: Id, as_of: AsOf, now: Moment) -> NextReply {
+fn next_for(state: State, learner: Id, as_of: AsOf, today: Date) -> NextReply {
   claim succeeds == as_of.has_revision_in(state)
-  claim if succeeds { as_of.gives(result.date, result.revision, state, now) }
+  claim if succeeds { as_of.gives(result.date, result.revision, state, today) }
 
   // An exercise is only named if /skills, asked the same, shows all its prerequisites as mastered.
   claim if succeeds and result.exercise is some(id) {
-    if skills_for(state, learner, as_of, now) returns shown {
+    if skills_for(state, learner, as_of, today) returns shown {
       state.curriculum_at(result.revision) is some(rules) and every path: [Id] {
         if recommendation.leads_down_from(id, path, rules) {
           every i in 1..path.size { shown.skills.get(path[i])?.status is some(:mastered) }
@@ -182,7 +187,7 @@ fn next_for(state: State, learner: Id, as_of: AsOf, now: Moment) -> NextReply {
     }
   }
 
-  found = replay(state, learner, as_of, now)
+  found = replay(state, learner, as_of, today)
   choice = recommendation.recommend(found.curriculum, found.assessment)
   NextReply {
     date: found.date,
@@ -195,6 +200,6 @@ fn next_for(state: State, learner: Id, as_of: AsOf, now: Moment) -> NextReply {
 }
 
 fn show_next(_: SignedIn<Text>, request: Request, learner: Id, as_of: AsOf) -> NextReply {
-  now = Clock.now()
-  database.read(request, state => next_for(state, learner, as_of, now))
+  today = school_date()
+  database.read(request, state => next_for(state, learner, as_of, today))
 }
