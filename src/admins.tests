@@ -88,3 +88,99 @@ test "the only admin isn't removed, and the start fails" with scenarios {
     })
   })
 }
+
+type Name = ann | bo | cy
+
+// The settings of one start, and a teacher whom an admin then tries to add.
+data Start { added: Name?, removed: Name?, teacher: Name? }
+
+// A plain record of what the server should hold.
+type Accounting {
+  roles: Map<Text, Text> = Map(),
+  ever_admins: Set<Text> = Set(),
+  sessions: Map<Text, TestClient> = Map(),
+  ended_sessions: List<TestClient> = [],
+}
+
+fn Accounting.admins(self) -> List<Text> { @roles.keys().filter(name => @roles[name] == "admin") }
+
+fn Accounting.expect_access(edit self) {
+  for name in Name.all.map(one => one.name) {
+    if @sessions.get(name) is some(earlier) {
+      expect earlier.get("/accounts").status() == if @roles[name] == "admin" { 200 } else { 403 }
+    }
+
+    reply = try_log_in(name)
+    expect reply.status() == if @roles.has(name) { 200 } else { 401 }
+    if @roles.has(name) { @sessions[name] = as_user(name).with_login(reply) }
+  }
+
+  // Such a token stays dead even if a teacher has been given the name since.
+  for removed in @ended_sessions {
+    expect removed.get("/curriculum").status() == 401 and add_teacher(removed, "spy") == 401
+  }
+
+  expect @admins().is_empty() == @ever_admins.is_empty()
+  for name in @admins() { expect roles(@sessions[name]) == @roles }
+}
+
+fn Accounting.try_start(edit self, start: Start) {
+  var variables = ""
+  if start.added?.name is some(name) {
+    variables += adding(name)
+    if not @roles.has(name) and not @ever_admins.has(name) {
+      @roles[name] = "admin"
+      @ever_admins.add(name)
+    }
+  }
+
+  var is_no_admin = false
+  if start.removed?.name is some(name) {
+    variables += " REMOVE_ADMIN={name}"
+    if @admins() == [Text(name)] {
+      expect launch(variables).exit_code() == 2
+      return
+    }
+
+    is_no_admin = not @admins().has(name)
+    if not is_no_admin {
+      _ = @roles.swap_remove(name)
+      if @sessions.swap_remove(name) is some(session) { @ended_sessions.push(session) }
+    }
+  }
+
+  log = while_serving(variables, () => {
+    @expect_access()
+    if start.teacher?.name is some(name) and @admins().first() is some(admin) {
+      expect add_teacher(@sessions[admin], name) == if @roles.has(name) { 409 } else { 201 }
+      if not @roles.has(name) { @roles[name] = "teacher" }
+    }
+  })
+
+  expect log.contains("isn't an admin") == is_no_admin
+}
+
+test "after any starts, a removed admin can do nothing, and the school still has one" (
+  starts: [Start; 6],
+) with scenarios {
+  with_no_server(() => {
+    var expected = Accounting {}
+    for start in starts { expected.try_start(start) }
+    _ = while_serving("", () => expected.expect_access())
+  })
+}
+
+test "whatever fails as an admin is replaced, the old one is never served again" with scenarios {
+  first_settings = ["ADMIN_NAME=admin", "ADMIN_PASSWORD=admin password"]
+  scenarios.run(main.main, settings: first_settings, () => {
+    first = log_in("admin")
+    simulate(() => {
+      scenarios.start(["ADMIN_NAME=second", "ADMIN_PASSWORD=second password", "REMOVE_ADMIN=admin"])
+      expect first.get("/accounts").end is not :status(200)
+    })
+
+    scenarios.start([])
+    expect first.get("/accounts").status() == 401
+    expect roles(log_in("second")) == Map.of_pairs([("second", "admin")])
+  })
+}
