@@ -14,8 +14,6 @@
 - **Should a worse result replace an earlier pass?** It does. A learner with two passes of 40 who then
   fails one of them goes from 80 to 0, by losing its credit and taking its blame. The best pass could
   be kept instead, and left to fade.
-- **How does an admin lose access?** They don't: no admin can be removed, and a new `ADMIN_PASSWORD`
-  doesn't reset one's password. Only that admin can change it. A setting could remove an admin.
 
 ## Rules that must always hold
 1. Repeating one exercise never gives me mastery of a skill.
@@ -30,6 +28,7 @@
 8. If each skill has enough exercises of its own that aren't retired, a new day of passing what's
    recommended masters them all, whatever I've failed before.
 9. Failing an exercise that's now retired makes no difference to my scores, or to what I'm recommended.
+10. A removed admin can do nothing more, and the school is never left without an admin.
 
 ## Other rules
 - A learner needn't be registered. One who has no attempts gets the first new material.
@@ -57,4 +56,7 @@
 - A skill whose exercises are too few for its mastery rule is accepted. Learners then get `nothing`
   once there's no other work, with that skill's name.
 - A title has at most 200 bytes.
-- Admins come only from the settings.
+- Admins are only added and removed by the settings, and never by a route.
+- `ADMIN_NAME` never resets a password, promotes an account or brings back a removed admin.
+- `REMOVE_ADMIN` ignores capitals. A name that's no admin's changes nothing, apart from a line in the log.
+- An empty `TIME_ZONE` or `REMOVE_ADMIN` is the same as none.

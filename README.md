@@ -30,6 +30,16 @@ The last one answers:
      "explanation":"Failing \"Bubble sort\" could come from a gap in Loops or Sorting. \"Count to ten\"
      tests Loops and not Sorting, so its result helps to tell them apart."}
 
+### Replacing an admin
+If an admin has left, or their password is lost or stolen, restart with a name that no account has had:
+
+    ADMIN_NAME=second ADMIN_PASSWORD='another long password' REMOVE_ADMIN=admin tmp/main
+
+Before any request is answered, that adds `second` and then removes `admin`, whose password and tokens stop
+working. The settings can be left in place. If `REMOVE_ADMIN` names the only admin, the service doesn't
+start. The curriculum, the attempts and the accounts that the old admin made all stay, so after a theft,
+look through `GET /accounts` and remove any that you don't know.
+
 ## Routes
 The roles are `classroom`, `teacher` and `admin`, and each may do all that those before it may.
 
@@ -118,7 +128,8 @@ are of the function that each route calls, so reading the request and writing th
 The proofs about the curriculum and about asking again start from an empty server. Nothing checks for data
 that was changed by other means.
 
-**Checked on every write, and not proved:** the limits on the numbers of skills, exercises and attempts.
+**Checked on every write, and not proved:** the limits on the numbers of skills, exercises and attempts,
+and that removing an admin leaves another.
 
 **Only tested:**
 - The scores' values, the statuses, and which exercise is chosen and its kind, against slow models on
@@ -132,5 +143,6 @@ that was changed by other means.
 - The explanations' words, and that a diagnostic's result does narrow the gaps down.
 - Which date is today in the school's time zone, and that an unknown zone stops the start.
 - Signing in, who may call each route, and requests that race.
+- That a removed admin can do nothing more, after drawn series of starts, and among crashes and disk faults.
 - That an acknowledged attempt survives crashes and disk faults, with all of its fields.
 - The largest sizes, in test/largest.stet, at which a recommendation takes under a second.

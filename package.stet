@@ -8,3 +8,6 @@ limits src/main.stet
   may edit ($DATA or data) including $MORE_DATA
   // No change may be left out of the proof of `State.rules`.
   nobody may use saved_state.Tx.skip_proof
+  // No route may add or remove an admin.
+  only src/admins may use members.allowed_by_app, members.add_admin_from_env
+  only src/main may use src/admins.stet

@@ -13,6 +13,7 @@ import server/members
 import server/saved_state
 import ./access { Role }
 import ./accounts
+import ./admins
 import ./attempt_routes
 import ./curriculum_routes
 import ./progress_routes
@@ -47,7 +48,7 @@ fn main() {
   // Check the settings first, since opening the data may upgrade it, and that can't be undone.
   http_config.validate(host)
   with saved_state.Store = database.open(), settings.Given = settings.give(school_zone) {
-    members.add_admin_from_env("ADMIN_NAME", "ADMIN_PASSWORD", database, Role.admin.rank)
+    admins.apply_settings()
     cores.each(config.core_count(port), _ => {
       http.serve(
         host,
