@@ -1,20 +1,4 @@
 # Notes
-## Open questions
-- **Do old scores change when teachers change a rule?** SPEC.md says that a replay always gives the
-  same scores, and also that teachers set the rules. Here a score uses today's rules, even for a past
-  date, unless the request names an earlier revision of them. Every revision is kept.
-- **In what order did one day's attempts happen?** They only have dates, so their order is ignored. An
-  exercise that was passed and failed on one day counts as passed. A learner who passes loops without
-  hints and then fails sorting on the same day gets no diagnostic on loops. Attempts could have times.
-- **Is it one school, with one curriculum?** It's taken to be. Every account may see every learner,
-  and learners have no accounts. Nothing limits how many learners an account adds.
-- **How much does the second exercise have to show?** One point is enough. A learner who passed a
-  40-point exercise a year ago masters the skill by passing one 100-point exercise today. One
-  exercise's part of the mastery score could be capped.
-- **Should a worse result replace an earlier pass?** It does. A learner with two passes of 40 who then
-  fails one of them goes from 80 to 0, by losing its credit and taking its blame. The best pass could
-  be kept instead, and left to fade.
-
 ## Rules that must always hold
 1. Repeating one exercise never gives me mastery of a skill.
 2. I'm never recommended an exercise before I've mastered its prerequisites, and theirs in turn.
@@ -31,6 +15,13 @@
 10. A removed admin can do nothing more, and the school is never left without an admin.
 
 ## Other rules
+- It's one school, with one curriculum and no limit on the number of learners. Every account may see
+  every learner, and learners have no accounts.
+- A past date uses today's rules, unless `?revision=` is given. Every revision is kept.
+- One day's attempts have no order. So a learner who passes loops without hints and fails sorting on the
+  same day gets no diagnostic on loops.
+- One point from a second exercise is enough for mastery, since teachers set the points.
+- A worse result on a later day replaces an earlier pass, unless it's a failure at a retired exercise.
 - A learner needn't be registered. One who has no attempts gets the first new material.
 - An attempt may have any past date, but is refused until its date has begun somewhere in the world.
 - `TIME_ZONE` changes no answer for a given `?date=`, nor which attempts are accepted. Its name has to
