@@ -5,7 +5,8 @@
 3. The same attempts, date and rules always give me the same whole-number scores, whatever order the
    attempts arrived in and however often they were sent.
 4. A failure is only blamed on the skills that the exercise uses and their prerequisites, and never for
-   more than the exercise is worth. It also ends the credit from my earlier pass of that exercise.
+   more than the exercise is worth. It also ends the credit from my earlier pass of that exercise,
+   unless that's retired.
 5. Only teachers change the rules, and no skill is ever its own prerequisite.
 6. An attempt that was acknowledged is kept as it was sent, until a teacher removes it.
 7. I'm never told that nothing can help while a pass would add credit or lift blame.

@@ -128,8 +128,8 @@ are of the function that each route calls, so reading the request and writing th
 The proofs about the curriculum and about asking again start from an empty server. Nothing checks for data
 that was changed by other means.
 
-**Checked on every write, and not proved:** the limits on the numbers of skills, exercises and attempts,
-and that removing an admin leaves another.
+**Checked on every write, and not proved:** the limits on the numbers of skills, exercises and attempts.
+Each removal of an admin checks that another is left.
 
 **Only tested:**
 - The scores' values, the statuses, and which exercise is chosen and its kind, against slow models on
