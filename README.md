@@ -145,4 +145,4 @@ Each removal of an admin checks that another is left.
 - Signing in, who may call each route, and requests that race.
 - That a removed admin can do nothing more, after drawn series of starts, and among crashes and disk faults.
 - That an acknowledged attempt survives crashes and disk faults, with all of its fields.
-- The largest sizes, in test/largest.stet, at which a recommendation takes under a second.
+- The largest sizes, in test/largest.stet, at which a recommendation takes about a second.
