@@ -14,10 +14,14 @@
    recommended masters them all, whatever I've failed before.
 9. Failing an exercise that's now retired makes no difference to my scores, or to what I'm recommended.
 10. A removed admin can do nothing more, and the school is never left without an admin.
+11. A lesson has each learner of the class exactly once, and gives nobody an exercise before they've
+    mastered its prerequisites.
+12. A class's report agrees with my own scores and recommendation, for the same date and revision.
+13. Sending attempts again, or in another order, changes no report or lesson.
 
 ## Other rules
 - It's one school, with one curriculum and no limit on the number of learners. Every account may see
-  every learner, and learners have no accounts.
+  every learner, and learners have no accounts. Any teacher may see and change any class.
 - A past date uses today's rules, unless `?revision=` is given. Every revision is kept.
 - One day's attempts have no order. So a learner who passes loops without hints and fails sorting on the
   same day gets no diagnostic on loops.
@@ -47,7 +51,15 @@
   one that wasn't tried, then the one that adds the most, and then the first by id.
 - A skill whose exercises are too few for its mastery rule is accepted. Learners then get `nothing`
   once there's no other work, with that skill's name.
-- A title has at most 200 bytes.
+- A title has at most 200 bytes and isn't blank, whether it's a skill's, an exercise's or a class's.
+- A class's PUT needs both `title` and `learners`. With 1,000 classes, each can still be replaced.
+- A class stays when its last learner is deleted. A deleted learner's new attempts put them back in none.
+- Classes have no history, so a report or a lesson for a past date changes when the class does.
+- `last_attempt` goes by the attempts that scores count, so it passes over a failure at a retired exercise.
+- A failure only makes a learner stuck on the skills that the exercise uses, and not on their
+  prerequisites. A pass with hints cancels it too, and a pass after the report's date doesn't.
+- A diagnostic is the only exercise that suits its learner, and one who's recommended `nothing` is unplaced.
+- A lesson's tie counts the recommendations of just the learners who aren't yet placed.
 - Admins are only added and removed by the settings, and never by a route.
 - `ADMIN_NAME` never resets a password, promotes an account or brings back a removed admin.
 - `REMOVE_ADMIN` ignores capitals. A name that's no admin's changes nothing, apart from a line in the log.
