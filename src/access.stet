@@ -1,4 +1,5 @@
-// Who may do what. The server holds one school, so every account may read all of its data.
+// Who may do what. The server holds one school, so every account may read its curriculum and
+// any learner's work. Classes are for teachers.
 import error
 import json { Json }
 import server/http

@@ -84,6 +84,7 @@ fn delete_all(teacher: Teacher, request: Request, learner: Id) -> Response {
   database.write(request, teacher.caller, (state, tx) => {
     access.check_teacher(tx)
     _ = state.attempts.remove_range(:under(learner))
+    state.withdraw(learner)
     http.empty(204)
   })
 }

@@ -15,6 +15,7 @@ import ./access { Role }
 import ./accounts
 import ./admins
 import ./attempt_routes
+import ./class_routes
 import ./curriculum_routes
 import ./progress_routes
 import ./state { database }
@@ -24,6 +25,7 @@ fn add_routes(edit router: http.Router<Text>) {
   curriculum_routes.add_routes(edit router)
   attempt_routes.add_routes(edit router)
   progress_routes.add_routes(edit router)
+  class_routes.add_routes(edit router)
   router.health("/healthz", () => true)
 }
 

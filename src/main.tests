@@ -613,6 +613,107 @@ test "an unknown time zone stops the start, before the data is touched" with sce
   })
 }
 
+fn put_class(teacher: TestClient, id: Str, title: Str, learners: List<Text>) -> Reply {
+  teacher.put("/classes/{id}", json.object().put("title", title).put("learners", learners).finish())
+}
+
+fn submit_for(client: TestClient, learner: Str, exercise: Str, passed: Bool, date: Str) {
+  body = json.encode(Sent { exercise, date, passed, hints: 0 })
+  expect client.post("/learners/{learner}/attempts", body).status() == 201
+}
+
+// Runs a scene as a teacher, at revision 8, with five learners in the class `red`.
+fn with_red_class(scene: fn(TestClient)) {
+  with_server(() => {
+    teacher = add_account("tess", :teacher)
+    add_drills(teacher)
+    expect put_exercise(teacher, "d", `{"loops":40}`) == 200
+    expect put_exercise(teacher, "merge", `{"sorting":40}`) == 200
+    expect put_class(teacher, "red", "Red", ["ed", "di", "cy", "bo", "ann"]).status() == 200
+    for id in ["a", "b"] { submit_for(teacher, "ann", id, true, "2027-01-05") }
+    submit_for(teacher, "bo", "a", false, "2027-01-04")
+    for id in ["a", "b"] { submit_for(teacher, "bo", id, false, "2027-01-05") }
+    for _ in 0..3 { submit_for(teacher, "cy", "a", false, "2027-01-05") }
+    submit_for(teacher, "ed", "bubble", false, "2027-01-05")
+    scene(teacher)
+  })
+}
+
+test "classes outlast a restart, lose a deleted learner, and change nobody's scores"
+    with scenarios {
+  with_red_class(teacher => {
+    scores = teacher.get("/learners/ann/skills").body
+    expect put_class(teacher, "blue", "Blue", ["zed", "bo"]).body
+      == `{"id":"blue","title":"Blue","learners":["bo","zed"]}`
+    expect teacher.get("/curriculum").int_at("revision") == 8
+
+    expect teacher.delete("/learners/bo").status() == 204
+    kill()
+    start([])
+    expect teacher.get("/classes").body
+      == `{"classes":[{"id":"blue","title":"Blue","learners":["zed"]},`
+        + `{"id":"red","title":"Red","learners":["ann","cy","di","ed"]}]}`
+
+    expect teacher.delete("/classes/red").status() == 204
+    expect teacher.delete("/classes/red").status() == 404
+    expect teacher.get("/learners/ann/skills").body == scores
+
+    expect put_class(teacher, "blue", "Navy", ["cy"]).status() == 200
+    expect teacher.get("/classes").body
+      == `{"classes":[{"id":"blue","title":"Navy","learners":["cy"]}]}`
+  })
+}
+
+test "a class has a title, and up to 100 different learners" with scenarios {
+  with_red_class(teacher => {
+    (before, crowd) = (teacher.get("/classes").body, List.filled_by(101, i => "learner-{i}"))
+    expect put_class(teacher, "red", "Red", ["ann", "bo", "ann"]).status() == 400
+    expect put_class(teacher, "red", "Red", crowd).status() == 400
+    expect put_class(teacher, "red", "Red", ["Ann"]).status() == 400
+    expect put_class(teacher, "red", " ", ["ann"]).status() == 400
+    for body in [`{"title":"Red"}`, `{"title":"Red","learners":null}`, `{"learners":[]}`] {
+      expect teacher.put("/classes/red", body).status() == 400
+    }
+
+    expect teacher.get("/classes").body == before
+    expect put_class(teacher, "red", "Red", crowd[1..]).int_at("learners.size") == 100
+    expect put_class(teacher, "red", "Red", []).int_at("learners.size") == 0
+  })
+}
+
+test "classes are for teachers and admins" with scenarios {
+  with_red_class(_ => {
+    app = add_account("app", :classroom)
+    for (client, status) in [(anonymous(), 401), (app, 403), (log_in("admin"), 200)] {
+      expect client.get("/classes").status() == status
+      expect put_class(client, "red", "Red", []).status() == status
+      expect client.delete("/classes/red").status() == if status == 200 { 204 } else { status }
+    }
+  })
+}
+
+test "two learners who are deleted at the same time both leave their class" with scenarios {
+  with_red_class(teacher => {
+    statuses = simulate(only: [], () => tasks.map_index(2, i => {
+      teacher.delete("/learners/{["ann", "bo"][i]}").status()
+    }))
+
+    expect statuses == [204, 204]
+    expect teacher.get("/classes").json_at("classes.0.learners") == `["cy","di","ed"]`
+  })
+}
+
+test "whatever fails, a learner loses their attempts and their classes together" with scenarios {
+  with_red_class(teacher => {
+    expect put_class(teacher, "blue", "Blue", ["bo"]).status() == 200
+    reply = simulate(() => teacher.delete("/learners/bo"))
+    attempts = teacher.get("/learners/bo/attempts").int_at("attempts.size")
+    places = teacher.get("/classes").body.count(`"bo"`)
+    expect (attempts, places) == (0, 0)
+      or ((attempts, places) == (3, 2) and reply.end is not :status(204))
+  })
+}
+
 test "the replies agree with the models, for any learner, date and revision" (seed: u64)
     with scenarios {
   with_server(() => {
@@ -632,11 +733,12 @@ fn set_up_staff(name: Str) -> Customer {
     == 200
   expect submit(app, "count", true).status() == 201
   expect submit(app, "bubble", false).status() == 201
+  expect put_class(teacher, "red", "Red", ["ann", "bo"]).status() == 200
   Customer {
     people: [teacher, app],
     staff: [admin],
     staff_only: ["/accounts/*"],
-    refused: [(app, "PUT DELETE /*")],
+    refused: [(app, "PUT DELETE /*"), (app, "GET /classes/*")],
   }
 }
 

@@ -6,12 +6,14 @@ import error
 import server/saved_state { Tx }
 import server/store
 import ./access
+import ./classes { Class }
 import ./curriculum { Curriculum, Edit, Exercise, Id, Skill }
 import ./evidence { Attempt }
 
 pub const max_skills = 1_000
 pub const max_exercises = 5_000
 pub const max_attempts_per_learner = 20_000
+pub const max_classes = 1_000
 
 data ExerciseIndexes { skill: store.Index<Id> }
 
@@ -36,6 +38,8 @@ pub type State {
 
   // The key is the learner and the attempt's id. Scores aren't stored, but worked out from these.
   pub attempts: store.Table<(Id, Text), Attempt> = store.Table(),
+
+  pub classes: store.Table<Id, Class> = store.Table(),
 }
 
 pub State is store.Tables
@@ -248,6 +252,15 @@ pub fn State.attempts_of(self, learner: Id) -> List<Attempt> {
   @attempts.all().under(learner).values()
 }
 
+// Takes the learner out of every class.
+pub fn State.withdraw(edit self, learner: Id) {
+  for id in @classes.all().keys() {
+    class = @classes.get(id) else panic("it's one of the keys")
+    if not class.learners.has(learner) { continue }
+    @classes.put(id, Class { ..class, learners: class.learners.filter(other => other != learner) })
+  }
+}
+
 pub const database = saved_state.Database<State>.new()
 
 pub State is saved_state.Stored {
@@ -257,7 +270,7 @@ pub State is saved_state.Stored {
   // A rule with a message is one that a request may break, and it gets 409.
   fn rules(before: State, after: State, edit tx: Tx) {
     // A new table won't compile until it's listed here.
-    State { edits, skills, exercises, attempts } = after
+    State { edits, skills, exercises, attempts, classes } = after
 
     by_teacher = edits.all_changes(before.edits, (_, _, _) => access.is_teacher(tx))
       and skills.all_changes(before.skills, (_, _, _) => access.is_teacher(tx))
@@ -308,6 +321,16 @@ pub State is saved_state.Stored {
       "a learner has at most 20,000 attempts",
       is_within_quota,
       message: "This learner has too many attempts.",
+    )
+
+    keeps_classes = classes.all_changes(before.classes, (_, _, _) => access.is_teacher(tx))
+    kept_classes = tx.keeps_rule("only a teacher changes a class", keeps_classes)
+    proved require kept_classes
+
+    tx.guard_rule(
+      "there are at most 1,000 classes",
+      classes.size() <= max_classes,
+      message: "There can be at most 1,000 classes.",
     )
 
     // Only the tests that break a rule on purpose skip the proof.

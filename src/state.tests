@@ -17,6 +17,7 @@ fn is_allowed(role: Role, make_edit: fn(edit State)) -> Bool {
   before.revise(:put_skill("loops", Skill { title: "Loops" }))
   before.revise(:put_exercise("count", exercise_of("loops", 40)))
   before.attempts.insert(("ann", "first"), attempt_with(0))
+  before.classes.put("red", Class { title: "Red", learners: ["ann"] })
   var after = copy before, tx = saved_state.fake_tx("someone", Moment.epoch(), role.rank)
   make_edit(edit after)
   saved_state.run_rules(before, after, edit tx)
@@ -77,6 +78,24 @@ fn add_attempts(edit state: State, learner: Id, count: Int) {
 test "a learner has at most 20,000 attempts" {
   expect is_allowed(:classroom, state => add_attempts(edit state, "bo", 20_000))
   expect not is_allowed(:classroom, state => add_attempts(edit state, "ann", 20_000))
+}
+
+fn add_classes(edit state: State, count: Int) {
+  for i in 0..count {
+    state.classes.put(id_of(i), Class { title: "A class", learners: [] })
+  }
+}
+
+test "only a teacher changes a class" {
+  role = each(Role.all)
+  expect is_allowed(role, state => add_classes(edit state, 1)) == (role is not :classroom)
+  expect is_allowed(role, state => state.withdraw("ann")) == (role is not :classroom)
+  expect is_allowed(role, state => state.classes.remove("red")) == (role is not :classroom)
+}
+
+test "there are at most 1,000 classes" {
+  expect is_allowed(:teacher, state => add_classes(edit state, 999))
+  expect not is_allowed(:teacher, state => add_classes(edit state, 1_000))
 }
 
 type Slot = Int where 0 <= it < 3

@@ -1,0 +1,7 @@
+// A class is a list of learners that a teacher keeps. It has no part in anyone's scores.
+import ./curriculum { Id, Title }
+
+pub type Learners = List<Id> where it.size <= 100 and Set.of(it).size == it.size
+
+// The learners are saved in the order of their ids.
+pub data Class { title: Title, learners: Learners }
