@@ -90,6 +90,27 @@ fn trials_of(curriculum: Curriculum, outcomes: Map<Id, Outcome>) -> List<Trial> 
   })
 }
 
+// The days on which each exercise was failed, among the `days` that end with the date. A day is
+// left out if the exercise was passed on it or since.
+pub fn recent_failures(
+  curriculum: Curriculum,
+  attempts: [Attempt],
+  date: Date,
+  days: Int,
+) -> Map<Id, Set<Date>> {
+  recent = without_retired_failures(curriculum, attempts)
+    .filter(one => 0 <= date.day_number() - one.date.day_number() < days)
+  last_passes = latest_outcomes(recent.filter(one => one.passed), date)
+  var failed_days = Map<Id, Set<Date>>()
+  for attempt in recent {
+    age = date.day_number() - attempt.date.day_number()
+    if last_passes.get(attempt.exercise) is some(pass) and pass.age <= age { continue }
+    failed_days.get_or_insert(attempt.exercise, Set()).add(attempt.date)
+  }
+
+  failed_days
+}
+
 // Whether the skill was used in a pass without hints on the day that was `age` days ago, or since.
 pub spec fn has_clean_pass(tried: [Trial], skill: Id, age: Int) -> Bool {
   any trial in tried {

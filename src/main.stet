@@ -19,6 +19,7 @@ import ./class_routes
 import ./curriculum_routes
 import ./progress_routes
 import ./state { database }
+import ./teaching_routes
 
 fn add_routes(edit router: http.Router<Text>) {
   accounts.add_routes(edit router)
@@ -26,6 +27,7 @@ fn add_routes(edit router: http.Router<Text>) {
   attempt_routes.add_routes(edit router)
   progress_routes.add_routes(edit router)
   class_routes.add_routes(edit router)
+  teaching_routes.add_routes(edit router)
   router.health("/healthz", () => true)
 }
 

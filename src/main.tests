@@ -656,6 +656,7 @@ test "classes outlast a restart, lose a deleted learner, and change nobody's sco
 
     expect teacher.delete("/classes/red").status() == 204
     expect teacher.delete("/classes/red").status() == 404
+    expect teacher.get("/classes/red/report").status() == 404
     expect teacher.get("/learners/ann/skills").body == scores
 
     expect put_class(teacher, "blue", "Navy", ["cy"]).status() == 200
@@ -678,6 +679,8 @@ test "a class has a title, and up to 100 different learners" with scenarios {
     expect teacher.get("/classes").body == before
     expect put_class(teacher, "red", "Red", crowd[1..]).int_at("learners.size") == 100
     expect put_class(teacher, "red", "Red", []).int_at("learners.size") == 0
+    expect teacher.get("/classes/red/report").body
+      == `{"date":"2027-03-01","revision":8,"learners":{},"gaps":[]}`
   })
 }
 
@@ -686,6 +689,7 @@ test "classes are for teachers and admins" with scenarios {
     app = add_account("app", :classroom)
     for (client, status) in [(anonymous(), 401), (app, 403), (log_in("admin"), 200)] {
       expect client.get("/classes").status() == status
+      expect client.get("/classes/red/report").status() == status
       expect put_class(client, "red", "Red", []).status() == status
       expect client.delete("/classes/red").status() == if status == 200 { 204 } else { status }
     }
@@ -711,6 +715,59 @@ test "whatever fails, a learner loses their attempts and their classes together"
     places = teacher.get("/classes").body.count(`"bo"`)
     expect (attempts, places) == (0, 0)
       or ((attempts, places) == (3, 2) and reply.end is not :status(204))
+  })
+}
+
+const red_report = `{"date":"2027-01-06","revision":8,"learners":{`
+  + `"ann":{"mastered":1,"last_attempt":"2027-01-05",`
+  + `"next":{"kind":"new","exercise":"bubble","skills":["sorting"]},"stuck":[]},`
+  + `"bo":{"mastered":0,"last_attempt":"2027-01-05",`
+  + `"next":{"kind":"review","exercise":"c","skills":["loops"]},"stuck":["loops"]},`
+  + `"cy":{"mastered":0,"last_attempt":"2027-01-05",`
+  + `"next":{"kind":"review","exercise":"b","skills":["loops"]},"stuck":[]},`
+  + `"di":{"mastered":0,"last_attempt":null,`
+  + `"next":{"kind":"new","exercise":"a","skills":["loops"]},"stuck":[]},`
+  + `"ed":{"mastered":0,"last_attempt":"2027-01-05",`
+  + `"next":{"kind":"diagnostic","exercise":"a","skills":["loops"]},"stuck":[]}},`
+  + `"gaps":[{"skill":"loops","struggling":["bo","cy"],"stuck":["bo"]},`
+  + `{"skill":"sorting","struggling":["ed"],"stuck":[]}]}`
+
+fn report_on(teacher: TestClient, date: Str) -> Reply {
+  teacher.get("/classes/red/report?date={date}")
+}
+
+test "a report shows each learner's progress, and the class's gaps" with scenarios {
+  with_red_class(teacher => {
+    expect report_on(teacher, "2027-01-06").body == red_report
+
+    for id in ["bubble", "merge"] { submit_for(teacher, "ann", id, true, "2027-01-05") }
+    expect report_on(teacher, "2027-01-06").json_at("learners.ann.next")
+      == `{"kind":"nothing","exercise":null,"skills":[]}`
+  })
+}
+
+test "a learner is stuck while three failures in 14 days have had no pass" with scenarios {
+  with_red_class(teacher => {
+    expect report_on(teacher, "2027-01-17").json_at("learners.bo.stuck") == `["loops"]`
+    expect report_on(teacher, "2027-01-18").json_at("learners.bo.stuck") == "[]"
+    early = report_on(teacher, "2027-01-04")
+    expect early.json_at("learners.bo.stuck") == "[]"
+    expect early.text_at("learners.bo.last_attempt") == "2027-01-04"
+
+    submit_for(teacher, "bo", "a", true, "2027-01-06")
+    expect report_on(teacher, "2027-01-06").json_at("gaps.0")
+      == `{"skill":"loops","struggling":["bo","cy"],"stuck":[]}`
+  })
+}
+
+test "a report leaves out the failures at exercises that its revision has retired" with scenarios {
+  with_red_class(teacher => {
+    retire(teacher, "b", "loops")
+    latest = report_on(teacher, "2027-01-06")
+    expect latest.json_at("gaps.0") == `{"skill":"loops","struggling":["bo","cy"],"stuck":[]}`
+    expect latest.int_at("learners.ann.mastered") == 1
+    expect teacher.get("/classes/red/report?date=2027-01-06&revision=8").body == red_report
+    expect teacher.get("/classes/red/report?date=2027-01-06&revision=10").status() == 404
   })
 }
 

@@ -20,10 +20,10 @@ pub fn add_routes(edit router: http.Router<Text>) {
 }
 
 // Today's date in the school's time zone, which main gives.
-fn school_date() -> Date { settings.Given<Zone>.get().to_local(Clock.now()).date }
+pub fn school_date() -> Date { settings.Given<Zone>.get().to_local(Clock.now()).date }
 
 // The date defaults to the school's, and the revision to the latest.
-data AsOf is http.Query { date: Date?, revision: Int? }
+pub data AsOf is http.Query { date: Date?, revision: Int? }
 
 spec fn AsOf.has_revision_in(self, state: State) -> Bool {
   0 <= (@revision else 0) <= state.revision()
@@ -33,12 +33,16 @@ spec fn AsOf.gives(self, date: Date, revision: Int, state: State, today: Date) -
   date == (@date else today) and revision == (@revision else state.revision())
 }
 
+// Returns the date, the revision and that revision's rules.
+pub fn AsOf.resolve(self, state: State, today: Date) -> (Date, Int, Curriculum) {
+  revision = @revision else state.revision()
+  (@date else today, revision, error.found(state.curriculum_at(revision)))
+}
+
 data Replay { date: Date, revision: Int, curriculum: Curriculum, assessment: Assessment }
 
 fn replay(state: State, learner: Id, as_of: AsOf, today: Date) -> Replay {
-  date = as_of.date else today
-  revision = as_of.revision else state.revision()
-  rules = error.found(state.curriculum_at(revision))
+  (date, revision, rules) = as_of.resolve(state, today)
   attempts = state.attempts_of(learner)
   Replay { date, revision, assessment: assessment.assess(rules, attempts, date), curriculum: rules }
 }

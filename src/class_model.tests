@@ -1,0 +1,124 @@
+// Slow models of a class's report and lesson. They're written from README.md, on top of the models
+// of the scores and the recommendation, and call none of the code that they model.
+import json { Json }
+import random
+import time { Date }
+import ./curriculum { Curriculum, Id }
+import ./evidence { Attempt }
+import ./model { Model }
+import ./next_model
+import ./recommendation { Kind }
+import ./report
+import ./samples { day, failed, passed }
+import ./schools { one_of }
+
+// `attempts` has those of each learner in the class.
+pub data Classroom { rules: Curriculum, attempts: Map<Id, List<Attempt>>, date: Date }
+
+fn Classroom.counted(self, learner: Id) -> List<Attempt> {
+  @attempts[learner].filter(one => {
+    one.date <= @date
+      and @rules.exercises.get(one.exercise) is some(exercise)
+      and (one.passed or not exercise.is_retired)
+  })
+}
+
+fn Classroom.scores(self, learner: Id) -> Model { Model(@rules, @attempts[learner], @date) }
+
+fn Classroom.struggles(self, learner: Id, skill: Id) -> Bool {
+  @scores(learner).standing(skill).status is :struggling
+}
+
+fn Classroom.is_stuck(self, learner: Id, skill: Id) -> Bool {
+  var failures = 0
+  for id, exercise in @rules.exercises {
+    if not exercise.skills.has(skill) { continue }
+    tries = @counted(learner).filter(one => one.exercise == id)
+    for on in @date.day_number() - 13..=@date.day_number() {
+      has_failed = tries.any(one => not one.passed and one.date.day_number() == on)
+      has_passed = tries.any(one => one.passed and one.date.day_number() >= on)
+      if has_failed and not has_passed { failures += 1 }
+    }
+  }
+
+  failures >= 3 and @struggles(learner, skill)
+}
+
+// These have the fields that the report shows.
+pub data Next is Json { kind: Kind, exercise: Id?, skills: List<Id> }
+pub data Row is Json { mastered: Int, last_attempt: Date?, next: Next, stuck: List<Id> }
+pub data Gap is Json { skill: Id, struggling: List<Id>, stuck: List<Id> }
+
+pub fn Classroom.rows(self) -> Map<Id, Row> {
+  skills = @rules.skills.keys().sorted()
+  Map.of(@attempts.keys(), learner => {
+    scores = @scores(learner)
+    choice = next_model.choose(scores)
+    (
+      learner,
+      Row {
+        mastered: skills.count(skill => scores.standing(skill).status is :mastered),
+        last_attempt: @counted(learner).max_by(one => one.date)?.date,
+        next: Next { kind: choice.kind, exercise: choice.exercise, skills: choice.skills },
+        stuck: skills.filter(skill => @is_stuck(learner, skill)),
+      },
+    )
+  })
+}
+
+pub fn Classroom.gaps(self) -> List<Gap> {
+  var found = List<Gap>()
+  for skill in @rules.skills.keys().sorted() {
+    struggling = @attempts.keys().sorted().filter(learner => @struggles(learner, skill))
+    stuck = struggling.filter(learner => @is_stuck(learner, skill))
+    if not struggling.is_empty() { found.push(Gap { skill, struggling, stuck }) }
+  }
+
+  // Each sort is stable.
+  found.sorted_by(gap => -gap.struggling.size).sorted_by(gap => -gap.stuck.size)
+}
+
+// Some attempts are after the date, and some are at an exercise that the rules don't have.
+fn draw_classroom(seed: u64) -> Classroom {
+  var rng = random.new(seed), attempts = Map<Id, List<Attempt>>()
+  rules = schools.draw_case(rng.next()).rules
+  ids = rules.exercises.keys() + [schools.id("later")]
+  for i in 0..rng.below(8) {
+    (days, pass_percent) = (one_of(edit rng, [1, 5, 17]), one_of(edit rng, [20, 60, 90]))
+    var history = List<Attempt>()
+    for _ in 0..rng.below(30) {
+      (exercise, on) = (one_of(edit rng, ids), rng.between(20 - days, 21))
+      history.push(schools.draw_attempt(edit rng, exercise, on, pass_percent))
+    }
+
+    attempts[schools.id("learner-{i}")] = history
+  }
+
+  Classroom { rules, attempts, date: day(20) }
+}
+
+fn Classroom.real_rows(self) -> Map<Id, report.Progress> {
+  Map.of(@attempts.keys(), id => (id, report.progress(@rules, @attempts[id], @date)))
+}
+
+test "the report agrees with the model" (seed: u64) {
+  class = draw_classroom(seed)
+  rows = class.real_rows()
+  expect json.decode_strict<Map<Id, Row>>(json.encode(rows)) == class.rows()
+  expect json.encode(report.gaps(rows)) == json.encode(class.gaps())
+}
+
+fn stuck_on(attempts: [Attempt], on: Int) -> List<Id> {
+  report.progress(samples.school(), attempts, day(on)).stuck
+}
+
+test "a pass cancels only its own exercise's failures, up to its day" {
+  three = [failed("count", 1), failed("count", 2), failed("count", 3)]
+
+  // Variables is blamed too, but the exercise doesn't use it.
+  expect stuck_on(three, 3) == ["loops"]
+  expect stuck_on(three + [passed("count", 0)], 3) == ["loops"]
+  expect stuck_on(three + [passed("count", 4)], 3) == ["loops"]
+  expect stuck_on(three + [passed("sum", 3)], 3) == ["loops"]
+  expect stuck_on(three + [passed("count", 1, hints: 4)], 3).is_empty()
+}

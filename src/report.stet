@@ -1,0 +1,68 @@
+// What a teacher is told about a class: how each learner is doing, and which skills need help.
+import json { Json }
+import time { Date }
+import ./assessment { Assessment }
+import ./curriculum { Curriculum, Id }
+import ./evidence { Attempt }
+import ./recommendation { Kind }
+
+// A learner is stuck on a skill that they struggle with, after so many failures in so many days.
+const stuck_failures = 3
+const stuck_days = 14
+
+pub data Next { kind: Kind, exercise: Id?, skills: List<Id> }
+pub Next is Json { writes_null = true }
+
+pub data Progress {
+  mastered: Int,
+  last_attempt: Date?,
+  next: Next,
+  stuck: List<Id>,
+  struggling: List<Id> = [],  // The report shows these in its gaps.
+}
+
+pub Progress is Json {
+  writes_null = true
+  skip struggling
+}
+
+pub fn progress(rules: Curriculum, attempts: [Attempt], date: Date) -> Progress {
+  learner = assessment.assess(rules, attempts, date)
+  choice = recommendation.recommend(rules, learner)
+  struggling =
+    learner.standings.keys().filter(id => learner.standings[id].status is :struggling).sorted()
+  failed_days = evidence.recent_failures(rules, attempts, date, stuck_days)
+  Progress {
+    mastered: learner.standings.count((_, standing) => standing.status is :mastered),
+    last_attempt: last_attempt(learner, date),
+    next: Next { kind: choice.kind(), exercise: choice.exercise(), skills: choice.skills() },
+    stuck: struggling.filter(id => failures_at(id, learner, failed_days) >= stuck_failures),
+    struggling,
+  }
+}
+
+fn last_attempt(learner: Assessment, date: Date) -> Date? {
+  age = try learner.trials.map(trial => trial.outcome.age).min()
+  date.plus_days(-age) else panic("it's an attempt's date")
+}
+
+// A skill's credits name every exercise that uses it and has been tried, passed or not.
+fn failures_at(skill: Id, learner: Assessment, failed_days: Map<Id, Set<Date>>) -> Int {
+  learner.standings[skill].credits.keys().sum(exercise => failed_days.get(exercise)?.size else 0)
+}
+
+pub data Gap is Json { skill: Id, struggling: List<Id> = [], stuck: List<Id> = [] }
+
+// The most urgent comes first. Each lists its learners in the order that they're given.
+pub fn gaps(learners: Map<Id, Progress>) -> List<Gap> {
+  var by_skill = Map<Id, Gap>()
+  for learner, found in learners {
+    for skill in found.struggling {
+      by_skill.get_or_insert(skill, Gap { skill }).struggling.push(learner)
+    }
+
+    for skill in found.stuck { by_skill[skill].stuck.push(learner) }
+  }
+
+  by_skill.values().sorted_by(gap => (-gap.stuck.size, -gap.struggling.size, gap.skill))
+}
