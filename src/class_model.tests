@@ -5,8 +5,9 @@ import random
 import time { Date }
 import ./curriculum { Curriculum, Id }
 import ./evidence { Attempt }
+import ./lesson { GroupCount }
 import ./model { Model }
-import ./next_model
+import ./next_model { Choice }
 import ./recommendation { Kind }
 import ./report
 import ./samples { day, failed, passed }
@@ -78,12 +79,51 @@ pub fn Classroom.gaps(self) -> List<Gap> {
   found.sorted_by(gap => -gap.struggling.size).sorted_by(gap => -gap.stuck.size)
 }
 
+fn is_ready_for(skill: Id, scores: Model) -> Bool {
+  scores.rules.skills[skill].prerequisites.all(needed => {
+    scores.standing(needed).status is :mastered and is_ready_for(needed, scores)
+  })
+}
+
+fn suits(id: Id, choice: Choice, scores: Model) -> Bool {
+  if choice.exercise == id { return true }
+  exercise = scores.rules.exercises[id]
+  choice.kind is :new | :review
+    and exercise.skills.has(choice.skills[0])
+    and not exercise.is_retired
+    and exercise.skills.all((skill, _) => is_ready_for(skill, scores))
+    and scores.results.all(last => last.id != id or (not last.passed and last.age > 0))
+}
+
+pub data Group is Json { exercise: Id, learners: List<Id> }
+
+// Returns the groups, and the learners who are unplaced.
+pub fn Classroom.lesson(self, max_groups: Int) -> (List<Group>, List<Id>) {
+  var groups = List<Group>(), rest = @attempts.keys().sorted()
+  scores = Map.of(rest, learner => (learner, @scores(learner)))
+  choices = Map.of(rest, learner => (learner, next_model.choose(scores[learner])))
+  for _ in 0..max_groups {
+    var best: Group? = none, most = (0, 0)
+    for exercise in @rules.exercises.keys().sorted() {
+      learners = rest.filter(learner => suits(exercise, choices[learner], scores[learner]))
+      votes = (learners.size, rest.count(learner => choices[learner].exercise == exercise))
+      if votes > most { (best, most) = (Group { exercise, learners }, votes) }
+    }
+
+    group = best else break
+    rest.retain(learner => not group.learners.has(learner))
+    groups.push(group)
+  }
+
+  (groups, rest)
+}
+
 // Some attempts are after the date, and some are at an exercise that the rules don't have.
 fn draw_classroom(seed: u64) -> Classroom {
   var rng = random.new(seed), attempts = Map<Id, List<Attempt>>()
   rules = schools.draw_case(rng.next()).rules
   ids = rules.exercises.keys() + [schools.id("later")]
-  for i in 0..rng.below(8) {
+  for i in 0..rng.below(16) {
     (days, pass_percent) = (one_of(edit rng, [1, 5, 17]), one_of(edit rng, [20, 60, 90]))
     var history = List<Attempt>()
     for _ in 0..rng.below(30) {
@@ -91,7 +131,7 @@ fn draw_classroom(seed: u64) -> Classroom {
       history.push(schools.draw_attempt(edit rng, exercise, on, pass_percent))
     }
 
-    attempts[schools.id("learner-{i}")] = history
+    attempts[schools.id("learner-{i.zero_pad(2)}")] = history
   }
 
   Classroom { rules, attempts, date: day(20) }
@@ -106,6 +146,47 @@ test "the report agrees with the model" (seed: u64) {
   rows = class.real_rows()
   expect json.decode_strict<Map<Id, Row>>(json.encode(rows)) == class.rows()
   expect json.encode(report.gaps(rows)) == json.encode(class.gaps())
+}
+
+fn Classroom.real_lesson(self, max_groups: GroupCount) -> lesson.Lesson {
+  pupils = @attempts.map((id, attempts) => lesson.pupil(id, @rules, attempts, @date))
+  lesson.plan(pupils, max_groups)
+}
+
+test "the lesson agrees with the model" (seed: u64, max_groups: GroupCount) {
+  class = draw_classroom(seed)
+  (found, (groups, unplaced)) = (class.real_lesson(max_groups), class.lesson(max_groups))
+  expect json.encode(found.groups) == json.encode(groups) and found.unplaced == unplaced
+}
+
+test "sending attempts again, or in another order, changes no report or lesson" (seed: u64) {
+  class = draw_classroom(seed)
+  var resent = copy class, rng = random.new(seed)
+  for learner, attempts in class.attempts {
+    resent.attempts[learner] += attempts.filter(_ => rng.below(2) == 0)
+    rng.shuffle(edit resent.attempts[learner])
+  }
+
+  expect resent.real_rows() == class.real_rows() and resent.real_lesson(4) == class.real_lesson(4)
+}
+
+// Without this, a change to the drawing could leave the tests above comparing only dull cases.
+test "the drawn classes have stuck learners, several gaps, and lessons that take some choosing" {
+  var seen = Map<Text, Int>()
+  for seed in 0..300 {
+    class = draw_classroom(u64(seed))
+    (rows, found) = (class.real_rows(), class.real_lesson(4))
+    if rows.any((_, row) => 0 < row.stuck.size < row.struggling.size) { seen.increment("stuck") }
+    if report.gaps(rows).size >= 3 { seen.increment("gaps") }
+    if found.groups.size == 4 and not found.unplaced.is_empty() { seen.increment("full") }
+    if found.groups.any(
+      group => group.learners.any(id => rows[id].next.exercise != group.exercise)
+    ) {
+      seen.increment("moved")
+    }
+  }
+
+  expect seen.size == 4 and seen.all((_, count) => count >= 10)
 }
 
 fn stuck_on(attempts: [Attempt], on: Int) -> List<Id> {

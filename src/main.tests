@@ -656,7 +656,7 @@ test "classes outlast a restart, lose a deleted learner, and change nobody's sco
 
     expect teacher.delete("/classes/red").status() == 204
     expect teacher.delete("/classes/red").status() == 404
-    expect teacher.get("/classes/red/report").status() == 404
+    for route in ["report", "lesson"] { expect teacher.get("/classes/red/{route}").status() == 404 }
     expect teacher.get("/learners/ann/skills").body == scores
 
     expect put_class(teacher, "blue", "Navy", ["cy"]).status() == 200
@@ -681,6 +681,8 @@ test "a class has a title, and up to 100 different learners" with scenarios {
     expect put_class(teacher, "red", "Red", []).int_at("learners.size") == 0
     expect teacher.get("/classes/red/report").body
       == `{"date":"2027-03-01","revision":8,"learners":{},"gaps":[]}`
+    expect teacher.get("/classes/red/lesson").body
+      == `{"date":"2027-03-01","revision":8,"groups":[],"unplaced":[]}`
   })
 }
 
@@ -690,6 +692,7 @@ test "classes are for teachers and admins" with scenarios {
     for (client, status) in [(anonymous(), 401), (app, 403), (log_in("admin"), 200)] {
       expect client.get("/classes").status() == status
       expect client.get("/classes/red/report").status() == status
+      expect client.get("/classes/red/lesson").status() == status
       expect put_class(client, "red", "Red", []).status() == status
       expect client.delete("/classes/red").status() == if status == 200 { 204 } else { status }
     }
@@ -768,6 +771,48 @@ test "a report leaves out the failures at exercises that its revision has retire
     expect latest.int_at("learners.ann.mastered") == 1
     expect teacher.get("/classes/red/report?date=2027-01-06&revision=8").body == red_report
     expect teacher.get("/classes/red/report?date=2027-01-06&revision=10").status() == 404
+  })
+}
+
+test "a lesson has at most the groups that are wanted, and lists the rest" with scenarios {
+  with_red_class(teacher => {
+    path = "/classes/red/lesson?date=2027-01-06"
+    first = `{"date":"2027-01-06","revision":8,"groups":[`
+      + `{"exercise":"a","learners":["bo","cy","di","ed"]}`
+    expect teacher.get(path).body
+      == first + `,{"exercise":"bubble","learners":["ann"]}],"unplaced":[]}`
+    expect teacher.get("{path}&groups=1").body == first + `],"unplaced":["ann"]}`
+    expect teacher.get("{path}&groups=10").body == teacher.get(path).body
+    for count in [0, 11] { expect teacher.get("{path}&groups={count}").status() == 400 }
+    expect teacher.get("{path}&revision=9").status() == 404
+  })
+}
+
+test "a lesson avoids the day's failures, and has no place for one who has finished"
+    with scenarios {
+  with_red_class(teacher => {
+    path = "/classes/red/lesson?date=2027-01-05"
+    first_two = `{"date":"2027-01-05","revision":8,"groups":[`
+      + `{"exercise":"c","learners":["bo","cy","di"]},{"exercise":"a","learners":["ed"]}`
+    expect teacher.get(path).body
+      == first_two + `,{"exercise":"bubble","learners":["ann"]}],"unplaced":[]}`
+
+    for id in ["bubble", "merge"] { submit_for(teacher, "ann", id, true, "2027-01-05") }
+    expect teacher.get(path).body == first_two + `],"unplaced":["ann"]}`
+  })
+}
+
+test "a lesson has four groups by default" with scenarios {
+  with_server(() => {
+    (admin, ids) = (log_in("admin"), List.filled_by(5, i => "n{i}"))
+    expect put_class(admin, "red", "Red", ids).status() == 200
+    for id in ids {
+      expect admin.put("/skills/{id}", `{"title":"A skill"}`).status() == 200
+      expect put_exercise(admin, id, json.object().put(id, 40).finish()) == 200
+      submit_for(admin, id, id, false, "2027-02-28")
+    }
+
+    expect admin.get("/classes/red/lesson").json_at("unplaced") == `["n4"]`
   })
 }
 
