@@ -571,8 +571,13 @@ fn expect_school_day(date: Str, minute: MinuteOfDay, minutes_ahead: Int, exercis
   expect next_for_ann(admin) == "new {exercise}"
   expect submit(admin, exercise, true, date).status() == 201
   expect shown_date(admin) == date
-  for route in ["skills", "next"] {
-    path = "/learners/ann/{route}"
+  expect put_class(admin, "red", "Red", ["ann"]).status() == 200
+  for path in [
+    "/learners/ann/skills",
+    "/learners/ann/next",
+    "/classes/red/report",
+    "/classes/red/lesson",
+  ] {
     expect admin.get(path).body == admin.get("{path}?date={date}").body
     expect admin.get("{path}?date={today}").text_at("date") == today
   }

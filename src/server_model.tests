@@ -5,6 +5,7 @@ import random { Rng }
 import time { Date }
 import server/scenarios { Reply, TestClient, kill, power_loss, start, wait }
 import ./assessment
+import ./class_model { Classroom, Gap, Group }
 import ./curriculum { Curriculum, Exercise, Id, Skill }
 import ./evidence { Attempt, Hints }
 import ./explanation
@@ -17,6 +18,8 @@ import ./schools { one_of }
 // One name begins with another, so that a search by prefix would mix them up.
 const learners: List<Id> = ["ann", "anna", "bo"]
 
+const class_ids: List<Id> = ["blue", "red"]
+
 // A scene begins on this day of `samples.day`.
 const first_day = 59
 
@@ -28,6 +31,7 @@ type School {
   today: Int = first_day,
   revisions: List<Curriculum> = [Curriculum {}],
   rows: Map<Id, List<Row>> = Map.of(learners, learner => (learner, List<Row>())),
+  classes: Map<Id, List<Id>> = Map(),
 }
 
 fn School.latest(self) -> Curriculum { @revisions[@revisions.size - 1] }
@@ -95,11 +99,26 @@ fn School.remove_attempt(edit self, learner: Id, id: Str) {
   @rows[learner].retain(row => row.id != id)
 }
 
+data ClassRow is Json { id: Id, title: Text, learners: List<Id> }
+
+// Each class's title is its id.
+fn School.put_class(edit self, id: Id, members: List<Id>) {
+  body = json.object().put("title", id).put("learners", members).finish()
+  @classes[id] = members.sorted()
+  expect json.decode_strict<ClassRow>(@teacher.put("/classes/{id}", body).body)
+    == ClassRow { id, title: id, learners: @classes[id] }
+}
+
+fn School.delete_class(edit self, id: Id) {
+  status = @teacher.delete("/classes/{id}").status()
+  expect status == if @classes.swap_remove(id) is none { 404 } else { 204 }
+}
+
 fn School.take_a_step(edit self, edit rng: Rng) {
   skills = Set.of(@latest().skills.keys() + [schools.id("other")]).keys()
   (skill, learner) = (one_of(edit rng, skills), one_of(edit rng, learners))
   exercise = one_of(edit rng, @latest().exercises.keys() + [schools.id("another")])
-  match rng.below(20) {
+  match rng.below(23) {
     0..=3 => @put_skill(skill, schools.draw_skill(edit rng, skill, skills))
     4..=5 => @delete_skill(one_of(edit rng, [skill, schools.id("other")]))
     6..=8 => @put_exercise(exercise, schools.draw_exercise(edit rng, exercise, skills))
@@ -109,11 +128,14 @@ fn School.take_a_step(edit self, edit rng: Rng) {
     16 => {
       expect @teacher.delete("/learners/{learner}").status() == 204
       @rows[learner].clear()
+      for id in @classes.keys() { @classes[id].retain(other => other != learner) }
     }
     17 => {
       wait(24h)
       @today += 1
     }
+    18..=19 => @put_class(one_of(edit rng, class_ids), rng.sample(learners, rng.below(4)))
+    20 => @delete_class(one_of(edit rng, class_ids))
     else => {
       if rng.below(2) == 0 { kill() } else { power_loss() }
       start([])
@@ -134,6 +156,38 @@ data NextReply is Json {
   explanation: Text,
 }
 
+fn School.attempts_of(self, learner: Id) -> List<Attempt> {
+  @rows[learner].map(row => {
+    Attempt { exercise: row.exercise, date: row.date, passed: row.passed, hints: row.hints }
+  })
+}
+
+data ClassesReply is Json { classes: List<ClassRow> }
+data LessonReply is Json { date: Date, revision: Int, groups: List<Group>, unplaced: List<Id> }
+
+data ReportReply is Json {
+  date: Date,
+  revision: Int,
+  learners: Map<Id, class_model.Row>,
+  gaps: List<Gap>,
+}
+
+fn School.expect_class_replies(self, query: Str, date: Date, revision: Int) {
+  expect json.decode_strict<ClassesReply>(@teacher.get("/classes").body).classes
+    == @classes.keys().sorted().map(id => ClassRow { id, title: id, learners: @classes[id] })
+
+  for id, members in @classes {
+    attempts = Map.of(members, learner => (learner, @attempts_of(learner)))
+    class = Classroom { rules: @revisions[revision], attempts, date }
+    expect json.decode_strict<ReportReply>(@teacher.get("/classes/{id}/report?{query}").body)
+      == ReportReply { date, revision, learners: class.rows(), gaps: class.gaps() }
+
+    (groups, unplaced) = class.lesson(4)
+    expect json.decode_strict<LessonReply>(@teacher.get("/classes/{id}/lesson?{query}").body)
+      == LessonReply { date, revision, groups, unplaced }
+  }
+}
+
 fn School.expect_replies(self, learner: Id, asked_date: Date?, asked_revision: Int?) {
   (date, revision) = (asked_date else day(@today), asked_revision else @revisions.size - 1)
   by_revision = if asked_revision is none { "" } else { "revision={revision}" }
@@ -145,10 +199,7 @@ fn School.expect_replies(self, learner: Id, asked_date: Date?, asked_revision: I
   expect json.decode<AttemptsReply>(@app.get("/learners/{learner}/attempts").body).attempts
     == @rows[learner]
 
-  attempts = @rows[learner].map(row => {
-    Attempt { exercise: row.exercise, date: row.date, passed: row.passed, hints: row.hints }
-  })
-
+  attempts = @attempts_of(learner)
   scores = Model(rules, attempts, date)
   standings = Map.of(rules.skills.keys(), id => (id, scores.standing(id)))
   expect json.decode_strict<SkillsReply>(@app.get("/learners/{learner}/skills?{query}").body)
@@ -160,6 +211,8 @@ fn School.expect_replies(self, learner: Id, asked_date: Date?, asked_revision: I
   next_model.Choice { kind, exercise, skills, .. } = next_model.choose(scores)
   expect json.decode_strict<NextReply>(@app.get("/learners/{learner}/next?{query}").body)
     == NextReply { date, revision, kind, exercise, skills, explanation: words }
+
+  @expect_class_replies(query, date, revision)
 }
 
 pub fn compare(seed: u64, teacher: TestClient, app: TestClient) {
@@ -168,9 +221,10 @@ pub fn compare(seed: u64, teacher: TestClient, app: TestClient) {
   for id, skill in drawn.rules.skills { school.put_skill(id, skill) }
   for id, exercise in drawn.rules.exercises { school.put_exercise(id, exercise) }
   for attempt in drawn.attempts { school.submit("ann", attempt) }
+  school.put_class("red", learners)
   school.expect_replies("ann", drawn.today, none)
 
-  for _ in 0..20 {
+  for _ in 0..23 {
     school.take_a_step(edit rng)
     date = one_of<Date?>(edit rng, [none, drawn.today, day(rng.below(100))])
     count = school.revisions.size
