@@ -1,10 +1,10 @@
 // Where a learner stands in each skill on a date.
 import json { Json }
 import time { Date }
-import ./blame { Remedies, Share }
+import ./blame { Lineup, Remedies, Share }
 import ./credit { Credits }
 import ./curriculum { Curriculum, Id, Skill }
-import ./evidence { Attempt, CleanPasses, Trial }
+import ./evidence { Attempt, Trial }
 
 pub type Score = Int where 0 <= it <= 100
 
@@ -152,7 +152,7 @@ fn weigh(skills: Map<Id, Skill>, trials: [Trial]) -> Assessment {
   Assessment { trials, failures, remedies, standings }
 }
 
-// Returns the failures, the blame on each skill that any of them involves, and what would lift it.
+// Returns the failures, the blame on each skill that has any, and what would lift it.
 fn spread_failures(
   trials: [Trial],
   skills: Map<Id, Skill>,
@@ -163,19 +163,24 @@ fn spread_failures(
     any trial in trials { is_blamed_by(trial, id, skills) }
   }
 
-  (clean_passes, levels) = (CleanPasses(trials), curriculum.levels_of(skills))
-  credit_totals = Map.of(by_skill.keys(), id => (id, credit.total(by_skill[id])))
-  var failures = List<Failure>(), blames = Map<Id, Int>(), remedies = Remedies {}
+  lineup = Lineup(skills, by_skill, trials)
+  var failures = List<Failure>(), remedies = Remedies(lineup)
+  var totals = List.filled(lineup.ids.size, 0)
   for trial in trials {
     if trial.outcome.passed { continue }
-    shares = blame.spread(trial, skills, levels, credit_totals, clean_passes)
-    for share in shares { blames.get_or_insert(share.skill, 0) += share.remaining }
-    remedies.add(trial, shares, levels)
+    portions = lineup.spread(trial)
+    for portion in portions { totals[portion.place] += portion.remaining }
+    remedies.add(trial, portions)
     failures.push(Failure {
       exercise: trial.exercise,
       age: trial.outcome.age,
-      large_shares: blame.large(shares),
+      large_shares: lineup.large_shares(portions),
     })
+  }
+
+  var blames = Map<Id, Int>()
+  for place, total in totals {
+    if total != 0 { blames[lineup.ids[place]] = total }
   }
 
   (failures, blames, remedies)

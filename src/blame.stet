@@ -1,7 +1,7 @@
 // A failure doesn't say which skill was lacking, so its blame is spread over all that could be.
 import decimal
-import ./credit { Amount }
-import ./curriculum { Id, Levels, Skill, SkillPoints }
+import ./credit { Amount, Credits }
+import ./curriculum { HalfLife, Id, Skill, SkillPoints }
 import ./evidence { CleanPasses, Hints, Trial }
 
 // Even a skill with full credit can be the one that slipped.
@@ -20,92 +20,154 @@ pub fn could_blame(id: Id, used: SkillPoints, skills: Map<Id, Skill>) -> Bool {
   used.has(id) or used.any((user, _) => skills[user].prerequisites.has(id))
 }
 
-// The skills that could make someone fail an exercise, and how heavily it leans on each. A
+// The less credit a skill has, the likelier it is to be the gap.
+fn doubt(credit: Int) -> Int { least_doubt + max(100 - credit, 0) }
+
+// What's known of one skill and one learner. `needs` has the places of its prerequisites.
+data Suspect { needs: List<Size>, level: Int, half_life: HalfLife, doubt: Int, clean_age: Size? }
+
+// Every skill, in the order of their ids, since rounding goes by that. Blame goes by a skill's
+// place here, as a class's report can have 20 million portions, which is too many to look up by id.
+pub type Lineup { pub readonly ids: List<Id>, places: Map<Id, Size>, suspects: List<Suspect> }
+
+pub spec fn Lineup.is_of(self, skills: Map<Id, Skill>) -> Bool {
+  @suspects.size == @ids.size
+    and (every id, place in @places { @ids.get(place) == id })
+    and every place in 0..@ids.size {
+      skills.get(@ids[place]) is some(skill) and every needed in @suspects[place].needs {
+        needed < @ids.size and skill.prerequisites.has(@ids[needed])
+      }
+    }
+}
+
+pub fn Lineup.new(skills: Map<Id, Skill>, by_skill: Map<Id, Credits>, trials: [Trial]) -> Lineup {
+  claim result.is_of(skills)
+
+  (clean_passes, levels) = (CleanPasses(trials), curriculum.levels_of(skills))
+  ids = skills.keys().sorted()
+  var places = Map<Id, Size>()
+  for place, id in ids { places[id] = place }
+  suspects = ids.map(id => Suspect {
+    needs: skills[id].prerequisites.map(needed => places[needed]),
+    level: levels[id],
+    half_life: skills[id].half_life_days,
+    doubt: doubt(credit.total(by_skill[id])),
+    clean_age: clean_passes.age_for(id),
+  })
+
+  Lineup { ids, places, suspects }
+}
+
+// How heavily an exercise leans on each skill, which is 0 unless it could make someone fail. A
 // prerequisite counts half as much as the skill that needs it. A gap further down comes to light
 // when an exercise on that prerequisite is failed in turn.
-pub fn suspects(used: SkillPoints, skills: Map<Id, Skill>) -> Map<Id, Int> {
-  claim every id, _ in result { is_suspect(id, used, skills) }
-
-  var weights = Map<Id, Int>()
+fn Lineup.weights(self, used: SkillPoints) -> List<Int> {
+  var weights = List.filled(@ids.size, 0)
   for id, points in used {
-    weights[id] = max(weights.get(id) else 0, 2 * points)
-    for needed in skills[id].prerequisites {
-      weights[needed] = max(weights.get(needed) else 0, points)
-    }
+    place = @places[id]
+    weights[place] = max(weights[place], 2 * points)
+    for needed in @suspects[place].needs { weights[needed] = max(weights[needed], points) }
   }
 
   weights
 }
 
-// The less credit a skill has, the likelier it is to be the gap.
-fn doubt(credit: Int) -> Int { least_doubt + max(100 - credit, 0) }
-
-// One skill's part of a failure's blame on the day, and how much of that hasn't faded.
-pub data Share { skill: Id, given: Amount, remaining: Amount }
-
-// A pass without hints clears a skill of earlier failures at exercises that are mainly about
-// something else. Otherwise their blame could lock those exercises, and so never be lifted.
-fn is_cleared(id: Id, failure: Trial, clean_passes: CleanPasses, levels: Levels) -> Bool {
-  clean_passes.has_since(id, failure.outcome.age) and not is_main_skill(id, failure, levels)
-}
+// What a suspected skill is to the exercise.
+type Part = main | minor | prerequisite
 
 // A main skill stays blamed until the exercise is passed, so it mustn't be what locks the exercise.
 // It's the most advanced of its skills, and among those, the one with the most points.
-fn is_main_skill(id: Id, failure: Trial, levels: Levels) -> Bool {
-  points = failure.skills.get(id) else return false
-  failure.skills.all((other, its_points) => (levels[other], its_points) <= (levels[id], points))
+fn Lineup.parts(self, used: SkillPoints) -> List<Part> {
+  ranked = used.map((id, points) => (@places[id], (@suspects[@places[id]].level, points)))
+  var parts = List.filled(@ids.size, Part.prerequisite)
+  for (place, rank) in ranked {
+    parts[place] = if ranked.all(other => other.1 <= rank) { :main } else { :minor }
+  }
+
+  parts
 }
+
+// A pass without hints clears a skill of earlier failures at exercises that are mainly about
+// something else. Otherwise their blame could lock those exercises, and so never be lifted.
+fn Suspect.is_cleared(self, part: Part, failure: Trial) -> Bool {
+  part is not :main and @clean_age is some(age) and age <= failure.outcome.age
+}
+
+// One skill's part of a failure's blame on the day, and how much of that hasn't faded.
+pub data Portion { place: Size, part: Part, given: Amount, remaining: Amount }
 
 // A failure costs as many points as a pass would earn. It's spread by all that's known now, so
 // later passes move the blame off the skills that they use.
-pub fn spread(
-  failure: Trial,
-  skills: Map<Id, Skill>,
-  levels: Levels,
-  credit_totals: Map<Id, Int>,
-  clean_passes: CleanPasses,
-) -> List<Share> {
-  claim result.sum(share => share.given) == failure.skills.values().sum()
-  claim every share in result { is_suspect(share.skill, failure.skills, skills) }
-  claim every share in result { share.remaining <= share.given }
+pub fn Lineup.spread(self, failure: Trial) -> List<Portion> {
+  claim result.sum(portion => portion.given) == failure.skills.values().sum()
+  claim every skills: Map<Id, Skill> {
+    if @is_of(skills) {
+      every portion in result {
+        @ids.get(portion.place) is some(id) and is_suspect(id, failure.skills, skills)
+      }
+    }
+  }
 
-  weights = suspects(failure.skills, skills)
+  claim every portion in result { portion.remaining <= portion.given }
 
-  // They're sorted because rounding goes by their order.
-  ids = weights.keys().filter(id => not is_cleared(id, failure, clean_passes, levels)).sorted()
-  suspicions = ids.map(id => weights[id] * doubt(credit_totals[id]))
+  (weights, parts) = (@weights(failure.skills), @parts(failure.skills))
+  var places = List<Size>()
+  for place, weight in weights {
+    if weight > 0 and not @suspects[place].is_cleared(parts[place], failure) { places.push(place) }
+  }
+
+  suspicions = places.map(place => weights[place] * @suspects[place].doubt)
   amounts = decimal.split_by_weights(failure.skills.values().sum(), suspicions)
     else panic("the main skill is a suspect, and every skill has some doubt")
 
-  var shares = List<Share>()
-  for i, id in ids {
-    remaining = credit.faded(amounts[i], failure.outcome.age, skills[id].half_life_days)
-    shares.push(Share { skill: id, given: amounts[i], remaining })
+  var portions = List<Portion>()
+  for i, place in places {
+    remaining = credit.faded(amounts[i], failure.outcome.age, @suspects[place].half_life)
+    portions.push(Portion { place, part: parts[place], given: amounts[i], remaining })
   }
 
-  shares
+  portions
 }
 
-// The shares of one failure that are at least a tenth of its blame.
-pub fn large(shares: [Share]) -> List<Share> {
-  whole = shares.sum(share => Int(share.given))
-  shares.filter(share => share.given * 10 >= whole)
+// A portion that's kept, under its skill's id.
+pub data Share { skill: Id, given: Amount, remaining: Amount }
+
+// The portions of one failure that are at least a tenth of its blame.
+pub fn Lineup.large_shares(self, portions: [Portion]) -> List<Share> {
+  whole = portions.sum(portion => Int(portion.given))
+  portions.filter(portion => portion.given * 10 >= whole).map(portion => {
+    Share { skill: @ids[portion.place], given: portion.given, remaining: portion.remaining }
+  })
 }
 
-// Which passes would take blame off a skill that they use.
+// Which passes would take blame off a skill that they use. Skills are given by their places.
 pub data Remedies {
-  by_repeating: Set<(Id, Id)> = Set(),  // a failed exercise, and a skill of its own that it blames
-  by_clean_pass: Set<Id> = Set(),       // the skills that any pass without hints would relieve
+  places: Map<Id, Size>,
+  by_repeating: Map<Id, List<Size>>,  // each failed exercise, and those of its own that it blames
+  by_clean_pass: List<Bool>,          // whether any pass without hints would relieve the skill
 }
 
-pub fn Remedies.add(edit self, failure: Trial, shares: [Share], levels: Levels) {
-  for share in shares {
-    if share.remaining == 0 { continue }
-    if failure.skills.has(share.skill) { @by_repeating.add((failure.exercise, share.skill)) }
-    if not is_main_skill(share.skill, failure, levels) { @by_clean_pass.add(share.skill) }
+pub fn Remedies.new(lineup: Lineup) -> Remedies {
+  Remedies {
+    places: lineup.places,
+    by_repeating: Map(),
+    by_clean_pass: List.filled(lineup.ids.size, false),
   }
+}
+
+pub fn Remedies.add(edit self, failure: Trial, portions: [Portion]) {
+  var own = List<Size>()
+  for portion in portions {
+    if portion.remaining == 0 { continue }
+    if portion.part is not :prerequisite { own.push(portion.place) }
+    if portion.part is not :main { @by_clean_pass[portion.place] = true }
+  }
+
+  @by_repeating[failure.exercise] = own
 }
 
 pub fn Remedies.has(self, exercise: Id, skill: Id, hints: Hints) -> Bool {
-  @by_repeating.has((exercise, skill)) or (hints == 0 and @by_clean_pass.has(skill))
+  place = @places.get(skill) else return false
+  (@by_repeating.get(exercise) is some(own) and own.has(place))
+    or (hints == 0 and @by_clean_pass.get(place) == true)
 }

@@ -83,10 +83,10 @@ fn without_retired_failures(curriculum: Curriculum, attempts: [Attempt]) -> List
 }
 
 fn trials_of(curriculum: Curriculum, outcomes: Map<Id, Outcome>) -> List<Trial> {
-  curriculum.exercises.entry_list().filter(entry => outcomes.has(entry.key)).map(entry => Trial {
-    exercise: entry.key,
-    skills: entry.value.skills,
-    outcome: outcomes[entry.key],
+  curriculum.exercises.keys().filter(id => outcomes.has(id)).map(id => Trial {
+    exercise: id,
+    skills: curriculum.exercises[id].skills,
+    outcome: outcomes[id],
   })
 }
 
@@ -159,6 +159,8 @@ pub fn CleanPasses.new(tried: [Trial]) -> CleanPasses {
   CleanPasses { ages }
 }
 
+pub fn CleanPasses.age_for(self, skill: Id) -> Size? { @ages.get(skill) }
+
 // Whether the skill has had such a pass on the day that was `age` days ago, or since.
 pub fn CleanPasses.has_since(self, skill: Id, age: Size) -> Bool {
   @ages.get(skill) is some(latest) and latest <= age
@@ -208,6 +210,5 @@ proof fn same_outcomes_give_same_trials(
   require every id: Id { a.get(id) == b.get(id) }
   claim identical(trials_of(curriculum, a), trials_of(curriculum, b))
 
-  entries = curriculum.exercises.entry_list()
-  filter_same(entries, entry => a.has(entry.key), entry => b.has(entry.key))
+  filter_same(curriculum.exercises.keys(), id => a.has(id), id => b.has(id))
 }

@@ -43,8 +43,28 @@ pub spec fn Practice.suits(self, used: SkillPoints, learner: Assessment) -> Bool
     and (@is_new or every id, _ in used { learner.standings.get(id)?.status != :not_started })
 }
 
+// What an exercise asks of the learner, whichever of its skills it's chosen for.
+data Demands { begins_a_skill: Bool, unmastered_skills: Int }
+
+fn demands_of(used: SkillPoints, learner: Assessment) -> Demands {
+  Demands {
+    begins_a_skill: used.any((id, _) => learner.standings[id].status is :not_started),
+    unmastered_skills: used.count((id, _) => not learner.has_mastered(id)),
+  }
+}
+
 // Returns none if the exercise can do nothing for this skill today.
-fn practice_for(candidate: Candidate, id: Id, skill: Skill, learner: Assessment) -> Practice? {
+fn practice_for(
+  candidate: Candidate,
+  demands: Demands,
+  id: Id,
+  skill: Skill,
+  learner: Assessment,
+) -> Practice? {
+  proved require demands.begins_a_skill or every used, _ in candidate.exercise.skills {
+    learner.standings.get(used)?.status != :not_started
+  }
+
   claim if result is some(found) {
     found.exercise == candidate.id and found.suits(candidate.exercise.skills, learner)
   }
@@ -57,14 +77,12 @@ fn practice_for(candidate: Candidate, id: Id, skill: Skill, learner: Assessment)
     return none
   }
 
-  begins_a_skill =
-    candidate.exercise.skills.any((used, _) => learner.standings[used].status is :not_started)
   Practice {
     exercise: candidate.id,
     skill: id,
     purpose,
     gain: points,
-    is_new: begins_a_skill or purpose is :carry_on,
+    is_new: demands.begins_a_skill or purpose is :carry_on,
   }
 }
 
@@ -83,13 +101,13 @@ data Rank {
 
 Rank is Ordered
 
-fn rank(practice: Practice, candidate: Candidate, learner: Assessment) -> Rank {
+fn rank(practice: Practice, candidate: Candidate, demands: Demands, learner: Assessment) -> Rank {
   Rank {
     only_lifts_blame: practice.gain == 0,
     was_tried_today: candidate.was_tried_since(0),
     purpose: Int(practice.purpose),
     negated_blame: -learner.standings[practice.skill].blame,
-    unmastered_skills: candidate.exercise.skills.count((id, _) => not learner.has_mastered(id)),
+    unmastered_skills: demands.unmastered_skills,
     was_tried: candidate.last is not none,
     negated_gain: -practice.gain,
     exercise: practice.exercise,
@@ -112,9 +130,10 @@ pub fn choose(options: [Candidate], skills: Map<Id, Skill>, learner: Assessment)
 
   var ranked = List<(Rank, Practice)>()
   for candidate in options {
+    demands = demands_of(candidate.exercise.skills, learner)
     for id, _ in candidate.exercise.skills {
-      practice = practice_for(candidate, id, skills[id], learner) else continue
-      ranked.push((rank(practice, candidate, learner), practice))
+      practice = practice_for(candidate, demands, id, skills[id], learner) else continue
+      ranked.push((rank(practice, candidate, demands, learner), practice))
     }
   }
 
