@@ -120,6 +120,10 @@ spec fn is_blamed_by(trial: Trial, id: Id, skills: Map<Id, Skill>) -> Bool {
   not trial.outcome.passed and blame.is_suspect(id, trial.skills, skills)
 }
 
+spec fn is_blamed(id: Id, trials: [Trial], skills: Map<Id, Skill>) -> Bool {
+  any trial in trials { is_blamed_by(trial, id, skills) }
+}
+
 spec fn is_from(failure: Failure, trials: [Trial], skills: Map<Id, Skill>) -> Bool {
   any trial in trials {
     trial.exercise == failure.exercise
@@ -167,8 +171,18 @@ fn spread_failures(
   var failures = List<Failure>(), remedies = Remedies(lineup)
   var totals = List.filled(lineup.ids.size, 0)
   for trial in trials {
+    invariant every place in 0..totals.size {
+      totals[place] == 0 or (lineup.ids.get(place) is some(id) and is_blamed(id, trials, skills))
+    }
+
     if trial.outcome.passed { continue }
     portions = lineup.spread(trial)
+    prove every portion in portions {
+      lineup.ids.get(portion.place) is some(id) and is_blamed_by(trial, id, skills)
+    } by {
+      blame.suspects_agree(lineup, portion.place, trial.skills, skills)
+    }
+
     for portion in portions { totals[portion.place] += portion.remaining }
     remedies.add(trial, portions)
     failures.push(Failure {

@@ -58,10 +58,25 @@ pub fn Lineup.new(skills: Map<Id, Skill>, by_skill: Map<Id, Credits>, trials: [T
   Lineup { ids, places, suspects }
 }
 
+// This is `is_suspect` for the skill at a place.
+pub spec fn Lineup.has_suspect_at(self, place: Int, used: SkillPoints) -> Bool {
+  any id in used.keys() {
+    @places.get(id) is some(user)
+      and (user == place or (@suspects.get(user) is some(it) and it.needs.any(at => at == place)))
+  }
+}
+
+pub proof fn suspects_agree(lineup: Lineup, place: Int, used: SkillPoints, skills: Map<Id, Skill>) {
+  require lineup.is_of(skills), lineup.has_suspect_at(place, used)
+  claim lineup.ids.get(place) is some(id) and is_suspect(id, used, skills)
+}
+
 // How heavily an exercise leans on each skill, which is 0 unless it could make someone fail. A
 // prerequisite counts half as much as the skill that needs it. A gap further down comes to light
 // when an exercise on that prerequisite is failed in turn.
 fn Lineup.weights(self, used: SkillPoints) -> List<Int> {
+  claim every place in 0..result.size { result[place] == 0 or @has_suspect_at(place, used) }
+
   var weights = List.filled(@ids.size, 0)
   for id, points in used {
     place = @places[id]
@@ -100,19 +115,14 @@ pub data Portion { place: Size, part: Part, given: Amount, remaining: Amount }
 // later passes move the blame off the skills that they use.
 pub fn Lineup.spread(self, failure: Trial) -> List<Portion> {
   claim result.sum(portion => portion.given) == failure.skills.values().sum()
-  claim every skills: Map<Id, Skill> {
-    if @is_of(skills) {
-      every portion in result {
-        @ids.get(portion.place) is some(id) and is_suspect(id, failure.skills, skills)
-      }
-    }
-  }
-
+  claim every portion in result { @has_suspect_at(portion.place, failure.skills) }
   claim every portion in result { portion.remaining <= portion.given }
 
   (weights, parts) = (@weights(failure.skills), @parts(failure.skills))
   var places = List<Size>()
   for place, weight in weights {
+    invariant every found in places { @has_suspect_at(found, failure.skills) }
+
     if weight > 0 and not @suspects[place].is_cleared(parts[place], failure) { places.push(place) }
   }
 
@@ -122,6 +132,9 @@ pub fn Lineup.spread(self, failure: Trial) -> List<Portion> {
 
   var portions = List<Portion>()
   for i, place in places {
+    invariant portions.sum(portion => portion.given) == amounts[..i].sum()
+    invariant every portion in portions { places.has(portion.place) }
+
     remaining = credit.faded(amounts[i], failure.outcome.age, @suspects[place].half_life)
     portions.push(Portion { place, part: parts[place], given: amounts[i], remaining })
   }

@@ -1,43 +1,21 @@
-// Runs the built server with the largest curriculum and history that it allows, and kills it to see
-// that they're on the disk. It starts in an empty folder, with PROGRAM, PORT and URL set.
+// Runs the built server with the largest curriculum, history and classes that it allows, and kills
+// it to see that they're on the disk.
 import exec
-import json { Json }
-import settings
+import json
 import tasks
 import web
+import ./driver { check, put, start, timed_get }
 
 const skill_count = 1_000
 const exercise_count = 5_000
 const attempt_count = 20_000
+const class_count = 1_000
 const date = "2026-06-01"
-
-data Session is Json { token: Text }
-
-// Starts the server, and waits until it says that it's ready.
-fn start() -> exec.Child {
-  program = settings.program("PROGRAM") else panic("PROGRAM isn't set")
-  options = exec.Start {
-    output: :pipe,
-    settings: [
-      exec.EnvVar { name: "ADMIN_NAME", value: "admin" },
-      exec.EnvVar { name: "ADMIN_PASSWORD", value: "a long password" },
-    ],
-    overrides: exec.any_environment(),
-  }
-
-  :started(server) = exec.start(program, options) else panic("the server didn't start")
-  if Exec.stream(server, :output)?.next() is none { panic("the server didn't start") }
-  server
-}
 
 // The ids are as long as they can be. Skills sort against the order in which they're learned, which
 // makes unlocking them take the longest.
 fn skill_id(level: Int) -> Text { (skill_count - level).zero_pad(64) }
 fn exercise_id(number: Int) -> Text { number.zero_pad(64) }
-
-fn put(api: web.Client, kind: Str, id: Str, body: json.Whole) {
-  _ = api.request("/{kind}/{id}", web.Request { method: "PUT", body: :json(body) })
-}
 
 // Each skill needs the 20 before it, and each exercise uses ten skills that are far apart.
 fn add_curriculum(api: web.Client) {
@@ -71,22 +49,25 @@ fn attempt(number: Int, passed: Bool) -> Text {
     .finish()
 }
 
-fn timed_get(api: web.Client, path: Url) -> Text {
-  began = Clock.monotonic()
-  body = api.get_json<json.RawJson>(path).text()
-  Console.print("{Str(path)} took {Clock.monotonic() - began}")
-  body
-}
+// Every class has Ann, Bo and 98 others.
+fn add_classes(api: web.Client) {
+  learners = List.filled_by(98, i => i.zero_pad(64)) + ["ann", "bo"]
+  class = json.object().put("title", "t".repeat(200)).put("learners", learners).finish()
+  _ = tasks.map_index(class_count, 16, number => put(api, "classes", "{number}", class))
+  put(api, "classes", "0", class)
+  is_refused = {
+    put(api, "classes", "one-more", class)
+    false
+  } catch e {
+    e.code == "409"
+  }
 
-fn check(holds: Bool, what: Str) {
-  if not holds { panic("expected that {what}") }
+  check(is_refused, "there's no room for another class")
 }
 
 fn main() {
-  url = settings.url("URL") else panic("URL isn't set")
-  var api = web.Client { site: web.site(url), timeout: 60s }, server = start()
-  login = json.object().put("name", "admin").put("password", "a long password").finish()
-  api.auth = web.bearer_from_secret(api.post_json<Session>("/login", login).token, url)
+  var server = start()
+  api = driver.log_in()
   add_curriculum(api)
 
   // Ann fails everything, and Bo passes everything.
@@ -116,6 +97,16 @@ fn main() {
     "it's all there",
   )
 
+  add_classes(api)
+  check(
+    timed_get(api, "/classes/0/report?date={date}").count(`"stuck":["ann"]`) == skill_count,
+    "Ann is stuck on every skill",
+  )
+  check(
+    timed_get(api, "/classes/0/lesson?date={date}").contains(`"ann","bo"]`),
+    "both are unplaced",
+  )
+
   // The last skill gets harder, so Bo has a choice to be made among every exercise.
   put(api, "skills", skill_id(skill_count - 1), `{"title":"Harder","mastery_exercises":100}`)
   check(timed_get(api, "/learners/bo/next?date=2026-07-01").contains(`"review"`), "Bo reviews")
@@ -129,7 +120,9 @@ fn main() {
     "a replay agrees",
   )
 
+  check(timed_get(api, "/classes").count(`"ann"`) == class_count, "Ann is in every class")
   _ = api.request("/learners/ann", web.Request { method: "DELETE" })
+  check(not timed_get(api, "/classes").contains(`"ann"`), "Ann is in no class")
   check(
     timed_get(api, "/learners/ann/skills").count(`"not_started"`) == skill_count,
     "Ann is erased",
