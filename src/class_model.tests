@@ -3,6 +3,7 @@
 import json { Json }
 import random
 import time { Date }
+import ./assessment
 import ./curriculum { Curriculum, Id }
 import ./evidence { Attempt }
 import ./lesson { GroupCount }
@@ -149,7 +150,10 @@ test "the report agrees with the model" (seed: u64) {
 }
 
 fn Classroom.real_lesson(self, max_groups: GroupCount) -> lesson.Lesson {
-  pupils = @attempts.map((id, attempts) => lesson.pupil(id, @rules, attempts, @date))
+  pupils = @attempts.map((id, attempts) => {
+    lesson.pupil(id, @rules, assessment.assess(@rules, attempts, @date))
+  })
+
   lesson.plan(pupils, max_groups)
 }
 

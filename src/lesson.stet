@@ -1,10 +1,8 @@
 // Splits a class into a few groups, each of which works on one exercise.
 import json { Json }
-import time { Date }
-import ./assessment
+import ./assessment { Assessment }
 import ./candidates { Candidate }
 import ./curriculum { Curriculum, Id }
-import ./evidence { Attempt }
 import ./recommendation
 
 pub type GroupCount = Int where 1 <= it <= 10
@@ -12,19 +10,47 @@ pub type GroupCount = Int where 1 <= it <= 10
 // A learner, and the exercises that they could be given.
 pub data Pupil { id: Id, recommended: Id?, suitable: Set<Id> }
 
-pub fn pupil(id: Id, rules: Curriculum, attempts: [Attempt], date: Date) -> Pupil {
-  learner = assessment.assess(rules, attempts, date)
+// Whether the learner has mastered all of the exercise's prerequisites, however far down.
+pub spec fn is_ready_for(exercise: Id, rules: Curriculum, learner: Assessment) -> Bool {
+  every path: [Id] {
+    if recommendation.leads_down_from(exercise, path, rules) {
+      every i in 1..path.size { learner.standings.get(path[i])?.status is some(:mastered) }
+    }
+  }
+}
+
+pub fn pupil(id: Id, rules: Curriculum, learner: Assessment) -> Pupil {
+  claim result.id == id
+  claim every exercise in result.suitable { is_ready_for(exercise, rules, learner) }
+
   choice = recommendation.recommend(rules, learner)
   var suitable = Set<Id>()
   if choice.exercise() is some(exercise) { suitable.add(exercise) }
   if choice is :practice(chosen) {
-    unlocked = curriculum.unlocked_skills(rules.skills, learner.mastered())
-    for candidate in candidates.list(rules, learner, unlocked) {
+    for candidate in unlocked_candidates(rules, learner) {
       if is_alternative(candidate, chosen.skill) { suitable.add(candidate.id) }
     }
   }
 
   Pupil { id, recommended: choice.exercise(), suitable }
+}
+
+fn unlocked_candidates(rules: Curriculum, learner: Assessment) -> List<Candidate> {
+  claim every candidate in result { is_ready_for(candidate.id, rules, learner) }
+
+  mastered = learner.mastered()
+  unlocked = curriculum.unlocked_skills(rules.skills, mastered)
+  prove every path: [Id] {
+    if path.size > 0
+        and unlocked.has(path[0])
+        and curriculum.is_prerequisite_path(path, rules.skills) {
+      every i in 1..path.size { mastered.has(path[i]) }
+    }
+  } by {
+    curriculum.paths_are_mastered(path, unlocked, rules.skills, mastered)
+  }
+
+  candidates.list(rules, learner, unlocked)
 }
 
 fn is_alternative(candidate: Candidate, skill: Id) -> Bool {
@@ -36,10 +62,39 @@ fn is_alternative(candidate: Candidate, skill: Id) -> Bool {
 pub data Group is Json { exercise: Id, learners: List<Id> }
 pub data Lesson { groups: List<Group>, unplaced: List<Id> }
 
+pub spec fn times_placed(groups: [Group], learner: Id) -> Int {
+  groups.sum(group => group.learners.count(id => id == learner))
+}
+
+pub spec fn Group.suits(self, pupils: [Pupil]) -> Bool {
+  every id in @learners {
+    any one in pupils { one.id == id and one.suitable.has(@exercise) }
+  }
+}
+
 // Each list of learners is in the order that they're given.
-pub fn plan(take waiting: List<Pupil>, max_groups: GroupCount) -> Lesson {
-  var groups = List<Group>()
+pub fn plan(pupils: List<Pupil>, max_groups: GroupCount) -> Lesson {
+  claim every learner: Id {
+    times_placed(result.groups, learner) + result.unplaced.count(id => id == learner)
+      == pupils.count(one => one.id == learner)
+  }
+
+  claim result.groups.size <= max_groups
+  claim every group in result.groups { group.learners.size > 0 and group.suits(pupils) }
+
+  var groups = List<Group>(), waiting = pupils
   while groups.size < max_groups {
+    invariant every learner: Id {
+      times_placed(groups, learner) + waiting.count(one => one.id == learner)
+        == pupils.count(one => one.id == learner)
+    }
+
+    invariant every one in waiting {
+      any other in pupils { identical(one, other) }
+    }
+
+    invariant every group in groups { group.learners.size > 0 and group.suits(pupils) }
+
     exercise = best_exercise(waiting) else break
     learners = waiting.filter(one => one.suitable.has(exercise)).map(one => one.id)
     groups.push(Group { exercise, learners })
@@ -51,6 +106,10 @@ pub fn plan(take waiting: List<Pupil>, max_groups: GroupCount) -> Lesson {
 
 // Returns none if no exercise suits any of them.
 fn best_exercise(pupils: [Pupil]) -> Id? {
+  claim if result is some(exercise) {
+    any one in pupils { one.suitable.has(exercise) }
+  }
+
   var suited = Map<Id, Int>(), recommended = Map<Id, Int>()
   for one in pupils {
     for exercise in one.suitable { suited.increment(exercise) }

@@ -25,11 +25,11 @@ pub fn school_date() -> Date { settings.Given<Zone>.get().to_local(Clock.now()).
 // The date defaults to the school's, and the revision to the latest.
 pub data AsOf is http.Query { date: Date?, revision: Int? }
 
-spec fn AsOf.has_revision_in(self, state: State) -> Bool {
+pub spec fn AsOf.has_revision_in(self, state: State) -> Bool {
   0 <= (@revision else 0) <= state.revision()
 }
 
-spec fn AsOf.gives(self, date: Date, revision: Int, state: State, today: Date) -> Bool {
+pub spec fn AsOf.gives(self, date: Date, revision: Int, state: State, today: Date) -> Bool {
   date == (@date else today) and revision == (@revision else state.revision())
 }
 
@@ -47,8 +47,15 @@ fn replay(state: State, learner: Id, as_of: AsOf, today: Date) -> Replay {
   Replay { date, revision, assessment: assessment.assess(rules, attempts, date), curriculum: rules }
 }
 
-data SkillReply is Json { score: Score, status: Status, credit: Int, blame: Int, exercises: Int }
-data SkillsReply is Json { date: Date, revision: Int, skills: Map<Id, SkillReply> }
+pub data SkillReply is Json {
+  score: Score,
+  status: Status,
+  credit: Int,
+  blame: Int,
+  exercises: Int,
+}
+
+pub data SkillsReply is Json { date: Date, revision: Int, skills: Map<Id, SkillReply> }
 
 fn skill_reply(standing: Standing) -> SkillReply {
   SkillReply {
@@ -88,7 +95,7 @@ spec fn has_two_passes(
   }
 }
 
-fn skills_for(state: State, learner: Id, as_of: AsOf, today: Date) -> SkillsReply {
+pub fn skills_for(state: State, learner: Id, as_of: AsOf, today: Date) -> SkillsReply {
   claim succeeds == as_of.has_revision_in(state)
   claim if succeeds { as_of.gives(result.date, result.revision, state, today) }
 

@@ -5,9 +5,11 @@ import time { Date }
 import server/http { Request }
 import server/verbs { Verbs }
 import ./access { Teacher }
+import ./assessment
 import ./curriculum { Id }
 import ./lesson { Group, GroupCount, Lesson }
-import ./progress_routes { AsOf, school_date }
+import ./progress_routes { AsOf, school_date, skills_for }
+import ./recommendation
 import ./report { Gap, Progress }
 import ./state { database, State }
 
@@ -37,10 +39,39 @@ data Wanted is http.Query { groups: GroupCount = 4 }
 data LessonReply is Json { date: Date, revision: Int, groups: List<Group>, unplaced: List<Id> }
 
 fn lesson_for(state: State, id: Id, as_of: AsOf, wanted: Wanted, today: Date) -> LessonReply {
+  claim succeeds == (state.classes.row(id) is not none and as_of.has_revision_in(state))
+  claim if succeeds { as_of.gives(result.date, result.revision, state, today) }
+  claim if succeeds {
+    result.groups.size <= wanted.groups and every group in result.groups { group.learners.size > 0 }
+  }
+
+  // It has each learner of the class exactly once, and nobody else.
+  claim if succeeds and state.classes.row(id) is some(class) {
+    every learner: Id {
+      lesson.times_placed(result.groups, learner) + result.unplaced.count(one => one == learner)
+        == if class.learners.has(learner) { 1 } else { 0 }
+    }
+  }
+
+  // Nobody is given an exercise unless their /skills shows all its prerequisites as mastered.
+  claim if succeeds and state.curriculum_at(result.revision) is some(rules) {
+    every group in result.groups {
+      every learner in group.learners {
+        if skills_for(state, learner, as_of, today) returns shown {
+          every path: [Id] {
+            if recommendation.leads_down_from(group.exercise, path, rules) {
+              every i in 1..path.size { shown.skills.get(path[i])?.status is some(:mastered) }
+            }
+          }
+        }
+      }
+    }
+  }
+
   class = error.found(state.classes.get(id))
   (date, revision, rules) = as_of.resolve(state, today)
   pupils = class.learners.map(learner => {
-    lesson.pupil(learner, rules, state.attempts_of(learner), date)
+    lesson.pupil(learner, rules, assessment.assess(rules, state.attempts_of(learner), date))
   })
 
   Lesson { groups, unplaced } = lesson.plan(pupils, wanted.groups)
