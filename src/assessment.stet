@@ -69,6 +69,8 @@ pub fn Assessment.has_mastered(self, skill: Id) -> Bool {
 }
 
 pub fn Assessment.mastered(self) -> Set<Id> {
+  claim every id: Id { result.has(id) == @has_mastered(id) }
+
   Set.of(@standings.keys().filter(id => @has_mastered(id)))
 }
 

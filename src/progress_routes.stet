@@ -172,7 +172,7 @@ fn show_skills(_: SignedIn<Text>, request: Request, learner: Id, as_of: AsOf) ->
   database.read(request, state => skills_for(state, learner, as_of, today))
 }
 
-data NextReply {
+pub data NextReply {
   date: Date,
   revision: Int,
   kind: Kind,
@@ -183,7 +183,7 @@ data NextReply {
 
 NextReply is Json { writes_null = true }
 
-fn next_for(state: State, learner: Id, as_of: AsOf, today: Date) -> NextReply {
+pub fn next_for(state: State, learner: Id, as_of: AsOf, today: Date) -> NextReply {
   claim succeeds == as_of.has_revision_in(state)
   claim if succeeds { as_of.gives(result.date, result.revision, state, today) }
 

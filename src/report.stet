@@ -27,13 +27,28 @@ pub Progress is Json {
 }
 
 pub fn progress(rules: Curriculum, attempts: [Attempt], date: Date) -> Progress {
+  claim if assessment.assess(rules, attempts, date) returns learner {
+    result.mastered == learner.mastered().size and every id: Id {
+      result.struggling.has(id) == (learner.standings.get(id)?.status is some(:struggling))
+    }
+  }
+
+  claim if assessment.assess(rules, attempts, date) returns learner {
+    if recommendation.recommend(rules, learner) returns choice {
+      (result.next.kind, result.next.exercise, result.next.skills)
+        == (choice.kind(), choice.exercise(), choice.skills())
+    }
+  }
+
+  claim every id in result.stuck { result.struggling.has(id) }
+
   learner = assessment.assess(rules, attempts, date)
   choice = recommendation.recommend(rules, learner)
   struggling =
     learner.standings.keys().filter(id => learner.standings[id].status is :struggling).sorted()
   failed_days = evidence.recent_failures(rules, attempts, date, stuck_days)
   Progress {
-    mastered: learner.standings.count((_, standing) => standing.status is :mastered),
+    mastered: learner.mastered().size,
     last_attempt: last_attempt(learner, date),
     next: Next { kind: choice.kind(), exercise: choice.exercise(), skills: choice.skills() },
     stuck: struggling.filter(id => failures_at(id, learner, failed_days) >= stuck_failures),
@@ -53,15 +68,49 @@ fn failures_at(skill: Id, learner: Assessment, failed_days: Map<Id, Set<Date>>) 
 
 pub data Gap is Json { skill: Id, struggling: List<Id> = [], stuck: List<Id> = [] }
 
+// Whether the gaps list each learner under just the skills that they're struggling with.
+pub spec fn lists_all_struggles(found: [Gap], learners: Map<Id, Progress>) -> Bool {
+  every learner: Id {
+    every skill: Id {
+      (any gap in found { gap.skill == skill and gap.struggling.has(learner) })
+        == (learners.get(learner) is some(row) and row.struggling.has(skill))
+    }
+  }
+}
+
+spec fn is_noted(learner: Id, skill: Id, by_skill: Map<Id, Gap>) -> Bool {
+  by_skill.get(skill) is some(gap) and gap.struggling.has(learner)
+}
+
 // The most urgent comes first. Each lists its learners in the order that they're given.
 pub fn gaps(learners: Map<Id, Progress>) -> List<Gap> {
+  claim lists_all_struggles(result, learners)
+
   var by_skill = Map<Id, Gap>()
   for learner, found in learners {
-    for skill in found.struggling {
-      by_skill.get_or_insert(skill, Gap { skill }).struggling.push(learner)
+    invariant every skill, gap in by_skill { gap.skill == skill }
+    invariant every who: Id {
+      every skill: Id {
+        is_noted(who, skill, by_skill)
+          == (not _rest.has(who) and learners.get(who) is some(it) and it.struggling.has(skill))
+      }
     }
 
-    for skill in found.stuck { by_skill[skill].stuck.push(learner) }
+    spec before = by_skill
+    stuck = Set.of(found.stuck)
+    for at, skill in found.struggling {
+      invariant every key, gap in by_skill { gap.skill == key }
+      invariant every who: Id {
+        every key: Id {
+          is_noted(who, key, by_skill)
+            == (is_noted(who, key, before) or (who == learner and found.struggling[..at].has(key)))
+        }
+      }
+
+      edit gap = by_skill.get_or_insert(skill, Gap { skill })
+      gap.struggling.push(learner)
+      if stuck.has(skill) { gap.stuck.push(learner) }
+    }
   }
 
   by_skill.values().sorted_by(gap => (-gap.stuck.size, -gap.struggling.size, gap.skill))

@@ -8,7 +8,8 @@ import ./access { Teacher }
 import ./assessment
 import ./curriculum { Id }
 import ./lesson { Group, GroupCount, Lesson }
-import ./progress_routes { AsOf, school_date, skills_for }
+import ./progress_routes { AsOf, NextReply, SkillsReply, next_for, school_date, skills_for }
+import ./proofs/sizes
 import ./recommendation
 import ./report { Gap, Progress }
 import ./state { database, State }
@@ -20,12 +21,87 @@ pub fn add_routes(edit router: http.Router<Text>) {
 
 data ReportReply is Json { date: Date, revision: Int, learners: Map<Id, Progress>, gaps: List<Gap> }
 
+spec fn has_same_next(row: Progress, own: NextReply) -> Bool {
+  (row.next.kind, row.next.exercise, row.next.skills) == (own.kind, own.exercise, own.skills)
+}
+
+spec fn mastered_in(own: SkillsReply) -> [Id] {
+  own.skills.keys().filter(id => own.skills.get(id)?.status is some(:mastered))
+}
+
+spec fn shows_mastered(own: SkillsReply, mastered: Set<Id>) -> Bool {
+  every id: Id {
+    mastered.has(id) == (own.skills.get(id)?.status is some(:mastered))
+  }
+}
+
+proof fn mastered_counts_agree(mastered: Set<Id>) {
+  claim every own: SkillsReply {
+    if shows_mastered(own, mastered) { mastered.size == mastered_in(own).size }
+  } by {
+    sizes.same_members(mastered.keys(), mastered_in(own))
+  }
+}
+
+spec fn has_same_skills(row: Progress, own: SkillsReply) -> Bool {
+  row.mastered == mastered_in(own).size
+    and (every skill: Id {
+      row.struggling.has(skill) == (own.skills.get(skill)?.status is some(:struggling))
+    })
+    and every skill in row.stuck { row.struggling.has(skill) }
+}
+
 fn report_for(state: State, id: Id, as_of: AsOf, today: Date) -> ReportReply {
+  claim succeeds == (state.classes.row(id) is not none and as_of.has_revision_in(state))
+  claim if succeeds { as_of.gives(result.date, result.revision, state, today) }
+  claim if succeeds and state.classes.row(id) is some(class) {
+    every learner: Id { result.learners.has(learner) == class.learners.has(learner) }
+  }
+
+  // Each learner's row agrees with their own /next and /skills, when those are asked the same.
+  claim if succeeds {
+    every learner, row in result.learners {
+      if next_for(state, learner, as_of, today) returns own { has_same_next(row, own) }
+    }
+  }
+
+  claim if succeeds {
+    every learner, row in result.learners {
+      if skills_for(state, learner, as_of, today) returns own { has_same_skills(row, own) }
+    }
+  }
+
+  claim if succeeds { report.lists_all_struggles(result.gaps, result.learners) }
+
   class = error.found(state.classes.get(id))
   (date, revision, rules) = as_of.resolve(state, today)
-  learners = Map.of(class.learners, learner => {
-    (learner, report.progress(rules, state.attempts_of(learner), date))
-  })
+  var learners = Map<Id, Progress>()
+  for at, learner in class.learners {
+    invariant every who: Id { learners.has(who) == class.learners[..at].has(who) }
+    invariant every who, shown in learners {
+      if next_for(state, who, as_of, today) returns own { has_same_next(shown, own) }
+    }
+
+    invariant every who, shown in learners {
+      if skills_for(state, who, as_of, today) returns own { has_same_skills(shown, own) }
+    }
+
+    row = report.progress(rules, state.attempts_of(learner), date)
+    prove if next_for(state, learner, as_of, today) returns own { has_same_next(row, own) }
+    spec found = assessment.assess(rules, state.attempts_of(learner), date)
+    spec mastered = found.mastered()
+    prove if skills_for(state, learner, as_of, today) returns own {
+      every skill: Id {
+        own.skills.get(skill)?.status == found.standings.get(skill)?.status
+      }
+    }
+
+    prove row.mastered == mastered.size
+    prove if skills_for(state, learner, as_of, today) returns own { shows_mastered(own, mastered) }
+    proof mastered_counts_agree(mastered)
+    prove if skills_for(state, learner, as_of, today) returns own { has_same_skills(row, own) }
+    learners[learner] = row
+  }
 
   ReportReply { date, revision, gaps: report.gaps(learners), learners }
 }
