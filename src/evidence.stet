@@ -90,25 +90,74 @@ fn trials_of(curriculum: Curriculum, outcomes: Map<Id, Outcome>) -> List<Trial> 
   })
 }
 
-// The days on which each exercise was failed, among the `days` that end with the date. A day is
-// left out if the exercise was passed on it or since.
+// Whether the exercise was passed on this attempt's day or since, by the date.
+spec fn is_made_up_for(attempt: Attempt, attempts: [Attempt], date: Date) -> Bool {
+  any pass in attempts {
+    pass.passed
+      and pass.exercise == attempt.exercise
+      and 0 <= age_of(pass, date) <= age_of(attempt, date)
+  }
+}
+
+fn open_failures(rules: Curriculum, attempts: [Attempt], date: Date, days: Int) -> List<Attempt> {
+  claim every one: Attempt {
+    result.has(one)
+      == (attempts.has(one)
+        and not is_left_out(one, rules, date)
+        and age_of(one, date) < days
+        and not is_made_up_for(one, attempts, date))
+  }
+
+  last_passes = latest_outcomes(attempts.filter(one => one.passed), date)
+  prove every one in attempts {
+    is_made_up_for(one, attempts, date)
+      == (last_passes.get(one.exercise) is some(pass) and pass.age <= age_of(one, date))
+  }
+
+  without_retired_failures(rules, attempts).filter(one => {
+    age = date.day_number() - one.date.day_number()
+    0 <= age < days and not (last_passes.get(one.exercise) is some(pass) and pass.age <= age)
+  })
+}
+
+// An exercise, and a day on which it was failed.
+pub type FailedDay = (Id, time.DayNumber)
+
+// Those among the `days` that end with the date, unless the exercise was passed on that day or
+// since. They're sorted, so that the order of the attempts doesn't show.
 pub fn recent_failures(
-  curriculum: Curriculum,
+  rules: Curriculum,
   attempts: [Attempt],
   date: Date,
   days: Int,
-) -> Map<Id, Set<Date>> {
-  recent = without_retired_failures(curriculum, attempts)
-    .filter(one => 0 <= date.day_number() - one.date.day_number() < days)
-  last_passes = latest_outcomes(recent.filter(one => one.passed), date)
-  var failed_days = Map<Id, Set<Date>>()
-  for attempt in recent {
-    age = date.day_number() - attempt.date.day_number()
-    if last_passes.get(attempt.exercise) is some(pass) and pass.age <= age { continue }
-    failed_days.get_or_insert(attempt.exercise, Set()).add(attempt.date)
+) -> List<FailedDay> {
+  distinct_days(open_failures(rules, attempts, date, days))
+}
+
+fn distinct_days(attempts: [Attempt]) -> List<FailedDay> {
+  claim result.strictly_sorted((a, b) => a < b)
+  claim every day: FailedDay {
+    result.has(day) == any one in attempts { (one.exercise, one.date.day_number()) == day }
   }
 
-  failed_days
+  Set.of(attempts.map(one => (one.exercise, one.date.day_number()))).keys().sorted()
+}
+
+pub proof fn same_attempts_give_same_failures(
+  rules: Curriculum,
+  a: [Attempt],
+  b: [Attempt],
+  date: Date,
+  days: Int,
+) {
+  require are_among(a, b, rules, date), are_among(b, a, rules, date)
+  claim identical(recent_failures(rules, a, date, days), recent_failures(rules, b, date, days))
+
+  prove every one: Attempt { is_made_up_for(one, a, date) == is_made_up_for(one, b, date) }
+
+  (open_a, open_b) = (open_failures(rules, a, date, days), open_failures(rules, b, date, days))
+  prove every one: Attempt { open_a.has(one) == open_b.has(one) }
+  same_members_sorted(distinct_days(open_a), distinct_days(open_b), (x, y) => x < y)
 }
 
 // Whether the skill was used in a pass without hints on the day that was `age` days ago, or since.

@@ -3,7 +3,7 @@ import json { Json }
 import time { Date }
 import ./assessment { Assessment }
 import ./curriculum { Curriculum, Id }
-import ./evidence { Attempt }
+import ./evidence { Attempt, FailedDay }
 import ./recommendation { Kind }
 
 // A learner is stuck on a skill that they struggle with, after so many failures in so many days.
@@ -46,12 +46,12 @@ pub fn progress(rules: Curriculum, attempts: [Attempt], date: Date) -> Progress 
   choice = recommendation.recommend(rules, learner)
   struggling =
     learner.standings.keys().filter(id => learner.standings[id].status is :struggling).sorted()
-  failed_days = evidence.recent_failures(rules, attempts, date, stuck_days)
+  failures = evidence.recent_failures(rules, attempts, date, stuck_days)
   Progress {
     mastered: learner.mastered().size,
     last_attempt: last_attempt(learner, date),
     next: Next { kind: choice.kind(), exercise: choice.exercise(), skills: choice.skills() },
-    stuck: struggling.filter(id => failures_at(id, learner, failed_days) >= stuck_failures),
+    stuck: stuck_among(struggling, learner, failures),
     struggling,
   }
 }
@@ -61,9 +61,26 @@ fn last_attempt(learner: Assessment, date: Date) -> Date? {
   date.plus_days(-age) else panic("it's an attempt's date")
 }
 
-// A skill's credits name every exercise that uses it and has been tried, passed or not.
-fn failures_at(skill: Id, learner: Assessment, failed_days: Map<Id, Set<Date>>) -> Int {
-  learner.standings[skill].credits.keys().sum(exercise => failed_days.get(exercise)?.size else 0)
+fn stuck_among(skills: [Id], learner: Assessment, failures: [FailedDay]) -> List<Id> {
+  var counts = Map<Id, Int>()
+  for (exercise, _) in failures { counts.increment(exercise) }
+
+  // A skill's credits name every exercise that uses it and has been tried, passed or not.
+  skills.filter(id => {
+    learner.standings[id].credits.keys().sum(exercise => counts.get(exercise) else 0)
+      >= stuck_failures
+  })
+}
+
+// Order, duplicates and the attempts that scores leave out make no difference.
+pub proof fn replays_agree(rules: Curriculum, a: [Attempt], b: [Attempt], date: Date) {
+  require evidence.are_among(a, b, rules, date), evidence.are_among(b, a, rules, date)
+  claim if progress(rules, a, date) returns first {
+    if progress(rules, b, date) returns second { identical(first, second) }
+  }
+
+  assessment.replays_agree(rules, a, b, date)
+  evidence.same_attempts_give_same_failures(rules, a, b, date, stuck_days)
 }
 
 pub data Gap is Json { skill: Id, struggling: List<Id> = [], stuck: List<Id> = [] }
