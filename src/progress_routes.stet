@@ -160,7 +160,7 @@ pub proof fn replies_agree(
   }
 }
 
-spec fn have_same_attempts(a: State, b: State, learner: Id, date: Date, revision: Int) -> Bool {
+pub spec fn have_same_attempts(a: State, b: State, learner: Id, date: Date, revision: Int) -> Bool {
   a.curriculum_at(revision) is some(rules) and every attempt: Attempt {
     evidence.is_left_out(attempt, rules, date)
       or a.has_attempt(learner, attempt) == b.has_attempt(learner, attempt)

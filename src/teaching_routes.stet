@@ -1,4 +1,6 @@
 // The routes that show a teacher what the service makes of a whole class's attempts.
+part proofs/teaching_routes
+
 import error
 import json { Json }
 import time { Date }
@@ -6,10 +8,10 @@ import server/http { Request }
 import server/verbs { Verbs }
 import ./access { Teacher }
 import ./assessment
-import ./curriculum { Id }
-import ./lesson { Group, GroupCount, Lesson }
+import ./curriculum { Curriculum, Id }
+import ./evidence { Attempt }
+import ./lesson { Group, GroupCount, Lesson, Pupil }
 import ./progress_routes { AsOf, NextReply, SkillsReply, next_for, school_date, skills_for }
-import ./proofs/sizes
 import ./recommendation
 import ./report { Gap, Progress }
 import ./state { database, State }
@@ -29,26 +31,16 @@ spec fn mastered_in(own: SkillsReply) -> [Id] {
   own.skills.keys().filter(id => own.skills.get(id)?.status is some(:mastered))
 }
 
-spec fn shows_mastered(own: SkillsReply, mastered: Set<Id>) -> Bool {
-  every id: Id {
-    mastered.has(id) == (own.skills.get(id)?.status is some(:mastered))
-  }
-}
-
-proof fn mastered_counts_agree(mastered: Set<Id>) {
-  claim every own: SkillsReply {
-    if shows_mastered(own, mastered) { mastered.size == mastered_in(own).size }
-  } by {
-    sizes.same_members(mastered.keys(), mastered_in(own))
-  }
-}
-
 spec fn has_same_skills(row: Progress, own: SkillsReply) -> Bool {
   row.mastered == mastered_in(own).size
     and (every skill: Id {
       row.struggling.has(skill) == (own.skills.get(skill)?.status is some(:struggling))
     })
     and every skill in row.stuck { row.struggling.has(skill) }
+}
+
+fn rows_for(state: State, learners: [Id], rules: Curriculum, date: Date) -> Map<Id, Progress> {
+  Map.of_pairs(learners.map(id => (id, report.progress(rules, state.attempts_of(id), date))))
 }
 
 fn report_for(state: State, id: Id, as_of: AsOf, today: Date) -> ReportReply {
@@ -75,19 +67,14 @@ fn report_for(state: State, id: Id, as_of: AsOf, today: Date) -> ReportReply {
 
   class = error.found(state.classes.get(id))
   (date, revision, rules) = as_of.resolve(state, today)
-  var learners = Map<Id, Progress>()
-  for at, learner in class.learners {
-    invariant every who: Id { learners.has(who) == class.learners[..at].has(who) }
-    invariant every who, shown in learners {
-      if next_for(state, who, as_of, today) returns own { has_same_next(shown, own) }
-    }
+  learners = rows_for(state, class.learners, rules, date)
+  prove every learner, row in learners {
+    if next_for(state, learner, as_of, today) returns own { has_same_next(row, own) }
+  }
 
-    invariant every who, shown in learners {
-      if skills_for(state, who, as_of, today) returns own { has_same_skills(shown, own) }
-    }
-
-    row = report.progress(rules, state.attempts_of(learner), date)
-    prove if next_for(state, learner, as_of, today) returns own { has_same_next(row, own) }
+  prove every learner, row in learners {
+    if skills_for(state, learner, as_of, today) returns own { has_same_skills(row, own) }
+  } by {
     spec found = assessment.assess(rules, state.attempts_of(learner), date)
     spec mastered = found.mastered()
     prove if skills_for(state, learner, as_of, today) returns own {
@@ -98,9 +85,7 @@ fn report_for(state: State, id: Id, as_of: AsOf, today: Date) -> ReportReply {
 
     prove row.mastered == mastered.size
     prove if skills_for(state, learner, as_of, today) returns own { shows_mastered(own, mastered) }
-    proof mastered_counts_agree(mastered)
-    prove if skills_for(state, learner, as_of, today) returns own { has_same_skills(row, own) }
-    learners[learner] = row
+    mastered_counts_agree(mastered)
   }
 
   ReportReply { date, revision, gaps: report.gaps(learners), learners }
@@ -111,8 +96,12 @@ fn show_report(_: Teacher, request: Request, id: Id, as_of: AsOf) -> ReportReply
   database.read(request, state => report_for(state, id, as_of, today))
 }
 
-data Wanted is http.Query { groups: GroupCount = 4 }
+pub data Wanted is http.Query { groups: GroupCount = 4 }
 data LessonReply is Json { date: Date, revision: Int, groups: List<Group>, unplaced: List<Id> }
+
+fn pupils_for(state: State, learners: [Id], rules: Curriculum, date: Date) -> List<Pupil> {
+  learners.map(id => lesson.pupil(id, rules, assessment.assess(rules, state.attempts_of(id), date)))
+}
 
 fn lesson_for(state: State, id: Id, as_of: AsOf, wanted: Wanted, today: Date) -> LessonReply {
   claim succeeds == (state.classes.row(id) is not none and as_of.has_revision_in(state))
@@ -146,10 +135,7 @@ fn lesson_for(state: State, id: Id, as_of: AsOf, wanted: Wanted, today: Date) ->
 
   class = error.found(state.classes.get(id))
   (date, revision, rules) = as_of.resolve(state, today)
-  pupils = class.learners.map(learner => {
-    lesson.pupil(learner, rules, assessment.assess(rules, state.attempts_of(learner), date))
-  })
-
+  pupils = pupils_for(state, class.learners, rules, date)
   Lesson { groups, unplaced } = lesson.plan(pupils, wanted.groups)
   LessonReply { date, revision, groups, unplaced }
 }
@@ -157,4 +143,41 @@ fn lesson_for(state: State, id: Id, as_of: AsOf, wanted: Wanted, today: Date) ->
 fn show_lesson(_: Teacher, request: Request, id: Id, as_of: AsOf, wanted: Wanted) -> LessonReply {
   today = school_date()
   database.read(request, state => lesson_for(state, id, as_of, wanted, today))
+}
+
+// For a given date and revision, the report and the lesson only depend on who is in the class, and
+// on which attempts those learners have that scores count. So neither order nor duplicates matter.
+pub proof fn replies_agree(
+  earlier: State,
+  later: State,
+  id: Id,
+  date: Date,
+  revision: Int,
+  wanted: Wanted,
+  todays: (Date, Date),
+) {
+  require earlier.matches_its_edits(), later.matches_its_edits(), later.follows(earlier)
+  require earlier.classes.row(id) is some(class)
+    and identical(later.classes.row(id), some(class))
+    and every learner in class.learners {
+      progress_routes.have_same_attempts(earlier, later, learner, date, revision)
+    }
+
+  claim if report_for(earlier, id, AsOf { date, revision }, todays.0) returns first {
+    if report_for(later, id, AsOf { date, revision }, todays.1) returns second {
+      identical(first, second)
+    }
+  }
+
+  claim if lesson_for(earlier, id, AsOf { date, revision }, wanted, todays.0) returns first {
+    if lesson_for(later, id, AsOf { date, revision }, wanted, todays.1) returns second {
+      identical(first, second)
+    }
+  }
+
+  state.revisions_are_fixed(earlier, later, revision)
+  if earlier.curriculum_at(revision) is some(rules) and earlier.classes.row(id) is some(class) {
+    same_attempts_give_same_rows(earlier, later, class.learners, rules, date)
+    same_attempts_give_same_pupils(earlier, later, class.learners, rules, date)
+  }
 }

@@ -1,0 +1,69 @@
+part of teaching_routes
+
+spec fn shows_mastered(own: SkillsReply, mastered: Set<Id>) -> Bool {
+  every id: Id {
+    mastered.has(id) == (own.skills.get(id)?.status is some(:mastered))
+  }
+}
+
+proof fn mastered_counts_agree(mastered: Set<Id>) {
+  claim every own: SkillsReply {
+    if shows_mastered(own, mastered) { mastered.size == mastered_in(own).size }
+  } by {
+    pigeonhole(mastered.keys(), id => id, mastered_in(own))
+    pigeonhole(mastered_in(own), id => id, mastered.keys())
+  }
+}
+
+spec fn count_the_same(a: State, b: State, learners: [Id], rules: Curriculum, date: Date) -> Bool {
+  every id in learners {
+    every attempt: Attempt {
+      evidence.is_left_out(attempt, rules, date)
+        or a.has_attempt(id, attempt) == b.has_attempt(id, attempt)
+    }
+  }
+}
+
+proof fn same_attempts_give_same_rows(
+  a: State,
+  b: State,
+  learners: [Id],
+  rules: Curriculum,
+  date: Date,
+) {
+  require count_the_same(a, b, learners, rules, date)
+  claim if rows_for(a, learners, rules, date) returns first {
+    if rows_for(b, learners, rules, date) returns second { identical(first, second) }
+  }
+
+  prove every id in learners {
+    if report.progress(rules, a.attempts_of(id), date) returns first {
+      if report.progress(rules, b.attempts_of(id), date) returns second { identical(first, second) }
+    }
+  } by {
+    report.replays_agree(rules, a.attempts_of(id), b.attempts_of(id), date)
+  }
+}
+
+proof fn same_attempts_give_same_pupils(
+  a: State,
+  b: State,
+  learners: [Id],
+  rules: Curriculum,
+  date: Date,
+) {
+  require count_the_same(a, b, learners, rules, date)
+  claim if pupils_for(a, learners, rules, date) returns first {
+    if pupils_for(b, learners, rules, date) returns second { identical(first, second) }
+  }
+
+  prove every id in learners {
+    if assessment.assess(rules, a.attempts_of(id), date) returns first {
+      if assessment.assess(rules, b.attempts_of(id), date) returns second {
+        identical(first, second)
+      }
+    }
+  } by {
+    assessment.replays_agree(rules, a.attempts_of(id), b.attempts_of(id), date)
+  }
+}
