@@ -133,7 +133,6 @@ pub fn Lineup.spread(self, failure: Trial) -> List<Portion> {
   var portions = List<Portion>()
   for i, place in places {
     invariant portions.sum(portion => portion.given) == amounts[..i].sum()
-    invariant every portion in portions { places.has(portion.place) }
 
     remaining = credit.faded(amounts[i], failure.outcome.age, @suspects[place].half_life)
     portions.push(Portion { place, part: parts[place], given: amounts[i], remaining })

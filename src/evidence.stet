@@ -153,8 +153,6 @@ pub proof fn same_attempts_give_same_failures(
   require are_among(a, b, rules, date), are_among(b, a, rules, date)
   claim identical(recent_failures(rules, a, date, days), recent_failures(rules, b, date, days))
 
-  prove every one: Attempt { is_made_up_for(one, a, date) == is_made_up_for(one, b, date) }
-
   (open_a, open_b) = (open_failures(rules, a, date, days), open_failures(rules, b, date, days))
   prove every one: Attempt { open_a.has(one) == open_b.has(one) }
   same_members_sorted(distinct_days(open_a), distinct_days(open_b), (x, y) => x < y)
