@@ -1,7 +1,7 @@
 # Next Coding Exercise
 An HTTP service for a coding school. Teachers store skills and exercises, and the classroom application
 reports attempts. The service scores each learner's skills, and recommends new material, a review or a
-diagnostic exercise, with its reason.
+diagnostic exercise, with its reason. For a class, it reports who needs help, and plans a lesson in groups.
 
 ## Running it
     stet build
@@ -57,12 +57,15 @@ The roles are `classroom`, `teacher` and `admin`, and each may do all that those
 | `GET /learners/:learner/attempts` | classroom | `?limit=`, and `?from=` the last page's `next` |
 | `DELETE /learners/:learner/attempts/:id`, `DELETE /learners/:learner` | teacher | |
 | `GET /learners/:learner/skills`, `GET /learners/:learner/next` | classroom | `?date=` (today in `TIME_ZONE`), `?revision=` (the latest) |
+| `PUT /classes/:id` | teacher | `title`, `learners` (0 to 100 different ids). It replaces the whole class |
+| `GET /classes`, `DELETE /classes/:id` | teacher | |
+| `GET /classes/:id/report`, `GET /classes/:id/lesson` | teacher | `?date=` and `?revision=`, as above. For a lesson, `?groups=` from 1 to 10 (4) |
 | `GET /healthz` | anyone | |
 
 Defaults are in brackets. Each change to the curriculum returns its new `revision`. A write that repeats an
 `idempotency-key` header is saved once. Attempts after `?date=` are left out of a reply. An id has up to 64
 of a-z, 0-9, - and _. There can be 1,000 skills with 20 prerequisites each, 5,000 exercises with 10 skills
-each, and 20,000 attempts for each learner.
+each, 20,000 attempts for each learner, and 1,000 classes.
 
 ## Scores
 1. **Each exercise counts once,** by the last day on which it was tried. It passed if any attempt that day
@@ -89,6 +92,39 @@ Only exercises whose prerequisites are all mastered are considered.
 
 An exercise that was already tried that day comes after all others that add credit.
 
+## Classes
+A learner may be in several classes, and needn't have attempts. Deleting a learner takes them out of every
+class, and deleting a class keeps its learners' attempts. Classes make no revision and change no score. Once
+one has been saved, a build from before classes won't start on the data.
+
+The report and the lesson cover the class's present learners, whatever the date. They leave out the attempts
+that scores leave out, and save nothing. Lists are in the order of their ids, apart from gaps and groups.
+
+**The report** gives each learner's count of `mastered` skills, the date of their `last_attempt`, their `next`
+recommendation, and the skills that they're `stuck` on. They're stuck on a `struggling` skill after three
+failures at exercises that use it, in the 14 days that end with the date. A failure is one exercise on one
+day, and doesn't count if that exercise was passed on that day or since. `gaps` has each skill that anyone is
+struggling with. The one with the most stuck comes first, then the most struggling, then the first by id.
+
+**The lesson** has `groups`, each with an `exercise` and its `learners`, and lists the rest as `unplaced`.
+1. A learner's recommended exercise suits them. If it's `new` or a `review`, so does any other that uses the
+   skill that it names, isn't retired, has its prerequisites mastered, and was either never tried or last
+   failed before the date.
+2. Each group in turn takes the exercise that suits the most of those who aren't yet placed, and all whom it
+   suits. A tie goes to the one that's recommended to the most of them, and then to the first by id.
+
+**How long they take** depends mostly on how many exercises were failed, and how many skills each could be
+blamed on. These times are from `stet build`, with ten skills in each exercise, up to 20 prerequisites for
+each skill, and every exercise failed by everyone. A usual curriculum takes a fraction of them.
+
+| 100 learners, with | A report or a lesson takes |
+|-|-|
+| 2,000 attempts each, 200 skills and 1,000 exercises | 1.0 to 1.9 s |
+| The limits: 20,000 attempts each, 1,000 skills and 5,000 exercises | 15 to 18 s. It needs about 130 MB, and the report is 20 MB |
+
+Other requests are served meanwhile. One that hasn't finished in 30 s gets 504, as happens when many of the
+largest are asked for at once. If too many long ones are under way, the next gets 429. Ask again later.
+
 ## What's proved and what's tested
 **Proved of the replies** of `/skills` and `/next`, for any saved data:
 - A skill is only shown as mastered if that learner has saved passes of two different exercises that use
@@ -99,6 +135,17 @@ An exercise that was already tried that day comes after all others that add cred
   attempts up to that date are the same. Their order, duplicates, later attempts, other learners and later
   changes to the rules make no difference. Nor do failures at exercises that are retired in that revision.
 - Both give the date and revision that were asked for, and refuse only a revision that doesn't exist.
+
+**Proved of a class's report and lesson,** for any saved data:
+- A lesson has each learner of the class exactly once, and nobody else. It has no empty group, and no more
+  groups than were wanted. Nobody is given an exercise unless their `/skills`, for the same date and
+  revision, shows every prerequisite as mastered, however far down. Who is placed, and where, is only tested.
+- A report has just the class's learners. Each one's `next` is what their `/next` gives, and `mastered` counts
+  the skills that their `/skills` shows as mastered. The gaps list them as struggling with just the skills that
+  it shows as struggling, and their own `stuck` has no others. Which of those they're stuck on is only tested.
+- For the same date, revision and class, the order of the attempts and any duplicates change neither reply.
+  Nor do later attempts, or failures at exercises that are retired in that revision.
+- Both give the date and revision that were asked for, and refuse only a class or a revision that doesn't exist.
 
 **Proved of the scoring and recommending code,** for every curriculum and history:
 - A failure's shares of blame add up to the exercise's points, go only to its skills and their direct
@@ -113,8 +160,8 @@ An exercise that was already tried that day comes after all others that add cred
   that isn't mastered.
 
 **Proved of the saved data,** for every route:
-- Only a teacher or an admin changes the curriculum or removes an attempt. No revision or attempt is
-  rewritten. These are checked on every write too.
+- Only a teacher or an admin changes the curriculum or a class, or removes an attempt. No revision or
+  attempt is rewritten. These are checked on every write too.
 - The curriculum never has a cycle, or refers to a missing skill. Each edit is checked for those, and the
   check is proved to refuse exactly the edits that would cause one.
 - The latest curriculum is what its edits replay to, and a revision always reads back as it first did.
@@ -128,7 +175,7 @@ are of the function that each route calls, so reading the request and writing th
 The proofs about the curriculum and about asking again start from an empty server. Nothing checks for data
 that was changed by other means.
 
-**Checked on every write, and not proved:** the limits on the numbers of skills, exercises and attempts.
+**Checked on every write, and not proved:** the limits on the numbers of skills, exercises, attempts and classes.
 Each removal of an admin checks that another is left.
 
 **Only tested:**
@@ -138,6 +185,9 @@ Each removal of an admin checks that another is left.
 - That `nothing` is only the answer when no pass would add credit or lift blame, apart from rounding.
 - That a learner can recover from any failures in a day, if each skill has enough exercises of its own that
   aren't retired.
+- Who is stuck, `last_attempt`, the gaps' order and their `stuck`, and a lesson's groups, against slow models
+  on generated classes.
+- That classes survive a restart, and that a deleted learner leaves them all, even among crashes and disk faults.
 - The server's replies against those models, for several learners, dates and revisions, between edits,
   removals and crashes.
 - The explanations' words, and that a diagnostic's result does narrow the gaps down.
@@ -145,4 +195,6 @@ Each removal of an admin checks that another is left.
 - Signing in, who may call each route, and requests that race.
 - That a removed admin can do nothing more, after drawn series of starts, and among crashes and disk faults.
 - That an acknowledged attempt survives crashes and disk faults, with all of its fields.
-- The largest sizes, in test/largest.stet, at which a recommendation takes about a second.
+- The largest sizes, in test/largest.stet, at which a recommendation takes about 0.1 s. Its classes have two
+  learners with attempts, and test/busy_class.stet has 100 with 2,000 each. Both print their times, and don't
+  check them. A class of 100 at the limits was run by hand.
