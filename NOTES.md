@@ -1,4 +1,10 @@
 # Notes
+## Open question
+Should a teacher's assignment be allowed to skip prerequisites? The ticket for assignments gives the exercise
+to the class's learners and doesn't mention prerequisites, but rules 2 and 11 and SPEC.md forbid skipping
+them. The rules are kept. The class is saved, but its assignment doesn't apply to a learner while any of the
+exercise's prerequisites isn't mastered. They get their next class's assignment, or their usual recommendation.
+
 ## Rules that must always hold
 1. Repeating one exercise never gives me mastery of a skill.
 2. I'm never recommended an exercise before I've mastered its prerequisites, and theirs in turn.
@@ -18,6 +24,8 @@
     mastered its prerequisites.
 12. A class's report agrees with my own scores and recommendation, for the same date and revision.
 13. Sending attempts again, or in another order, changes no report or lesson.
+14. An assignment changes nobody's scores.
+15. An assignment changes no recommendation for another date, or for a learner outside its class.
 
 ## Other rules
 - It's one school, with one curriculum and no limit on the number of learners. Every account may see
@@ -54,11 +62,21 @@
 - A title has at most 200 bytes and isn't blank, whether it's a skill's, an exercise's or a class's.
 - A class's PUT needs both `title` and `learners`. With 1,000 classes, each can still be replaced.
 - A class stays when its last learner is deleted. A deleted learner's new attempts put them back in none.
-- Classes have no history, so a report or a lesson for a past date changes when the class does.
+- Classes have no history, so a report or a lesson for a past date changes when the class does. So may a
+  recommendation for its assignment's date.
+- A class has at most one assignment, for any date, past or future. It may name a retired exercise.
+- An assignment comes before any other recommendation, until the learner has an attempt at it on its date.
+  It doesn't apply under a revision in which it's retired or missing. The first class by id whose assignment
+  applies wins, in every class's report and lesson too.
+- An assignment starts to apply during its day if the learner masters its prerequisites then. Removing their
+  attempts at it on that day brings it back.
+- An assignment's explanation has the class's present title, and the exercise's title in the revision that's
+  asked for. The classroom application sees it too.
 - `last_attempt` goes by the attempts that scores count, so it passes over a failure at a retired exercise.
 - A failure only makes a learner stuck on the skills that the exercise uses, and not on their
   prerequisites. A pass with hints cancels it too, and a pass after the report's date doesn't.
-- A diagnostic is the only exercise that suits its learner, and one who's recommended `nothing` is unplaced.
+- A diagnostic or an assigned exercise is the only one that suits its learner, and one who's recommended
+  `nothing` is unplaced.
 - A lesson's tie counts the recommendations of just the learners who aren't yet placed.
 - Admins are only added and removed by the settings, and never by a route.
 - `ADMIN_NAME` never resets a password, promotes an account or brings back a removed admin.
