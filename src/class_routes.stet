@@ -4,7 +4,7 @@ import json { Json }
 import server/http { Request, Response }
 import server/verbs { Verbs }
 import ./access { Teacher }
-import ./classes { Class, Learners }
+import ./classes { Assignment, Class, Learners }
 import ./curriculum { Id, Title }
 import ./state { database }
 
@@ -14,11 +14,11 @@ pub fn add_routes(edit router: http.Router<Text>) {
   router.write("DELETE /classes/:id", delete)
 }
 
-data ClassReply is Json { id: Id, title: Title, learners: Learners }
+data ClassReply is Json { id: Id, title: Title, learners: Learners, assignment: Assignment? }
 data ClassesReply is Json { classes: List<ClassReply> }
 
 fn reply_for(id: Id, class: Class) -> ClassReply {
-  ClassReply { id, title: class.title, learners: class.learners }
+  ClassReply { id, title: class.title, learners: class.learners, assignment: class.assignment }
 }
 
 fn list(_: Teacher, request: Request) -> ClassesReply {
@@ -27,12 +27,17 @@ fn list(_: Teacher, request: Request) -> ClassesReply {
   })
 }
 
-data NewClass is Json { title: Title, learners: Learners }
+data NewClass is Json { title: Title, learners: Learners, assignment: Assignment? }
 
 fn put(teacher: Teacher, request: Request, id: Id, new: NewClass) -> Response {
-  class = Class { title: new.title, learners: new.learners.sorted() }
+  class = Class { title: new.title, learners: new.learners.sorted(), assignment: new.assignment }
   database.write(request, teacher.caller, (state, tx) => {
     access.check_teacher(tx)
+    if class.assignment is some(assignment) {
+      is_known = state.exercises.has(assignment.exercise)
+      error.check(is_known, "There is no such exercise.", code: "unknown_exercise")
+    }
+
     state.classes.put(id, class)
     http.json_of(200, reply_for(id, class))
   })

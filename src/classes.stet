@@ -1,7 +1,12 @@
 // A class is a list of learners that a teacher keeps. It has no part in anyone's scores.
+import json { Json }
+import time { Date }
 import ./curriculum { Id, Title }
 
 pub type Learners = List<Id> where it.size <= 100 and Set.of(it).size == it.size
 
+// The exercise that a teacher has chosen for a class, for one day.
+pub data Assignment is Json { exercise: Id, date: Date }
+
 // The learners are saved in the order of their ids.
-pub data Class { title: Title, learners: Learners }
+pub data Class { title: Title, learners: Learners, assignment: Assignment? = none }

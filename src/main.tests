@@ -632,7 +632,7 @@ fn with_red_class(scene: fn(TestClient)) {
   with_server(() => {
     teacher = add_account("tess", :teacher)
     add_drills(teacher)
-    expect put_exercise(teacher, "d", `{"loops":40}`) == 200
+    expect teacher.put("/exercises/d", `{"title":"D","skills":{"loops":40}}`).status() == 200
     expect put_exercise(teacher, "merge", `{"sorting":40}`) == 200
     expect put_class(teacher, "red", "Red", ["ed", "di", "cy", "bo", "ann"]).status() == 200
     for id in ["a", "b"] { submit_for(teacher, "ann", id, true, "2027-01-05") }
@@ -818,6 +818,77 @@ test "a lesson has four groups by default" with scenarios {
     }
 
     expect admin.get("/classes/red/lesson").json_at("unplaced") == `["n4"]`
+  })
+}
+
+const red_learners: List<Text> = ["ann", "bo", "cy", "di", "ed"]
+
+fn assign(
+  teacher: TestClient,
+  id: Str,
+  title: Str,
+  learners: List<Text>,
+  exercise: Str,
+  date: Str = "2027-01-06",
+) -> Reply {
+  assignment = json.object().put("exercise", exercise).put("date", date)
+  class = json.object().put("title", title).put("learners", learners)
+  teacher.put("/classes/{id}", class.object("assignment", assignment).finish())
+}
+
+const plain_red = `{"id":"red","title":"Red","learners":["ann","bo","cy","di","ed"]}`
+
+const assigned_red = `{"id":"red","title":"Red","learners":["ann","bo","cy","di","ed"],`
+  + `"assignment":{"exercise":"d","date":"2027-01-06"}}`
+
+// Runs a scene in which Red is assigned `d` for 2027-01-06.
+fn with_assignment(scene: fn(TestClient)) {
+  with_red_class(teacher => {
+    expect assign(teacher, "red", "Red", red_learners, "d").body == assigned_red
+    scene(teacher)
+  })
+}
+
+test "an assignment outlasts a restart and a deleted learner, and makes no revision"
+    with scenarios {
+  with_assignment(teacher => {
+    kill()
+    start([])
+    expect teacher.get("/classes").body == `{"classes":[` + assigned_red + "]}"
+    expect teacher.get("/curriculum").int_at("revision") == 8
+
+    expect teacher.delete("/learners/bo").status() == 204
+    expect teacher.get("/classes").json_at("classes.0") == assigned_red.replace(`"bo",`, "")
+  })
+}
+
+test "an assignment needs a known exercise and a date, which may be any day" with scenarios {
+  with_assignment(teacher => {
+    for assignment in [
+      `{"exercise":"zzz","date":"2027-01-06"}`,
+      `{"exercise":"d","date":"2027-02-30"}`,
+      `{"exercise":"d"}`,
+      `{"date":"2027-01-06"}`,
+    ] {
+      body = `{"title":"Pink","learners":[],"assignment":` + assignment + "}"
+      expect teacher.put("/classes/red", body).status() == 400
+      expect teacher.get("/classes").json_at("classes.0") == assigned_red
+    }
+
+    retire(teacher, "c", "loops")
+    for date in ["0001-01-01", "9999-12-31"] {
+      expect assign(teacher, "red", "Red", [], "c", date).text_at("assignment.date") == date
+    }
+  })
+}
+
+test "a class that's put with no assignment, or with null, loses the one that it had"
+    with scenarios {
+  ending = each("}", `,"assignment":null}`)
+  with_assignment(teacher => {
+    body = `{"title":"Red","learners":["ann","bo","cy","di","ed"]` + ending
+    expect teacher.put("/classes/red", body).body == plain_red
+    expect teacher.get("/classes").json_at("classes.0") == plain_red
   })
 }
 
