@@ -139,7 +139,7 @@ fn draw_classroom(seed: u64) -> Classroom {
 }
 
 fn Classroom.real_rows(self) -> Map<Id, report.Progress> {
-  Map.of(@attempts.keys(), id => (id, report.progress(@rules, @attempts[id], @date)))
+  Map.of(@attempts.keys(), id => (id, report.progress(@rules, @attempts[id], [], @date)))
 }
 
 test "the report agrees with the model" (seed: u64) {
@@ -151,7 +151,7 @@ test "the report agrees with the model" (seed: u64) {
 
 fn Classroom.real_lesson(self, max_groups: GroupCount) -> lesson.Lesson {
   pupils = @attempts.map((id, attempts) => {
-    lesson.pupil(id, @rules, assessment.assess(@rules, attempts, @date))
+    lesson.pupil(id, @rules, assessment.assess(@rules, attempts, @date), [])
   })
 
   lesson.plan(pupils, max_groups)
@@ -194,7 +194,7 @@ test "the drawn classes have stuck learners, several gaps, and lessons that take
 }
 
 fn stuck_on(attempts: [Attempt], on: Int) -> List<Id> {
-  report.progress(samples.school(), attempts, day(on)).stuck
+  report.progress(samples.school(), attempts, [], day(on)).stuck
 }
 
 test "a pass cancels only its own exercise's failures, up to its day" {

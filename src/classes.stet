@@ -10,3 +10,11 @@ pub data Assignment is Json { exercise: Id, date: Date }
 
 // The learners are saved in the order of their ids.
 pub data Class { title: Title, learners: Learners, assignment: Assignment? = none }
+
+// An assignment as one of the class's learners gets it, on its date.
+pub data Assigned { exercise: Id, class_title: Title }
+
+pub fn Class.as_assigned(self) -> Assigned {
+  assignment = @assignment else panic("only a class that has an assignment is asked")
+  Assigned { exercise: assignment.exercise, class_title: @title }
+}

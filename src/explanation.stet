@@ -8,6 +8,8 @@ import ./recommendation { Recommendation }
 
 pub fn explain(choice: Recommendation, rules: Curriculum, learner: Assessment) -> Text {
   match choice {
+    :assigned(chosen, _) =>
+      "A teacher assigned \"{rules.exercises[chosen.exercise].title}\" to {chosen.class_title}."
     :diagnostic(chosen) => explain_diagnosis(chosen, rules)
     :practice(chosen) => explain_practice(chosen, rules, learner)
     :stuck(skills) => "No exercise can add to {titles(skills, "or", rules)} today. Try another day, or ask a teacher for more exercises."

@@ -2,6 +2,7 @@
 import json { Json }
 import ./assessment { Assessment }
 import ./candidates { Candidate }
+import ./classes { Assigned }
 import ./curriculum { Curriculum, Id }
 import ./recommendation
 
@@ -19,11 +20,11 @@ pub spec fn is_ready_for(exercise: Id, rules: Curriculum, learner: Assessment) -
   }
 }
 
-pub fn pupil(id: Id, rules: Curriculum, learner: Assessment) -> Pupil {
+pub fn pupil(id: Id, rules: Curriculum, learner: Assessment, assigned: [Assigned]) -> Pupil {
   claim result.id == id
   claim every exercise in result.suitable { is_ready_for(exercise, rules, learner) }
 
-  choice = recommendation.recommend(rules, learner)
+  choice = recommendation.recommend(rules, learner, assigned)
   var suitable = Set<Id>()
   if choice.exercise() is some(exercise) { suitable.add(exercise) }
   if choice is :practice(chosen) {

@@ -849,6 +849,16 @@ fn with_assignment(scene: fn(TestClient)) {
   })
 }
 
+// Returns the kind and the exercise, as in "new a".
+fn next_on(client: TestClient, learner: Str, query: Str = "date=2027-01-06") -> Text {
+  reply = client.get("/learners/{learner}/next?{query}")
+  "{reply.text_at("kind")} {reply.text_at("exercise")}"
+}
+
+fn red_groups(teacher: TestClient) -> Text {
+  teacher.get("/classes/red/lesson?date=2027-01-06").json_at("groups")
+}
+
 test "an assignment outlasts a restart and a deleted learner, and makes no revision"
     with scenarios {
   with_assignment(teacher => {
@@ -856,8 +866,10 @@ test "an assignment outlasts a restart and a deleted learner, and makes no revis
     start([])
     expect teacher.get("/classes").body == `{"classes":[` + assigned_red + "]}"
     expect teacher.get("/curriculum").int_at("revision") == 8
+    expect next_on(teacher, "bo") == "assigned d"
 
     expect teacher.delete("/learners/bo").status() == 204
+    expect next_on(teacher, "bo") == "new a" and next_on(teacher, "di") == "assigned d"
     expect teacher.get("/classes").json_at("classes.0") == assigned_red.replace(`"bo",`, "")
   })
 }
@@ -889,6 +901,95 @@ test "a class that's put with no assignment, or with null, loses the one that it
     body = `{"title":"Red","learners":["ann","bo","cy","di","ed"]` + ending
     expect teacher.put("/classes/red", body).body == plain_red
     expect teacher.get("/classes").json_at("classes.0") == plain_red
+    expect next_on(teacher, "di") == "new a"
+  })
+}
+
+test "an assigned exercise goes first, in the report and the lesson too" with scenarios {
+  with_assignment(teacher => {
+    (app, report) = (add_account("app", :classroom), report_on(teacher, "2027-01-06"))
+    for learner in red_learners {
+      expect app.get("/learners/{learner}/next?date=2027-01-06").body
+        == `{"date":"2027-01-06","revision":8,"kind":"assigned","exercise":"d","skills":["loops"],`
+          + `"explanation":"A teacher assigned \"D\" to Red."}`
+      expect report.json_at("learners.{learner}.next")
+        == `{"kind":"assigned","exercise":"d","skills":["loops"]}`
+    }
+
+    expect report.json_at("learners.bo.stuck") == `["loops"]`
+    expect red_groups(teacher) == `[{"exercise":"d","learners":["ann","bo","cy","di","ed"]}]`
+    expect app.get("/learners/ann/skills?date=2027-01-06").int_at("skills.loops.score") == 80
+  })
+}
+
+test "an assignment is only for its date and its class, even if it was passed before"
+    with scenarios {
+  with_assignment(teacher => {
+    for query in ["date=2027-01-05", "date=2027-01-07"] {
+      expect next_on(teacher, "di", query) == "new a"
+      expect next_on(teacher, "ed", query) == "diagnostic a"
+    }
+
+    expect next_on(teacher, "zed") == "new a"
+    expect assign(teacher, "red", "Red", red_learners, "a").status() == 200
+    expect next_on(teacher, "ann") == "assigned a"
+  })
+}
+
+test "an attempt on the day ends an assignment for that learner" with scenarios {
+  with_assignment(teacher => {
+    submit_for(teacher, "ann", "d", true, "2027-01-06")
+    submit_for(teacher, "di", "d", false, "2027-01-06")
+    submit_for(teacher, "bo", "d", true, "2027-01-07")
+    expect next_on(teacher, "ann") == "new bubble" and next_on(teacher, "di") == "review a"
+    expect red_groups(teacher)
+      == `[{"exercise":"d","learners":["bo","cy","ed"]},{"exercise":"a","learners":["di"]},`
+        + `{"exercise":"bubble","learners":["ann"]}]`
+  })
+}
+
+test "of a learner's assignments, the first class's that applies wins" with scenarios {
+  with_assignment(teacher => {
+    expect assign(teacher, "blue", "Blue", ["ann"], "merge").status() == 200
+    expect teacher.get("/learners/ann/next?date=2027-01-06").body
+      == `{"date":"2027-01-06","revision":8,"kind":"assigned","exercise":"merge",`
+        + `"skills":["sorting"],"explanation":"A teacher assigned \"An exercise\" to Blue."}`
+    expect report_on(teacher, "2027-01-06").text_at("learners.ann.next.exercise") == "merge"
+    expect red_groups(teacher)
+      == `[{"exercise":"d","learners":["bo","cy","di","ed"]},`
+        + `{"exercise":"merge","learners":["ann"]}]`
+
+    submit_for(teacher, "ann", "merge", true, "2027-01-06")
+    expect next_on(teacher, "ann") == "assigned d"
+    expect teacher.delete("/classes/red").status() == 204
+    expect next_on(teacher, "ann") == "new bubble"
+  })
+}
+
+test "an assignment doesn't apply under a revision that has retired its exercise, or lacks it"
+    with scenarios {
+  with_assignment(teacher => {
+    retire(teacher, "d", "loops")
+    expect next_on(teacher, "di") == "new a"
+    expect teacher.get("/classes").json_at("classes.0") == assigned_red
+    expect next_on(teacher, "di", "date=2027-01-06&revision=8") == "assigned d"
+    expect next_on(teacher, "di", "date=2027-01-06&revision=5") == "new a"
+  })
+}
+
+test "an assignment waits until the learner has mastered its prerequisites" with scenarios {
+  with_assignment(teacher => {
+    expect assign(teacher, "blue", "Blue", red_learners, "merge").status() == 200
+    expect next_on(teacher, "ann") == "assigned merge" and next_on(teacher, "di") == "assigned d"
+
+    expect assign(teacher, "red", "Red", red_learners, "merge").status() == 200
+    expect next_on(teacher, "di") == "new a" and next_on(teacher, "ed") == "diagnostic a"
+    expect red_groups(teacher)
+      == `[{"exercise":"a","learners":["bo","cy","di","ed"]},`
+        + `{"exercise":"merge","learners":["ann"]}]`
+
+    for id in ["a", "b"] { submit_for(teacher, "di", id, true, "2027-01-06") }
+    expect next_on(teacher, "di") == "assigned merge"
   })
 }
 

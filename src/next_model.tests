@@ -13,6 +13,7 @@ import ./schools { Case, Day, Plan, Try, attempts_for, draw_case }
 pub data Choice { kind: Kind, exercise: Id?, skills: List<Id>, reason: Reason }
 
 pub type Reason =
+  | assigned_to(class_title: Text)
   | failure(exercise: Id, untested: List<Id>)
   | need(Need, gain: Int)
   | no_exercise_helps
@@ -146,6 +147,7 @@ pub fn choose(model: Model) -> Choice {
 
 fn reason_for(found: Recommendation) -> Reason {
   match found {
+    :assigned(chosen, _) => :assigned_to(chosen.class_title)
     :diagnostic(chosen) => :failure(chosen.failed_exercise, chosen.untested)
     :practice(chosen) =>
       :need(Need.from_name(chosen.purpose.name) else panic("they're named alike"), chosen.gain)
@@ -180,6 +182,7 @@ test "the larger schools reach each reason for a choice" {
   for seed in 0..1_000 {
     Case { rules, attempts, today } = draw_case(u64(seed))
     seen.increment(match real_choice(rules, attempts, today).reason {
+      :assigned_to(_) => "assigned"
       :failure(_, _) => "failure"
       :need(need, _) => need.name
       :no_exercise_helps => "no_exercise_helps"

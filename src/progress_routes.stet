@@ -199,7 +199,8 @@ pub fn next_for(state: State, learner: Id, as_of: AsOf, today: Date) -> NextRepl
   }
 
   found = replay(state, learner, as_of, today)
-  choice = recommendation.recommend(found.curriculum, found.assessment)
+  assigned = state.assigned_to(learner, found.date)
+  choice = recommendation.recommend(found.curriculum, found.assessment, assigned)
   NextReply {
     date: found.date,
     revision: found.revision,

@@ -1,26 +1,30 @@
 // Decides what a learner should do next.
 import json { Json }
 import ./assessment { Assessment }
-import ./candidates
+import ./candidates { Candidate }
+import ./classes { Assigned }
 import ./curriculum { Curriculum, Id }
 import ./diagnosis { Diagnosis }
 import ./practice { Practice }
 
 pub type Recommendation =
+  | assigned(Assigned, skills: List<Id>)
   | diagnostic(Diagnosis)
   | practice(Practice)
   | stuck(List<Id>)  // These skills are unlocked and unmastered, but no exercise can help today.
   | finished
 
-pub type Kind = new | review | diagnostic | nothing
+pub type Kind = new | review | diagnostic | assigned | nothing
 pub Kind is Json
 
 pub fn Recommendation.kind(self) -> Kind {
   claim (result is :nothing) == (@exercise() is none)
+  claim (result is :assigned) == (self is :assigned(_, _))
   claim (result is :diagnostic) == (self is :diagnostic(_))
   claim (result is :review) == (self is :practice(chosen) and not chosen.is_new)
 
   match self {
+    :assigned(_, _) => :assigned
     :diagnostic(_) => :diagnostic
     :practice(chosen) => if chosen.is_new { :new } else { :review }
     :stuck(_) | :finished => :nothing
@@ -29,6 +33,7 @@ pub fn Recommendation.kind(self) -> Kind {
 
 pub fn Recommendation.exercise(self) -> Id? {
   match self {
+    :assigned(chosen, _) => chosen.exercise
     :diagnostic(chosen) => chosen.exercise
     :practice(chosen) => chosen.exercise
     :stuck(_) | :finished => none
@@ -38,6 +43,7 @@ pub fn Recommendation.exercise(self) -> Id? {
 // The skills that the recommendation is about.
 pub fn Recommendation.skills(self) -> List<Id> {
   match self {
+    :assigned(_, skills) => skills
     :diagnostic(chosen) => chosen.tested
     :practice(chosen) => [chosen.skill]
     :stuck(skills) => skills
@@ -54,7 +60,23 @@ pub spec fn leads_down_from(exercise: Id, path: [Id], rules: Curriculum) -> Bool
     and curriculum.is_prerequisite_path(path, rules.skills)
 }
 
-pub fn recommend(rules: Curriculum, learner: Assessment) -> Recommendation {
+// An assigned exercise has to be a candidate like any other, so it can't skip a prerequisite.
+fn first_that_applies(assigned: [Assigned], options: [Candidate]) -> Assigned? {
+  if assigned.is_empty() { return none }
+  var open = Set<Id>()
+  for candidate in options {
+    if not candidate.was_tried_since(0) { open.add(candidate.id) }
+  }
+
+  assigned.first_where(one => open.has(one.exercise))
+}
+
+// `assigned` has what the learner's classes have assigned for the day, and the first has priority.
+pub fn recommend(
+  rules: Curriculum,
+  learner: Assessment,
+  assigned: [Assigned] = [],
+) -> Recommendation {
   // No exercise of any kind comes before its prerequisites are mastered, however far down they are.
   claim if result.exercise() is some(id) {
     every path: [Id] {
@@ -102,6 +124,10 @@ pub fn recommend(rules: Curriculum, learner: Assessment) -> Recommendation {
   }
 
   options = candidates.list(rules, learner, unlocked)
+  if first_that_applies(assigned, options) is some(chosen) {
+    return :assigned(chosen, rules.exercises[chosen.exercise].skills.keys().sorted())
+  }
+
   if diagnosis.choose(options, rules.skills, learner) is some(chosen) { return :diagnostic(chosen) }
   if practice.choose(options, rules.skills, learner) is some(chosen) { return :practice(chosen) }
 

@@ -12,6 +12,15 @@ fn next(attempts: List<Attempt>, on: Int = 0) -> Text { next_in(school(), attemp
 fn variables(on: Int = 0) -> List<Attempt> { [passed("assign", on), passed("swap", on)] }
 fn loops(on: Int = 0) -> List<Attempt> { [passed("count", on), passed("sum", on)] }
 
+test "an assigned exercise lists its skills by id, and waits for prerequisites however far down" {
+  assigned = [Assigned { exercise: "bubble", class_title: "Red" }]
+  ready = assessment.assess(school(), variables() + loops(), day(0))
+  expect recommend(school(), ready, assigned) == :assigned(assigned[0], ["loops", "sorting"])
+
+  faded = assessment.assess(school(), variables(-100) + loops(), day(0))
+  expect recommend(school(), faded, assigned) == recommend(school(), faded)
+}
+
 test "new material comes in the order of its prerequisites" {
   expect next([]) == "new assign variables"
   expect next([passed("assign")]) == "new swap variables"

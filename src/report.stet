@@ -2,6 +2,7 @@
 import json { Json }
 import time { Date }
 import ./assessment { Assessment }
+import ./classes { Assigned }
 import ./curriculum { Curriculum, Id }
 import ./evidence { Attempt, FailedDay }
 import ./recommendation { Kind }
@@ -26,7 +27,12 @@ pub Progress is Json {
   skip struggling
 }
 
-pub fn progress(rules: Curriculum, attempts: [Attempt], date: Date) -> Progress {
+pub fn progress(
+  rules: Curriculum,
+  attempts: [Attempt],
+  assigned: [Assigned],
+  date: Date,
+) -> Progress {
   claim if assessment.assess(rules, attempts, date) returns learner {
     result.mastered == learner.mastered().size and every id: Id {
       result.struggling.has(id) == (learner.standings.get(id)?.status is some(:struggling))
@@ -34,7 +40,7 @@ pub fn progress(rules: Curriculum, attempts: [Attempt], date: Date) -> Progress 
   }
 
   claim if assessment.assess(rules, attempts, date) returns learner {
-    if recommendation.recommend(rules, learner) returns choice {
+    if recommendation.recommend(rules, learner, assigned) returns choice {
       (result.next.kind, result.next.exercise, result.next.skills)
         == (choice.kind(), choice.exercise(), choice.skills())
     }
@@ -43,7 +49,7 @@ pub fn progress(rules: Curriculum, attempts: [Attempt], date: Date) -> Progress 
   claim every id in result.stuck { result.struggling.has(id) }
 
   learner = assessment.assess(rules, attempts, date)
-  choice = recommendation.recommend(rules, learner)
+  choice = recommendation.recommend(rules, learner, assigned)
   struggling =
     learner.standings.keys().filter(id => learner.standings[id].status is :struggling).sorted()
   failures = evidence.recent_failures(rules, attempts, date, stuck_days)
@@ -73,10 +79,16 @@ fn stuck_among(skills: [Id], learner: Assessment, failures: [FailedDay]) -> List
 }
 
 // Order, duplicates and the attempts that scores leave out make no difference.
-pub proof fn replays_agree(rules: Curriculum, a: [Attempt], b: [Attempt], date: Date) {
+pub proof fn replays_agree(
+  rules: Curriculum,
+  a: [Attempt],
+  b: [Attempt],
+  assigned: [Assigned],
+  date: Date,
+) {
   require evidence.are_among(a, b, rules, date), evidence.are_among(b, a, rules, date)
-  claim if progress(rules, a, date) returns first {
-    if progress(rules, b, date) returns second { identical(first, second) }
+  claim if progress(rules, a, assigned, date) returns first {
+    if progress(rules, b, assigned, date) returns second { identical(first, second) }
   }
 
   assessment.replays_agree(rules, a, b, date)

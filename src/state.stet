@@ -3,10 +3,11 @@
 part proofs/state
 
 import error
+import time { Date }
 import server/saved_state { Tx }
 import server/store
 import ./access
-import ./classes { Class }
+import ./classes { Assigned, Class }
 import ./curriculum { Curriculum, Edit, Exercise, Id, Skill }
 import ./evidence { Attempt }
 
@@ -27,6 +28,16 @@ ExerciseIndexes is store.Indexes<Id, Exercise> {
   }
 }
 
+// A class is found by each of its learners, with its assignment's date.
+data ClassIndexes { assigned: store.Index<(Id, Date)> }
+
+ClassIndexes is store.Indexes<Id, Class> {
+  fn add_keys(edit self, _id: Id, class: Class) {
+    assignment = class.assignment else return
+    for learner in class.learners { @assigned.add((learner, assignment.date)) }
+  }
+}
+
 pub type State {
   // Revision n of the curriculum is the result of the edits numbered 1 to n.
   edits: store.Table<Int, Edit> = store.Table(),
@@ -39,7 +50,7 @@ pub type State {
   // The key is the learner and the attempt's id. Scores aren't stored, but worked out from these.
   pub attempts: store.Table<(Id, Text), Attempt> = store.Table(),
 
-  pub classes: store.Table<Id, Class> = store.Table(),
+  pub classes: store.Table<Id, Class, store.InMemory, ClassIndexes> = store.Table(),
 }
 
 pub State is store.Tables
@@ -250,6 +261,13 @@ pub fn State.attempts_of(self, learner: Id) -> List<Attempt> {
   }
 
   @attempts.all().under(learner).values()
+}
+
+// What the learner's classes have assigned for the date, in the order of the classes' ids.
+pub fn State.assigned_to(self, learner: Id, date: Date) -> List<Assigned> {
+  @classes.all_with_key(it => it.assigned, (learner, date)).keys().map(id => {
+    @classes.read(id, class => class.as_assigned()) else panic("it's one of the keys")
+  })
 }
 
 // Takes the learner out of every class.

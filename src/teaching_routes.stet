@@ -40,7 +40,9 @@ spec fn has_same_skills(row: Progress, own: SkillsReply) -> Bool {
 }
 
 fn rows_for(state: State, learners: [Id], rules: Curriculum, date: Date) -> Map<Id, Progress> {
-  Map.of_pairs(learners.map(id => (id, report.progress(rules, state.attempts_of(id), date))))
+  Map.of_pairs(learners.map(id => {
+    (id, report.progress(rules, state.attempts_of(id), state.assigned_to(id, date), date))
+  }))
 }
 
 fn report_for(state: State, id: Id, as_of: AsOf, today: Date) -> ReportReply {
@@ -100,7 +102,10 @@ pub data Wanted is http.Query { groups: GroupCount = 4 }
 data LessonReply is Json { date: Date, revision: Int, groups: List<Group>, unplaced: List<Id> }
 
 fn pupils_for(state: State, learners: [Id], rules: Curriculum, date: Date) -> List<Pupil> {
-  learners.map(id => lesson.pupil(id, rules, assessment.assess(rules, state.attempts_of(id), date)))
+  learners.map(id => {
+    learner = assessment.assess(rules, state.attempts_of(id), date)
+    lesson.pupil(id, rules, learner, state.assigned_to(id, date))
+  })
 }
 
 fn lesson_for(state: State, id: Id, as_of: AsOf, wanted: Wanted, today: Date) -> LessonReply {

@@ -37,11 +37,13 @@ proof fn same_attempts_give_same_rows(
   }
 
   prove every id in learners {
-    if report.progress(rules, a.attempts_of(id), date) returns first {
-      if report.progress(rules, b.attempts_of(id), date) returns second { identical(first, second) }
+    if report.progress(rules, a.attempts_of(id), a.assigned_to(id, date), date) returns first {
+      if report.progress(rules, b.attempts_of(id), b.assigned_to(id, date), date) returns second {
+        identical(first, second)
+      }
     }
   } by {
-    report.replays_agree(rules, a.attempts_of(id), b.attempts_of(id), date)
+    report.replays_agree(rules, a.attempts_of(id), b.attempts_of(id), a.assigned_to(id, date), date)
   }
 }
 
