@@ -4,6 +4,7 @@ import json { Json }
 import random
 import time { Date }
 import ./assessment
+import ./classes { Assigned }
 import ./curriculum { Curriculum, Id }
 import ./evidence { Attempt }
 import ./lesson { GroupCount }
@@ -14,8 +15,14 @@ import ./report
 import ./samples { day, failed, passed }
 import ./schools { one_of }
 
-// `attempts` has those of each learner in the class.
-pub data Classroom { rules: Curriculum, attempts: Map<Id, List<Attempt>>, date: Date }
+// `attempts` has those of each learner in the class, and `assigned` has what any of their classes
+// has assigned for the date.
+pub data Classroom {
+  rules: Curriculum,
+  attempts: Map<Id, List<Attempt>>,
+  assigned: Map<Id, List<Assigned>>,
+  date: Date,
+}
 
 fn Classroom.counted(self, learner: Id) -> List<Attempt> {
   @attempts[learner].filter(one => {
@@ -55,7 +62,7 @@ pub fn Classroom.rows(self) -> Map<Id, Row> {
   skills = @rules.skills.keys().sorted()
   Map.of(@attempts.keys(), learner => {
     scores = @scores(learner)
-    choice = next_model.choose(scores)
+    choice = next_model.choose(scores, @assigned[learner])
     (
       learner,
       Row {
@@ -102,7 +109,8 @@ pub data Group is Json { exercise: Id, learners: List<Id> }
 pub fn Classroom.lesson(self, max_groups: Int) -> (List<Group>, List<Id>) {
   var groups = List<Group>(), rest = @attempts.keys().sorted()
   scores = Map.of(rest, learner => (learner, @scores(learner)))
-  choices = Map.of(rest, learner => (learner, next_model.choose(scores[learner])))
+  choices =
+    Map.of(rest, learner => (learner, next_model.choose(scores[learner], @assigned[learner])))
   for _ in 0..max_groups {
     var best: Group? = none, most = (0, 0)
     for exercise in @rules.exercises.keys().sorted() {
@@ -135,11 +143,19 @@ fn draw_classroom(seed: u64) -> Classroom {
     attempts[schools.id("learner-{i.zero_pad(2)}")] = history
   }
 
-  Classroom { rules, attempts, date: day(20) }
+  // In half of the classes, some learners have some of a few assignments.
+  on_offer = if rng.below(2) == 0 {
+    List<Assigned>()
+  } else {
+    schools.draw_assigned(rng.next(), rules)
+  }
+
+  assigned = Map.of(attempts.keys(), id => (id, on_offer.filter(_ => rng.below(2) == 0)))
+  Classroom { rules, attempts, assigned, date: day(20) }
 }
 
 fn Classroom.real_rows(self) -> Map<Id, report.Progress> {
-  Map.of(@attempts.keys(), id => (id, report.progress(@rules, @attempts[id], [], @date)))
+  Map.of(@attempts.keys(), id => (id, report.progress(@rules, @attempts[id], @assigned[id], @date)))
 }
 
 test "the report agrees with the model" (seed: u64) {
@@ -151,7 +167,7 @@ test "the report agrees with the model" (seed: u64) {
 
 fn Classroom.real_lesson(self, max_groups: GroupCount) -> lesson.Lesson {
   pupils = @attempts.map((id, attempts) => {
-    lesson.pupil(id, @rules, assessment.assess(@rules, attempts, @date), [])
+    lesson.pupil(id, @rules, assessment.assess(@rules, attempts, @date), @assigned[id])
   })
 
   lesson.plan(pupils, max_groups)
@@ -181,6 +197,10 @@ test "the drawn classes have stuck learners, several gaps, and lessons that take
     class = draw_classroom(u64(seed))
     (rows, found) = (class.real_rows(), class.real_lesson(4))
     if rows.any((_, row) => 0 < row.stuck.size < row.struggling.size) { seen.increment("stuck") }
+    if 0 < rows.count((_, row) => row.next.kind is :assigned) < rows.size {
+      seen.increment("assigned")
+    }
+
     if report.gaps(rows).size >= 3 { seen.increment("gaps") }
     if found.groups.size == 4 and not found.unplaced.is_empty() { seen.increment("full") }
     if found.groups.any(
@@ -190,7 +210,7 @@ test "the drawn classes have stuck learners, several gaps, and lessons that take
     }
   }
 
-  expect seen.size == 4 and seen.all((_, count) => count >= 10)
+  expect seen.size == 5 and seen.all((_, count) => count >= 10)
 }
 
 fn stuck_on(attempts: [Attempt], on: Int) -> List<Id> {

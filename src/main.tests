@@ -993,6 +993,28 @@ test "an assignment waits until the learner has mastered its prerequisites" with
   })
 }
 
+test "two classes that are assigned at the same time still go by their ids" with scenarios {
+  with_red_class(teacher => {
+    statuses = simulate(only: [], () => tasks.map_index(2, i => {
+      assign(teacher, ["red", "blue"][i], "A class", ["di"], ["d", "c"][i]).status()
+    }))
+
+    expect statuses == [200, 200] and next_on(teacher, "di") == "assigned c"
+  })
+}
+
+test "whatever fails, learners get the assignment that their class shows" with scenarios {
+  with_assignment(teacher => {
+    reply = simulate(() => assign(teacher, "red", "Red", ["di", "zed"], "c"))
+    shown = teacher.get("/classes").text_at("classes.0.assignment.exercise")
+    found = ["di", "ed", "zed"].map(learner => next_on(teacher, learner))
+    expect (shown == "c" and found == ["assigned c", "diagnostic a", "assigned c"])
+      or (shown == "d"
+        and found == ["assigned d", "assigned d", "new a"]
+        and reply.end is not :status(200))
+  })
+}
+
 test "the replies agree with the models, for any learner, date and revision" (seed: u64)
     with scenarios {
   with_server(() => {
@@ -1013,6 +1035,7 @@ fn set_up_staff(name: Str) -> Customer {
   expect submit(app, "count", true).status() == 201
   expect submit(app, "bubble", false).status() == 201
   expect put_class(teacher, "red", "Red", ["ann", "bo"]).status() == 200
+  expect assign(teacher, "blue", "Blue", ["ann"], "sum", today).status() == 200
   Customer {
     people: [teacher, app],
     staff: [admin],

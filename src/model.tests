@@ -5,6 +5,7 @@ import time { Date }
 import ./assessment { Status }
 import ./blame
 import ./credit
+import ./classes { Assigned }
 import ./curriculum { Curriculum, Exercise, Id, Skill }
 import ./evidence { Attempt }
 import ./explanation
@@ -186,9 +187,14 @@ test "a learner who keeps passing is never given the same exercise twice in a da
 }
 
 // Passes what's recommended, without hints, until the answer is `nothing`.
-fn after_passing_all(rules: Curriculum, take attempts: List<Attempt>, date: Date) -> List<Attempt> {
+fn after_passing_all(
+  rules: Curriculum,
+  take attempts: List<Attempt>,
+  date: Date,
+  assigned: [Assigned] = [],
+) -> List<Attempt> {
   for _ in 0..=rules.exercises.size {
-    choice = recommendation.recommend(rules, assessment.assess(rules, attempts, date))
+    choice = recommendation.recommend(rules, assessment.assess(rules, attempts, date), assigned)
     exercise = choice.exercise() else return attempts
     attempts.push(Attempt { exercise, date, passed: true, hints: 0 })
   }
@@ -237,8 +243,10 @@ test "in any school with enough exercises, a day of passes makes up for any hist
   drawn = draw_case(seed)
   rules = with_enough_exercises(drawn.rules)
   fresh_day = drawn.today.plus_days(2) else panic("that's a date")  // It's after every attempt.
-  attempts = after_passing_all(rules, drawn.attempts, fresh_day)
-  expect assessment.assess(rules, attempts, fresh_day).mastered() == Set.of(rules.skills.keys())
+  for assigned in [List<Assigned>(), schools.draw_assigned(seed, rules)] {
+    attempts = after_passing_all(rules, drawn.attempts, fresh_day, assigned)
+    expect assessment.assess(rules, attempts, fresh_day).mastered() == Set.of(rules.skills.keys())
+  }
 }
 
 test "whatever went wrong before, passing what's recommended masters every skill" (

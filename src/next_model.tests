@@ -2,6 +2,7 @@
 // of the scores, and calls none of the recommending code.
 import time { Date }
 import ./assessment
+import ./classes { Assigned }
 import ./curriculum { Curriculum, Exercise, Id }
 import ./evidence { Attempt }
 import ./model { Model, Result, Standing }
@@ -131,9 +132,21 @@ fn Learner.practice(self) -> Choice? {
   ranked.min_by(((rank, choice)) => (choice.reason is :need(_, 0), rank))?.1
 }
 
-pub fn choose(model: Model) -> Choice {
+fn Learner.assignment(self, assigned: Assigned) -> Choice? {
+  (id, exercise) = try @considered().first_where(pair => pair.0 == assigned.exercise)
+  if @last_try(id)?.age == 0 { return none }
+  skills = @model.rules.skills.keys().sorted().filter(skill => exercise.skills.has(skill))
+  Choice { kind: :assigned, exercise: id, skills, reason: :assigned_to(assigned.class_title) }
+}
+
+// `assigned` has the day's assignments, in the order of their classes' ids.
+pub fn choose(model: Model, assigned: [Assigned] = []) -> Choice {
   names = model.rules.skills.keys().sorted()
   learner = Learner { model, standings: Map.of(names, name => (name, model.standing(name))) }
+  for one in assigned {
+    if learner.assignment(one) is some(choice) { return choice }
+  }
+
   failures = model.results.filter(one => not one.passed).sorted_by(one => (one.age, one.id))
   for failure in failures.first_items(10) {
     if learner.diagnostic_for(failure) is some(choice) { return choice }
@@ -156,8 +169,13 @@ fn reason_for(found: Recommendation) -> Reason {
   }
 }
 
-fn real_choice(rules: Curriculum, attempts: [Attempt], today: Date) -> Choice {
-  found = recommendation.recommend(rules, assessment.assess(rules, attempts, today))
+fn real_choice(
+  rules: Curriculum,
+  attempts: [Attempt],
+  today: Date,
+  assigned: [Assigned] = [],
+) -> Choice {
+  found = recommendation.recommend(rules, assessment.assess(rules, attempts, today), assigned)
   Choice {
     kind: found.kind(),
     exercise: found.exercise(),
@@ -176,13 +194,25 @@ test "it agrees in larger schools too" (seed: u64) {
   expect real_choice(rules, attempts, today) == choose(Model(rules, attempts, today))
 }
 
-// Without this, a change to the drawing could leave the test above comparing only dull cases.
+test "it agrees when classes have assigned exercises" (seed: u64) {
+  Case { rules, attempts, today } = draw_case(seed)
+  assigned = schools.draw_assigned(seed, rules)
+  expect real_choice(rules, attempts, today, assigned)
+    == choose(Model(rules, attempts, today), assigned)
+}
+
+// Without this, a change to the drawing could leave the tests above comparing only dull cases.
 test "the larger schools reach each reason for a choice" {
   var seen = Map<Text, Int>()
   for seed in 0..1_000 {
     Case { rules, attempts, today } = draw_case(u64(seed))
+    assigned = schools.draw_assigned(u64(seed), rules)
+    if real_choice(rules, attempts, today, assigned).reason is :assigned_to(title) {
+      seen.increment(if title == assigned[0].class_title { "first class" } else { "later class" })
+    }
+
     seen.increment(match real_choice(rules, attempts, today).reason {
-      :assigned_to(_) => "assigned"
+      :assigned_to(_) => panic("nothing was assigned")
       :failure(_, _) => "failure"
       :need(need, _) => need.name
       :no_exercise_helps => "no_exercise_helps"
@@ -190,5 +220,5 @@ test "the larger schools reach each reason for a choice" {
     })
   }
 
-  expect seen.size == Need.all.size + 3 and seen.all((_, count) => count >= 20)
+  expect seen.size == Need.all.size + 5 and seen.all((_, count) => count >= 20)
 }

@@ -1,6 +1,7 @@
 // Generated schools and histories. There are few names and days, so that they often overlap.
 import random { Rng }
 import time { Date }
+import ./classes { Assigned }
 import ./curriculum { Curriculum, Exercise, Id, Percent, Points, Skill }
 import ./evidence { Attempt, Hints }
 import ./samples { day }
@@ -116,4 +117,13 @@ pub fn draw_case(seed: u64) -> Case {
   }
 
   Case { rules, attempts, today: day(last_day) }
+}
+
+// One to four classes' assignments. Some are of an exercise that the rules don't have.
+pub fn draw_assigned(seed: u64, rules: Curriculum) -> List<Assigned> {
+  var rng = random.new(seed)
+  ids = rules.exercises.keys() + [id("later")]
+  List.filled_by(rng.between(1, 4), i => {
+    Assigned { exercise: one_of(edit rng, ids), class_title: id("class-{i}") }
+  })
 }

@@ -6,6 +6,7 @@ import time { Date }
 import server/scenarios { Reply, TestClient, kill, power_loss, start, wait }
 import ./assessment
 import ./class_model { Classroom, Gap, Group }
+import ./classes { Assigned, Assignment }
 import ./curriculum { Curriculum, Exercise, Id, Skill }
 import ./evidence { Attempt, Hints }
 import ./explanation
@@ -31,7 +32,7 @@ type School {
   today: Int = first_day,
   revisions: List<Curriculum> = [Curriculum {}],
   rows: Map<Id, List<Row>> = Map.of(learners, learner => (learner, List<Row>())),
-  classes: Map<Id, List<Id>> = Map(),
+  classes: Map<Id, ClassRow> = Map(),
 }
 
 fn School.latest(self) -> Curriculum { @revisions[@revisions.size - 1] }
@@ -99,14 +100,32 @@ fn School.remove_attempt(edit self, learner: Id, id: Str) {
   @rows[learner].retain(row => row.id != id)
 }
 
-data ClassRow is Json { id: Id, title: Text, learners: List<Id> }
+data ClassRow is Json { id: Id, title: Text, learners: List<Id>, assignment: Assignment? }
+data NewClass is Json { title: Text, learners: List<Id>, assignment: Assignment? }
 
 // Each class's title is its id.
-fn School.put_class(edit self, id: Id, members: List<Id>) {
-  body = json.object().put("title", id).put("learners", members).finish()
-  @classes[id] = members.sorted()
-  expect json.decode_strict<ClassRow>(@teacher.put("/classes/{id}", body).body)
-    == ClassRow { id, title: id, learners: @classes[id] }
+fn School.put_class(edit self, id: Id, members: List<Id>, assignment: Assignment?) {
+  reply = @teacher.put("/classes/{id}", json.encode(NewClass {
+    title: id,
+    learners: members,
+    assignment,
+  }))
+
+  if assignment is some(chosen) and not @latest().exercises.has(chosen.exercise) {
+    expect reply.status() == 400
+    return
+  }
+
+  @classes[id] = ClassRow { id, title: id, learners: members.sorted(), assignment }
+  expect json.decode_strict<ClassRow>(reply.body) == @classes[id]
+}
+
+fn School.assigned_to(self, learner: Id, date: Date) -> List<Assigned> {
+  @classes.keys().sorted().filter_map(id => {
+    assignment = try @classes[id].assignment
+    if assignment.date != date or not @classes[id].learners.has(learner) { return none }
+    Assigned { exercise: assignment.exercise, class_title: id }
+  })
 }
 
 fn School.delete_class(edit self, id: Id) {
@@ -128,13 +147,21 @@ fn School.take_a_step(edit self, edit rng: Rng) {
     16 => {
       expect @teacher.delete("/learners/{learner}").status() == 204
       @rows[learner].clear()
-      for id in @classes.keys() { @classes[id].retain(other => other != learner) }
+      for id in @classes.keys() { @classes[id].learners.retain(other => other != learner) }
     }
     17 => {
       wait(24h)
       @today += 1
     }
-    18..=19 => @put_class(one_of(edit rng, class_ids), rng.sample(learners, rng.below(4)))
+    18..=19 => {
+      assignment = Assignment { exercise, date: day(@today + one_of(edit rng, [-1, 0, 0, 1])) }
+      members = rng.sample(learners, rng.below(4))
+      @put_class(
+        one_of(edit rng, class_ids),
+        members,
+        if rng.below(4) == 0 { none } else { assignment },
+      )
+    }
     20 => @delete_class(one_of(edit rng, class_ids))
     else => {
       if rng.below(2) == 0 { kill() } else { power_loss() }
@@ -174,11 +201,12 @@ data ReportReply is Json {
 
 fn School.expect_class_replies(self, query: Str, date: Date, revision: Int) {
   expect json.decode_strict<ClassesReply>(@teacher.get("/classes").body).classes
-    == @classes.keys().sorted().map(id => ClassRow { id, title: id, learners: @classes[id] })
+    == @classes.keys().sorted().map(id => @classes[id])
 
-  for id, members in @classes {
-    attempts = Map.of(members, learner => (learner, @attempts_of(learner)))
-    class = Classroom { rules: @revisions[revision], attempts, date }
+  for id, row in @classes {
+    attempts = Map.of(row.learners, learner => (learner, @attempts_of(learner)))
+    assigned = Map.of(row.learners, learner => (learner, @assigned_to(learner, date)))
+    class = Classroom { rules: @revisions[revision], attempts, assigned, date }
     expect json.decode_strict<ReportReply>(@teacher.get("/classes/{id}/report?{query}").body)
       == ReportReply { date, revision, learners: class.rows(), gaps: class.gaps() }
 
@@ -206,9 +234,9 @@ fn School.expect_replies(self, learner: Id, asked_date: Date?, asked_revision: I
     == SkillsReply { date, revision, skills: standings }
 
   // The words have no model, so this only shows that they're about the right attempts and rules.
-  assessed = assessment.assess(rules, attempts, date)
-  words = explanation.explain(recommendation.recommend(rules, assessed), rules, assessed)
-  next_model.Choice { kind, exercise, skills, .. } = next_model.choose(scores)
+  (assessed, assigned) = (assessment.assess(rules, attempts, date), @assigned_to(learner, date))
+  words = explanation.explain(recommendation.recommend(rules, assessed, assigned), rules, assessed)
+  next_model.Choice { kind, exercise, skills, .. } = next_model.choose(scores, assigned)
   expect json.decode_strict<NextReply>(@app.get("/learners/{learner}/next?{query}").body)
     == NextReply { date, revision, kind, exercise, skills, explanation: words }
 
@@ -221,8 +249,17 @@ pub fn compare(seed: u64, teacher: TestClient, app: TestClient) {
   for id, skill in drawn.rules.skills { school.put_skill(id, skill) }
   for id, exercise in drawn.rules.exercises { school.put_exercise(id, exercise) }
   for attempt in drawn.attempts { school.submit("ann", attempt) }
-  school.put_class("red", learners)
+  school.put_class("red", learners, none)
   school.expect_replies("ann", drawn.today, none)
+
+  // Red comes second by id, though it's assigned first.
+  assigned_day = one_of(edit rng, [drawn.today, day(first_day)])
+  for (id, members) in [(class_ids[1], learners), (class_ids[0], rng.sample(learners, 2))] {
+    exercise = one_of(edit rng, drawn.rules.exercises.keys())
+    school.put_class(id, members, Assignment { exercise, date: assigned_day })
+  }
+
+  school.expect_replies("ann", assigned_day, none)
 
   for _ in 0..23 {
     school.take_a_step(edit rng)
