@@ -14,7 +14,8 @@ pub data Class { title: Title, learners: Learners, assignment: Assignment? = non
 // An assignment as one of the class's learners gets it, on its date.
 pub data Assigned { exercise: Id, class_title: Title }
 
-pub fn Class.as_assigned(self) -> Assigned {
-  assignment = @assignment else panic("only a class that has an assignment is asked")
+pub fn Class.assigned_to(self, learner: Id, date: Date) -> Assigned? {
+  assignment = try @assignment
+  if assignment.date != date or not @learners.has(learner) { return none }
   Assigned { exercise: assignment.exercise, class_title: @title }
 }

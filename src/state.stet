@@ -28,13 +28,12 @@ ExerciseIndexes is store.Indexes<Id, Exercise> {
   }
 }
 
-// A class is found by each of its learners, with its assignment's date.
-data ClassIndexes { assigned: store.Index<(Id, Date)> }
+// There's no key for each learner, since deleting one would then rewrite up to 100,000 keys.
+data ClassIndexes { assigned_on: store.Index<Date> }
 
 ClassIndexes is store.Indexes<Id, Class> {
   fn add_keys(edit self, _id: Id, class: Class) {
-    assignment = class.assignment else return
-    for learner in class.learners { @assigned.add((learner, assignment.date)) }
+    if class.assignment is some(assignment) { @assigned_on.add(assignment.date) }
   }
 }
 
@@ -265,8 +264,8 @@ pub fn State.attempts_of(self, learner: Id) -> List<Attempt> {
 
 // What the learner's classes have assigned for the date, in the order of the classes' ids.
 pub fn State.assigned_to(self, learner: Id, date: Date) -> List<Assigned> {
-  @classes.all_with_key(it => it.assigned, (learner, date)).keys().map(id => {
-    @classes.read(id, class => class.as_assigned()) else panic("it's one of the keys")
+  @classes.all_with_key(it => it.assigned_on, date).keys().filter_map(id => {
+    @classes.read(id, class => class.assigned_to(learner, date)) else panic("it's one of the keys")
   })
 }
 

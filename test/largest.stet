@@ -11,6 +11,7 @@ const exercise_count = 5_000
 const attempt_count = 20_000
 const class_count = 1_000
 const date = "2026-06-01"
+const assigned_date = "2026-06-02"
 
 // The ids are as long as they can be. Skills sort against the order in which they're learned, which
 // makes unlocking them take the longest.
@@ -49,10 +50,15 @@ fn attempt(number: Int, passed: Bool) -> Text {
     .finish()
 }
 
-// Every class has Ann, Bo and 98 others.
+// Every class has Ann, Bo and 98 others, and an assignment.
 fn add_classes(api: web.Client) {
   learners = List.filled_by(98, i => i.zero_pad(64)) + ["ann", "bo"]
-  class = json.object().put("title", "t".repeat(200)).put("learners", learners).finish()
+  assignment = json.object().put("exercise", exercise_id(0)).put("date", assigned_date)
+  class = json.object()
+    .put("title", "t".repeat(200))
+    .put("learners", learners)
+    .object("assignment", assignment)
+    .finish()
   _ = tasks.map_index(class_count, 16, number => put(api, "classes", "{number}", class))
   put(api, "classes", "0", class)
   is_refused = {
@@ -63,6 +69,22 @@ fn add_classes(api: web.Client) {
   }
 
   check(is_refused, "there's no room for another class")
+}
+
+// Only Bo has the prerequisites, so each of the others passes over a thousand assignments.
+fn ask_about_assignments(api: web.Client) {
+  check(
+    timed_get(api, "/learners/bo/next?date={assigned_date}").contains(`"kind":"assigned"`),
+    "Bo has an assignment",
+  )
+  check(
+    timed_get(api, "/classes/0/report?date={assigned_date}").count(`"kind":"assigned"`) == 1,
+    "nobody else has one",
+  )
+  check(
+    timed_get(api, "/classes/0/lesson?date={assigned_date}").contains(`"learners":["bo"]`),
+    "Bo has a group",
+  )
 }
 
 fn main() {
@@ -120,8 +142,11 @@ fn main() {
     "a replay agrees",
   )
 
+  ask_about_assignments(api)
   check(timed_get(api, "/classes").count(`"ann"`) == class_count, "Ann is in every class")
+  began = Clock.monotonic()
   _ = api.request("/learners/ann", web.Request { method: "DELETE" })
+  Console.print("Deleting Ann took {Clock.monotonic() - began}")
   check(not timed_get(api, "/classes").contains(`"ann"`), "Ann is in no class")
   check(
     timed_get(api, "/learners/ann/skills").count(`"not_started"`) == skill_count,
