@@ -138,9 +138,10 @@ pub proof fn replies_agree(
     }
   }
 
-  // So does /next.
+  // So does /next, if the learner's assignments for that date are the same too.
   claim if next_for(earlier, learner, as_of, todays.0) returns first {
-    if have_same_attempts(earlier, later, learner, first.date, first.revision) {
+    if have_same_attempts(earlier, later, learner, first.date, first.revision)
+        and earlier.assigns_as(later, learner, first.date) {
       if next_for(
         later,
         learner,
@@ -158,6 +159,35 @@ pub proof fn replies_agree(
       and have_same_attempts(earlier, later, learner, date, revision) {
     assessment.replays_agree(rules, earlier.attempts_of(learner), later.attempts_of(learner), date)
   }
+
+  if earlier.assigns_as(later, learner, date) {
+    state.same_classes_assign_the_same(earlier, later, learner, date)
+  }
+}
+
+// Saving or deleting a class changes nobody's scores. It only changes a recommendation if the
+// learner was or is in the class, with an assignment for that date.
+pub proof fn assignments_change_nothing_else(
+  before: State,
+  after: State,
+  class: Id,
+  learner: Id,
+  as_of: AsOf,
+  today: Date,
+) {
+  require before.matches_its_edits(), after.differs_only_in_class(before, class)
+  claim if skills_for(before, learner, as_of, today) returns first {
+    if skills_for(after, learner, as_of, today) returns second { identical(first, second) }
+  }
+
+  claim if next_for(before, learner, as_of, today) returns first {
+    if not (before.assigns(class, learner, first.date)
+        or after.assigns(class, learner, first.date)) {
+      if next_for(after, learner, as_of, today) returns second { identical(first, second) }
+    }
+  }
+
+  replies_agree(before, after, learner, as_of, (today, today))
 }
 
 pub spec fn have_same_attempts(a: State, b: State, learner: Id, date: Date, revision: Int) -> Bool {
@@ -195,6 +225,14 @@ pub fn next_for(state: State, learner: Id, as_of: AsOf, today: Date) -> NextRepl
           every i in 1..path.size { shown.skills.get(path[i])?.status is some(:mastered) }
         }
       }
+    }
+  }
+
+  // An exercise is only called assigned if one of the learner's classes has it for the date.
+  claim if succeeds and result.kind is :assigned {
+    any id: Id {
+      state.assigns(id, learner, result.date)
+        and state.classes.row(id)?.assignment?.exercise == result.exercise
     }
   }
 

@@ -62,6 +62,10 @@ pub spec fn leads_down_from(exercise: Id, path: [Id], rules: Curriculum) -> Bool
 
 // An assigned exercise has to be a candidate like any other, so it can't skip a prerequisite.
 fn first_that_applies(assigned: [Assigned], options: [Candidate]) -> Assigned? {
+  claim if result is some(chosen) {
+    assigned.has(chosen) and any candidate in options { candidate.id == chosen.exercise }
+  }
+
   if assigned.is_empty() { return none }
   var open = Set<Id>()
   for candidate in options {
@@ -87,6 +91,8 @@ pub fn recommend(
   }
 
   claim if result.exercise() is some(id) { rules.exercises.get(id)?.is_retired == false }
+
+  claim if result is :assigned(chosen, _) { assigned.has(chosen) }
 
   // A diagnostic separates the likely gaps that its explanation names.
   claim if result is :diagnostic(chosen) {

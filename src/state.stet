@@ -262,11 +262,65 @@ pub fn State.attempts_of(self, learner: Id) -> List<Attempt> {
   @attempts.all().under(learner).values()
 }
 
+// Whether the learner is in this class, and it has an assignment for the date.
+pub spec fn State.assigns(self, id: Id, learner: Id, date: Date) -> Bool {
+  @classes.row(id) is some(class) and class.learners.has(learner) and class.assignment?.date == date
+}
+
+// Whether the same classes have an assignment for this learner and date, with the same exercises
+// and titles.
+pub spec fn State.assigns_as(self, other: State, learner: Id, date: Date) -> Bool {
+  every id: Id {
+    if @assigns(id, learner, date) or other.assigns(id, learner, date) {
+      @assigns(id, learner, date)
+        and other.assigns(id, learner, date)
+        and @classes.row(id)?.title == other.classes.row(id)?.title
+        and @classes.row(id)?.assignment == other.classes.row(id)?.assignment
+    }
+  }
+}
+
+fn State.assigned_by(self, id: Id, learner: Id, date: Date) -> Assigned? {
+  try @classes.read(id, class => class.assigned_to(learner, date))
+}
+
+fn State.classes_assigning(self, learner: Id, date: Date) -> List<Id> {
+  claim result.strictly_sorted((a, b) => a < b)
+  claim every id: Id { result.has(id) == @assigns(id, learner, date) }
+
+  ids = @classes.all_with_key(it => it.assigned_on, date).keys()
+  ids.filter(id => @assigned_by(id, learner, date) is not none).sorted()
+}
+
 // What the learner's classes have assigned for the date, in the order of the classes' ids.
 pub fn State.assigned_to(self, learner: Id, date: Date) -> List<Assigned> {
-  @classes.all_with_key(it => it.assigned_on, date).keys().filter_map(id => {
-    @classes.read(id, class => class.assigned_to(learner, date)) else panic("it's one of the keys")
+  claim every one in result {
+    any id: Id {
+      @assigns(id, learner, date) and @classes.row(id)?.assignment?.exercise == one.exercise
+    }
+  }
+
+  @classes_assigning(learner, date).map(id => {
+    @assigned_by(id, learner, date) else panic("it has an assignment for this learner")
   })
+}
+
+pub proof fn same_classes_assign_the_same(a: State, b: State, learner: Id, date: Date) {
+  require a.assigns_as(b, learner, date)
+  claim if a.assigned_to(learner, date) returns first {
+    if b.assigned_to(learner, date) returns second { identical(first, second) }
+  }
+
+  same_members_sorted(
+    a.classes_assigning(learner, date),
+    b.classes_assigning(learner, date),
+    (x, y) => x < y,
+  )
+}
+
+pub spec fn State.differs_only_in_class(self, other: State, id: Id) -> Bool {
+  identical(self, State { ..other, classes: @classes })
+    and @classes.differs_only_at(other.classes, id)
 }
 
 // Takes the learner out of every class.

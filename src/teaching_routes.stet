@@ -150,8 +150,9 @@ fn show_lesson(_: Teacher, request: Request, id: Id, as_of: AsOf, wanted: Wanted
   database.read(request, state => lesson_for(state, id, as_of, wanted, today))
 }
 
-// For a given date and revision, the report and the lesson only depend on who is in the class, and
-// on which attempts those learners have that scores count. So neither order nor duplicates matter.
+// For a given date and revision, the report and the lesson only depend on who is in the class, on
+// their assignments for that date, and on which of their attempts scores count. So neither order
+// nor duplicates matter.
 pub proof fn replies_agree(
   earlier: State,
   later: State,
@@ -166,6 +167,7 @@ pub proof fn replies_agree(
     and identical(later.classes.row(id), some(class))
     and every learner in class.learners {
       progress_routes.have_same_attempts(earlier, later, learner, date, revision)
+        and earlier.assigns_as(later, learner, date)
     }
 
   claim if report_for(earlier, id, AsOf { date, revision }, todays.0) returns first {

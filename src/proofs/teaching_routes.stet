@@ -32,6 +32,7 @@ proof fn same_attempts_give_same_rows(
   date: Date,
 ) {
   require count_the_same(a, b, learners, rules, date)
+  require every id in learners { a.assigns_as(b, id, date) }
   claim if rows_for(a, learners, rules, date) returns first {
     if rows_for(b, learners, rules, date) returns second { identical(first, second) }
   }
@@ -43,6 +44,7 @@ proof fn same_attempts_give_same_rows(
       }
     }
   } by {
+    state.same_classes_assign_the_same(a, b, id, date)
     report.replays_agree(rules, a.attempts_of(id), b.attempts_of(id), a.assigned_to(id, date), date)
   }
 }
@@ -55,6 +57,7 @@ proof fn same_attempts_give_same_pupils(
   date: Date,
 ) {
   require count_the_same(a, b, learners, rules, date)
+  require every id in learners { a.assigns_as(b, id, date) }
   claim if pupils_for(a, learners, rules, date) returns first {
     if pupils_for(b, learners, rules, date) returns second { identical(first, second) }
   }
@@ -67,5 +70,13 @@ proof fn same_attempts_give_same_pupils(
     }
   } by {
     assessment.replays_agree(rules, a.attempts_of(id), b.attempts_of(id), date)
+  }
+
+  prove every id in learners {
+    if a.assigned_to(id, date) returns first {
+      if b.assigned_to(id, date) returns second { identical(first, second) }
+    }
+  } by {
+    state.same_classes_assign_the_same(a, b, id, date)
   }
 }
