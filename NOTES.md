@@ -64,10 +64,7 @@ exercise's prerequisites isn't mastered. They get their next class's assignment,
 - A class stays when its last learner is deleted. A deleted learner's new attempts put them back in none.
 - Classes have no history, so a report or a lesson for a past date changes when the class does. So may a
   recommendation for its assignment's date.
-- A class has at most one assignment, for any date, past or future. It may name a retired exercise.
-- An assignment comes before any other recommendation, until the learner has an attempt at it on its date.
-  It doesn't apply under a revision in which it's retired or missing. The first class by id whose assignment
-  applies wins, in every class's report and lesson too.
+- An assignment may have a past date, or name a retired exercise.
 - An assignment starts to apply during its day if the learner masters its prerequisites then. Removing their
   attempts at it on that day brings it back.
 - An assignment's explanation has the class's present title, and the exercise's title in the revision that's

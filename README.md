@@ -2,6 +2,7 @@
 An HTTP service for a coding school. Teachers store skills and exercises, and the classroom application
 reports attempts. The service scores each learner's skills, and recommends new material, a review or a
 diagnostic exercise, with its reason. For a class, it reports who needs help, and plans a lesson in groups.
+A teacher can also assign a class the day's exercise.
 
 ## Running it
     stet build
@@ -57,7 +58,7 @@ The roles are `classroom`, `teacher` and `admin`, and each may do all that those
 | `GET /learners/:learner/attempts` | classroom | `?limit=`, and `?from=` the last page's `next` |
 | `DELETE /learners/:learner/attempts/:id`, `DELETE /learners/:learner` | teacher | |
 | `GET /learners/:learner/skills`, `GET /learners/:learner/next` | classroom | `?date=` (today in `TIME_ZONE`), `?revision=` (the latest) |
-| `PUT /classes/:id` | teacher | `title`, `learners` (0 to 100 different ids). It replaces the whole class |
+| `PUT /classes/:id` | teacher | `title`, `learners` (0 to 100 different ids), `assignment` (none) with an `exercise` and a `date`. It replaces the whole class |
 | `GET /classes`, `DELETE /classes/:id` | teacher | |
 | `GET /classes/:id/report`, `GET /classes/:id/lesson` | teacher | `?date=` and `?revision=`, as above. For a lesson, `?groups=` from 1 to 10 (4) |
 | `GET /healthz` | anyone | |
@@ -82,7 +83,8 @@ each, 20,000 attempts for each learner, and 1,000 classes.
    Otherwise it's `not_started`, `struggling` (it has blame), `faded` or `learning`.
 
 ## Recommendations
-Only exercises whose prerequisites are all mastered are considered.
+Only exercises whose prerequisites are all mastered are considered. One that's `assigned` to the learner's
+class for the date goes before all others (Assignments, below). Without one:
 1. A `diagnostic` comes first, if a failure has several likely gaps, and an exercise uses some of them and
    can't be blamed on them all.
 2. Otherwise it's a `review` of the skill with the most blame, or of one that has faded.
@@ -125,15 +127,40 @@ each skill, and every exercise failed by everyone. A usual curriculum takes a fr
 Other requests are served meanwhile. One that hasn't finished in 30 s gets 504, as happens when many of the
 largest are asked for at once. If too many long ones are under way, the next gets 429. Ask again later.
 
+### Assignments
+A class can have one `assignment`, such as `{"exercise":"count","date":"2027-01-06"}`, whose date may be in the
+future. An unknown exercise gets 400. A PUT without it, or with null, removes it, and replies only show it for
+a class that has one. It makes no revision. Once one has been saved, a build from before assignments won't
+start on the data.
+
+On that date, the class's learners are recommended that exercise, even if they've passed it before. The `kind`
+is `assigned`, `skills` has the exercise's skills in the order of their ids, and the explanation is as in
+`A teacher assigned "Count to ten" to Red.` It doesn't apply:
+- to a learner who has an attempt at it on that date, passed or failed
+- to a learner who hasn't mastered all of its prerequisites, however far down
+- under a revision in which it's retired or missing.
+
+If several classes' assignments apply to a learner, the first class by id wins. If none does, they get their
+usual recommendation. Reports and lessons follow each learner's recommendation, whichever class assigned it,
+so a report shows who is getting the assignment. In a lesson, it's the only exercise that suits its learner.
+
+**Like its class, an assignment has no history.** Changing or deleting either can change what's recommended
+for the assignment's date, even a past one, and even with `?revision=`.
+
 ## What's proved and what's tested
 **Proved of the replies** of `/skills` and `/next`, for any saved data:
 - A skill is only shown as mastered if that learner has saved passes of two different exercises that use
   it, on or before the date.
 - An exercise is only recommended if `/skills`, for the same learner, date and revision, shows every
-  prerequisite of its skills as mastered, however far down.
+  prerequisite of its skills as mastered, however far down. That goes for an assigned one too.
 - Asking either again for the same date and revision gives the same reply, so long as the learner's
   attempts up to that date are the same. Their order, duplicates, later attempts, other learners and later
   changes to the rules make no difference. Nor do failures at exercises that are retired in that revision.
+  For `/next`, their assignments for that date have to be the same too, from classes with the same titles.
+- Saving or deleting a class, with or without an assignment, changes nobody's `/skills`. It only changes a
+  `/next` if that learner was or is in the class, with an assignment for that date.
+- An exercise is only called `assigned` if one of the learner's classes has it for that date. That an
+  assignment does apply, when it stops, and which class wins are only tested.
 - Both give the date and revision that were asked for, and refuse only a revision that doesn't exist.
 
 **Proved of a class's report and lesson,** for any saved data:
@@ -143,8 +170,8 @@ largest are asked for at once. If too many long ones are under way, the next get
 - A report has just the class's learners. Each one's `next` is what their `/next` gives, and `mastered` counts
   the skills that their `/skills` shows as mastered. The gaps list them as struggling with just the skills that
   it shows as struggling, and their own `stuck` has no others. Which of those they're stuck on is only tested.
-- For the same date, revision and class, the order of the attempts and any duplicates change neither reply.
-  Nor do later attempts, or failures at exercises that are retired in that revision.
+- For the same date, revision, class and assignments, the order of the attempts and any duplicates change
+  neither reply. Nor do later attempts, or failures at exercises that are retired in that revision.
 - Both give the date and revision that were asked for, and refuse only a class or a revision that doesn't exist.
 
 **Proved of the scoring and recommending code,** for every curriculum and history:
@@ -154,8 +181,8 @@ largest are asked for at once. If too many long ones are under way, the next get
 - A diagnostic names just the likely gaps of one failed exercise. It uses those that it's said to test, at
   least one, and none of the rest, and at least one of the rest couldn't be blamed for failing it. Which
   shares of blame are large enough to count is only tested.
-- Any other recommended exercise uses the skill that it names, which isn't mastered. It's never called a
-  review if it uses a skill that hasn't been started. No retired exercise is recommended.
+- New material or a review uses the skill that it names, which isn't mastered. It's never called a review
+  if it uses a skill that hasn't been started. No retired exercise is recommended, even if it's assigned.
 - The answer is never `nothing` while an exercise that's unlocked, untried and not retired uses a skill
   that isn't mastered.
 
@@ -184,10 +211,12 @@ Each removal of an admin checks that another is left.
   `mastery_exercises`, and that passes of retired exercises and failures at the others do count.
 - That `nothing` is only the answer when no pass would add credit or lift blame, apart from rounding.
 - That a learner can recover from any failures in a day, if each skill has enough exercises of its own that
-  aren't retired.
+  aren't retired, with or without assignments.
 - Who is stuck, `last_attempt`, the gaps' order and their `stuck`, and a lesson's groups, against slow models
   on generated classes.
 - That classes survive a restart, and that a deleted learner leaves them all, even among crashes and disk faults.
+- That an assignment survives a restart, and that learners get the one that their class shows, among crashes
+  and disk faults.
 - The server's replies against those models, for several learners, dates and revisions, between edits,
   removals and crashes.
 - The explanations' words, and that a diagnostic's result does narrow the gaps down.
@@ -197,4 +226,5 @@ Each removal of an admin checks that another is left.
 - That an acknowledged attempt survives crashes and disk faults, with all of its fields.
 - The largest sizes, in test/largest.stet, at which a recommendation takes about 0.1 s. Its classes have two
   learners with attempts, and test/busy_class.stet has 100 with 2,000 each. Both print their times, and don't
-  check them. A class of 100 at the limits was run by hand.
+  check them. The first also gives each learner 1,000 assignments for one day. A class of 100 at the limits
+  was run by hand, without assignments.

@@ -1,4 +1,5 @@
-// A class is a list of learners that a teacher keeps. It has no part in anyone's scores.
+// A class is a list of learners that a teacher keeps, and may assign an exercise to. It has no part
+// in anyone's scores.
 import json { Json }
 import time { Date }
 import ./curriculum { Id, Title }
