@@ -156,7 +156,7 @@ for the assignment's date, even a past one, and even with `?revision=`.
 - Asking either again for the same date and revision gives the same reply, so long as the learner's
   attempts up to that date are the same. Their order, duplicates, later attempts, other learners and later
   changes to the rules make no difference. Nor do failures at exercises that are retired in that revision.
-  For `/next`, their assignments for that date have to be the same too, from classes with the same titles.
+  For `/next`, the same classes, with the same titles, have to assign them the same exercises for that date.
 - Saving or deleting a class, with or without an assignment, changes nobody's `/skills`. It only changes a
   `/next` if that learner was or is in the class, with an assignment for that date.
 - An exercise is only called `assigned` if one of the learner's classes has it for that date. That an
