@@ -153,12 +153,12 @@ for the assignment's date, even a past one, and even with `?revision=`.
   it, on or before the date.
 - An exercise is only recommended if `/skills`, for the same learner, date and revision, shows every
   prerequisite of its skills as mastered, however far down. That goes for an assigned one too.
-- Asking either again for the same date and revision gives the same reply, so long as the learner's
-  attempts up to that date are the same. Their order, duplicates, later attempts, other learners and later
-  changes to the rules make no difference. Nor do failures at exercises that are retired in that revision.
-  For `/next`, the same classes, with the same titles, have to assign them the same exercises for that date.
-- Saving or deleting a class, with or without an assignment, changes nobody's `/skills`. It only changes a
-  `/next` if that learner was or is in the class, with an assignment for that date.
+- Asking again for the same date and revision gives the same reply, so long as the learner's attempts up to
+  that date are the same. Their order, duplicates, later attempts, other learners and later changes to the
+  rules make no difference. Nor do failures at exercises that are retired in that revision. `/next` also
+  needs the learner's assignments for that date to be the same, from the same classes with the same titles.
+- A class and its assignment make no difference to anyone's `/skills`. They only affect `/next` for the
+  class's own learners, on the assignment's date.
 - An exercise is only called `assigned` if one of the learner's classes has it for that date. That an
   assignment does apply, when it stops, and which class wins are only tested.
 - Both give the date and revision that were asked for, and refuse only a revision that doesn't exist.
@@ -166,15 +166,18 @@ for the assignment's date, even a past one, and even with `?revision=`.
 **Proved of a class's report and lesson,** for any saved data:
 - A lesson has each learner of the class exactly once, and nobody else. It has no empty group, and no more
   groups than were wanted. Nobody is given an exercise unless their `/skills`, for the same date and
-  revision, shows every prerequisite as mastered, however far down. Who is placed, and where, is only tested.
+  revision, shows every prerequisite as mastered, however far down. Who is placed where is only tested, and
+  that includes keeping retired exercises out of a lesson.
 - A report has just the class's learners. Each one's `next` is what their `/next` gives, and `mastered` counts
-  the skills that their `/skills` shows as mastered. The gaps list them as struggling with just the skills that
-  it shows as struggling, and their own `stuck` has no others. Which of those they're stuck on is only tested.
+  the skills that their `/skills` shows as mastered.
+- A gap lists as `struggling` exactly the learners whose `/skills` says so. A learner's `stuck` only has
+  skills that they're struggling with. Which of those it has is only tested.
 - For the same date, revision, class and assignments, the order of the attempts and any duplicates change
   neither reply. Nor do later attempts, or failures at exercises that are retired in that revision.
 - Both give the date and revision that were asked for, and refuse only a class or a revision that doesn't exist.
 
-**Proved of the scoring and recommending code,** for every curriculum and history:
+**Proved of the scoring and recommending code,** for every curriculum and history. That a reply shows the same
+blame, and names the same skills, is only tested.
 - A failure's shares of blame add up to the exercise's points, go only to its skills and their direct
   prerequisites, and are never more after fading. A skill only has blame if the learner failed an exercise
   that uses it or directly builds on it. Adding up a skill's shares is only tested.
@@ -188,13 +191,13 @@ for the assignment's date, even a past one, and even with `?revision=`.
 
 **Proved of the saved data,** for every route:
 - Only a teacher or an admin changes the curriculum or a class, or removes an attempt. No revision or
-  attempt is rewritten. These are checked on every write too.
+  attempt is rewritten. These are checked on every write too. Which accounts count as teachers is only tested.
 - The curriculum never has a cycle, or refers to a missing skill. Each edit is checked for those, and the
   check is proved to refuse exactly the edits that would cause one.
 - The latest curriculum is what its edits replay to, and a revision always reads back as it first did.
 
 It's also proved that `POST /learners/:learner/attempts` saves an attempt as it was sent, and that its own
-checks refuse only an unknown exercise or a future date.
+checks refuse only an unknown exercise or a future date. Which dates count as future is only tested.
 
 **Where the proofs stop.** They take the store's word for its tables, and cover the calls that return, so
 they don't rule out a panic or a request that runs out of time. Those about replies and saving an attempt
@@ -214,6 +217,7 @@ Each removal of an admin checks that another is left.
   aren't retired, with or without assignments.
 - Who is stuck, `last_attempt`, the gaps' order and their `stuck`, and a lesson's groups, against slow models
   on generated classes.
+- That a class is saved as it was sent, and that saving or deleting one leaves attempts and other classes alone.
 - That classes survive a restart, and that a deleted learner leaves them all, even among crashes and disk faults.
 - That an assignment survives a restart, and that learners get the one that their class shows, among crashes
   and disk faults.
