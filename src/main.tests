@@ -622,19 +622,32 @@ fn put_class(teacher: TestClient, id: Str, title: Str, learners: List<Text>) -> 
   teacher.put("/classes/{id}", json.object().put("title", title).put("learners", learners).finish())
 }
 
-fn submit_for(client: TestClient, learner: Str, exercise: Str, passed: Bool, date: Str) {
-  body = json.encode(Sent { exercise, date, passed, hints: 0 })
+fn submit_for(
+  client: TestClient,
+  learner: Str,
+  exercise: Str,
+  passed: Bool,
+  date: Str,
+  hints: Int = 0,
+) {
+  body = json.encode(Sent { exercise, date, passed, hints })
   expect client.post("/learners/{learner}/attempts", body).status() == 201
 }
 
-// Runs a scene as a teacher, at revision 8, with five learners in the class `red`.
-fn with_red_class(scene: fn(TestClient)) {
+// Runs a scene as a teacher, at revision 8, with these learners in the class `red`.
+fn with_class(learners: List<Text>, scene: fn(TestClient)) {
   with_server(() => {
     teacher = add_account("tess", :teacher)
     add_drills(teacher)
     expect teacher.put("/exercises/d", `{"title":"D","skills":{"loops":40}}`).status() == 200
     expect put_exercise(teacher, "merge", `{"sorting":40}`) == 200
-    expect put_class(teacher, "red", "Red", ["ed", "di", "cy", "bo", "ann"]).status() == 200
+    expect put_class(teacher, "red", "Red", learners).status() == 200
+    scene(teacher)
+  })
+}
+
+fn with_red_class(scene: fn(TestClient)) {
+  with_class(["ed", "di", "cy", "bo", "ann"], teacher => {
     for id in ["a", "b"] { submit_for(teacher, "ann", id, true, "2027-01-05") }
     submit_for(teacher, "bo", "a", false, "2027-01-04")
     for id in ["a", "b"] { submit_for(teacher, "bo", id, false, "2027-01-05") }
@@ -765,6 +778,93 @@ test "a learner is stuck while three failures in 14 days have had no pass" with 
     submit_for(teacher, "bo", "a", true, "2027-01-06")
     expect report_on(teacher, "2027-01-06").json_at("gaps.0")
       == `{"skill":"loops","struggling":["bo","cy"],"stuck":[]}`
+  })
+}
+
+fn stuck_on(teacher: TestClient, learner: Str, date: Str = "2027-01-06") -> Text {
+  report_on(teacher, date).json_at("learners.{learner}.stuck")
+}
+
+// Returns the score and the status on 2027-01-06, as in "80 mastered".
+fn loops_of(client: TestClient, learner: Str) -> Text {
+  reply = client.get("/learners/{learner}/skills?date=2027-01-06")
+  "{reply.int_at("skills.loops.score")} {reply.text_at("skills.loops.status")}"
+}
+
+test "a learner who only gets through on hints is stuck, and their skill is a gap" with scenarios {
+  with_class(["hal"], teacher => {
+    for day in 1..=6 {
+      for id in ["a", "b", "c", "d"] {
+        submit_for(teacher, "hal", id, false, "2027-01-0{day}")
+        submit_for(teacher, "hal", id, true, "2027-01-0{day}", hints: 4)
+      }
+    }
+
+    report = report_on(teacher, "2027-01-06")
+    expect loops_of(teacher, "hal") == "0 learning"
+    expect report.text_at("learners.hal.next.kind") == "nothing"
+    expect report.json_at("learners.hal.stuck") == `["loops"]`
+    expect report.json_at("gaps") == `[{"skill":"loops","struggling":[],"stuck":["hal"]}]`
+  })
+}
+
+// Ivy has passed three exercises with so many hints, and has never failed.
+fn with_ivy(hints: Int, scene: fn(TestClient)) {
+  with_class(["ivy"], teacher => {
+    for id in ["a", "b", "c"] { submit_for(teacher, "ivy", id, true, "2027-01-05", hints) }
+    scene(teacher)
+  })
+}
+
+test "three passes whose hints cost all of their points leave a learner stuck for 14 days"
+    with scenarios {
+  with_ivy(4, teacher => {
+    for date in ["2027-01-06", "2027-01-18"] {
+      expect stuck_on(teacher, "ivy", date) == `["loops"]`
+    }
+
+    expect stuck_on(teacher, "ivy", "2027-01-19") == "[]"
+  })
+}
+
+type Reprieve = fewer_hints | cheaper_hints | retired | later_pass
+
+test "they don't if the hints cost less, or one is retired or passed again" with scenarios {
+  reprieve = each(Reprieve.all)
+  with_ivy(if reprieve is :fewer_hints { 3 } else { 4 }, teacher => {
+    match reprieve {
+      :fewer_hints => {}
+      :cheaper_hints => {
+        expect teacher.put("/skills/loops", `{"title":"Loops","hint_cost_percent":20}`).status()
+          == 200
+      }
+      :retired => retire(teacher, "c", "loops")
+      :later_pass => submit_for(teacher, "ivy", "a", true, "2027-01-06")
+    }
+
+    expect stuck_on(teacher, "ivy") == "[]"
+  })
+}
+
+test "a pass only cancels failures if its hints leave some of its points" with scenarios {
+  (hints, stuck) = each((4, `["bo"]`), (3, "[]"))
+  with_class(["bo"], teacher => {
+    submit_for(teacher, "bo", "a", false, "2027-01-04")
+    for id in ["a", "b"] { submit_for(teacher, "bo", id, false, "2027-01-05") }
+    submit_for(teacher, "bo", "a", true, "2027-01-06", hints)
+    expect report_on(teacher, "2027-01-06").json_at("gaps")
+      == `[{"skill":"loops","struggling":["bo"],"stuck":` + stuck + "}]"
+  })
+}
+
+test "hints don't leave a learner stuck on a skill that they've mastered" with scenarios {
+  with_class(["kim"], teacher => {
+    for id in ["a", "b"] { submit_for(teacher, "kim", id, true, "2027-01-05") }
+    for day in 3..=5 {
+      submit_for(teacher, "kim", "c", true, "2027-01-0{day}", hints: 4)
+    }
+
+    expect loops_of(teacher, "kim") == "80 mastered" and stuck_on(teacher, "kim") == "[]"
   })
 }
 
