@@ -39,18 +39,27 @@ fn Classroom.struggles(self, learner: Id, skill: Id) -> Bool {
 }
 
 fn Classroom.is_stuck(self, learner: Id, skill: Id) -> Bool {
-  var failures = 0
+  var failures = List<Bool>()  // For each that counts, this has whether it was a pass.
   for id, exercise in @rules.exercises {
-    if not exercise.skills.has(skill) { continue }
-    tries = @counted(learner).filter(one => one.exercise == id)
+    if exercise.is_retired or not exercise.skills.has(skill) { continue }
+    var open = List<Bool>()
     for on in @date.day_number() - 13..=@date.day_number() {
-      has_failed = tries.any(one => not one.passed and one.date.day_number() == on)
-      has_passed = tries.any(one => one.passed and one.date.day_number() >= on)
-      if has_failed and not has_passed { failures += 1 }
+      tries = @counted(learner).filter(one => one.exercise == id and one.date.day_number() == on)
+      hints = tries.map(one => Int(one.hints)).max() else continue
+      has_passed = tries.any(one => one.passed)
+      if has_passed and hints * @rules.skills[skill].hint_cost_percent < 100 {
+        open.clear()
+      } else {
+        open.push(has_passed)
+      }
     }
+
+    failures += open
   }
 
-  failures >= 3 and @struggles(learner, skill)
+  status = @scores(learner).standing(skill).status
+  failures.size >= 3
+    and if failures.has(true) { status is not :mastered } else { status is :struggling }
 }
 
 // These have the fields that the report shows.
@@ -79,8 +88,8 @@ pub fn Classroom.gaps(self) -> List<Gap> {
   var found = List<Gap>()
   for skill in @rules.skills.keys().sorted() {
     struggling = @attempts.keys().sorted().filter(learner => @struggles(learner, skill))
-    stuck = struggling.filter(learner => @is_stuck(learner, skill))
-    if not struggling.is_empty() { found.push(Gap { skill, struggling, stuck }) }
+    stuck = @attempts.keys().sorted().filter(learner => @is_stuck(learner, skill))
+    if not (struggling + stuck).is_empty() { found.push(Gap { skill, struggling, stuck }) }
   }
 
   // Each sort is stable.
@@ -190,6 +199,33 @@ test "sending attempts again, or in another order, changes no report or lesson" 
   expect resent.real_rows() == class.real_rows() and resent.real_lesson(4) == class.real_lesson(4)
 }
 
+// This goes by the scores, and doesn't ask how failures are counted.
+test "three days of earning nothing are shown in each unmastered skill's gap" (seed: u64) {
+  var class = draw_classroom(seed), rng = random.new(seed)
+  id = one_of(edit rng, class.rules.exercises.keys())
+  class.rules.exercises[id].is_retired = false
+  for learner in class.attempts.keys() {
+    for on in [20] + rng.sample([7, 8, 13, 18, 19], 2) {
+      if rng.below(2) == 0 { class.attempts[learner].push(failed(id, on)) }
+      class.attempts[learner].push(passed(id, on, hints: one_of<evidence.Hints>(edit rng, [
+        4, 1_000,
+      ])))
+    }
+
+    class.attempts[learner].retain(one => one.exercise != id or one.hints >= 4 or not one.passed)
+  }
+
+  gaps = report.gaps(class.real_rows())
+  for skill, _ in class.rules.exercises[id].skills {
+    if class.rules.skills[skill].hint_cost_percent == 0 { continue }
+    unmastered = class.attempts.keys().filter(learner => {
+      class.scores(learner).standing(skill).status is not :mastered
+    })
+
+    expect (gaps.first_where(gap => gap.skill == skill)?.stuck else []) == unmastered
+  }
+}
+
 // Without this, a change to the drawing could leave the tests above comparing only dull cases.
 test "the drawn classes have stuck learners, several gaps, and lessons that take some choosing" {
   var seen = Map<Text, Int>()
@@ -197,6 +233,10 @@ test "the drawn classes have stuck learners, several gaps, and lessons that take
     class = draw_classroom(u64(seed))
     (rows, found) = (class.real_rows(), class.real_lesson(4))
     if rows.any((_, row) => 0 < row.stuck.size < row.struggling.size) { seen.increment("stuck") }
+    if rows.any((_, row) => row.stuck.any(id => not row.struggling.has(id))) {
+      seen.increment("only stuck")
+    }
+
     if 0 < rows.count((_, row) => row.next.kind is :assigned) < rows.size {
       seen.increment("assigned")
     }
@@ -210,7 +250,7 @@ test "the drawn classes have stuck learners, several gaps, and lessons that take
     }
   }
 
-  expect seen.size == 5 and seen.all((_, count) => count >= 10)
+  expect seen.size == 6 and seen.all((_, count) => count >= 10)
 }
 
 fn stuck_on(attempts: [Attempt], on: Int) -> List<Id> {
@@ -225,5 +265,14 @@ test "a pass cancels only its own exercise's failures, up to its day" {
   expect stuck_on(three + [passed("count", 0)], 3) == ["loops"]
   expect stuck_on(three + [passed("count", 4)], 3) == ["loops"]
   expect stuck_on(three + [passed("sum", 3)], 3) == ["loops"]
-  expect stuck_on(three + [passed("count", 1, hints: 4)], 3).is_empty()
+  expect stuck_on(three + [passed("count", 1, hints: 3)], 3).is_empty()
+  expect stuck_on(three + [passed("count", 1, hints: 4)], 3) == ["loops"]
+}
+
+test "what hints cost goes by each skill's percent, and not by its rounded credit" {
+  var rules = samples.school()
+  rules.skills["sorting"].hint_cost_percent = 50
+  rules.exercises["bubble"].skills["loops"] = 1
+  three = List.filled_by(3, on => passed("bubble", on, hints: 2))
+  expect report.progress(rules, three, [], day(2)).stuck == ["sorting"]
 }
