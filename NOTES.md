@@ -26,6 +26,7 @@ exercise's prerequisites isn't mastered. They get their next class's assignment,
 13. Sending attempts again, or in another order, changes no report or lesson.
 14. An assignment changes nobody's scores.
 15. An assignment changes no recommendation for another date, or for a learner outside its class.
+16. I'm never stuck on a skill that I've mastered, and whenever I'm stuck, I'm in that skill's gap.
 
 ## Other rules
 - It's one school, with one curriculum and no limit on the number of learners. Every account may see
@@ -71,7 +72,9 @@ exercise's prerequisites isn't mastered. They get their next class's assignment,
   asked for. The classroom application sees it too.
 - `last_attempt` goes by the attempts that scores count, so it passes over a failure at a retired exercise.
 - A failure only makes a learner stuck on the skills that the exercise uses, and not on their
-  prerequisites. A pass with hints cancels it too, and a pass after the report's date doesn't.
+  prerequisites. A pass after the report's date doesn't cancel it.
+- Whether hints cost all of a pass's points goes by each skill's `hint_cost_percent`, before rounding. So one
+  pass can count as a failure for one of its skills, and cancel failures for another.
 - A diagnostic or an assigned exercise is the only one that suits its learner, and one who's recommended
   `nothing` is unplaced.
 - A lesson's tie counts the recommendations of just the learners who aren't yet placed.

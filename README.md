@@ -103,10 +103,14 @@ The report and the lesson cover the class's present learners, whatever the date.
 that scores leave out, and save nothing. Lists are in the order of their ids, apart from gaps and groups.
 
 **The report** gives each learner's count of `mastered` skills, the date of their `last_attempt`, their `next`
-recommendation, and the skills that they're `stuck` on. They're stuck on a `struggling` skill after three
-failures at exercises that use it, in the 14 days that end with the date. A failure is one exercise on one
-day, and doesn't count if that exercise was passed on that day or since. `gaps` has each skill that anyone is
-struggling with. The one with the most stuck comes first, then the most struggling, then the first by id.
+recommendation, and the skills that they're `stuck` on.
+- They're stuck on a `struggling` skill after three failures at exercises that use it, in the 14 days that end
+  with the date. A failure is one day's result at one exercise, as scores take it, and a later pass of that
+  exercise cancels it. Retired exercises don't count.
+- A pass whose hints cost 100% or more of the skill's points counts as a failure, and cancels none. With one
+  of those among the failures, the skill needn't be `struggling`, so long as it isn't mastered.
+- `gaps` has each skill that anyone is `struggling` with or `stuck` on. The one with the most stuck comes first,
+  then the most struggling, then the first by id.
 
 **The lesson** has `groups`, each with an `exercise` and its `learners`, and lists the rest as `unplaced`.
 1. A learner's recommended exercise suits them. If it's `new` or a `review`, so does any other that uses the

@@ -29,6 +29,11 @@ fn after_hints(points: Points, hints: Hints, cost: Percent) -> Amount {
   points * max(100 - hints * cost, 0) / 100
 }
 
+// Whether it's a pass whose hints cost less than all of the skill's points, before any rounding.
+pub fn is_earned_pass(skill: Skill, outcome: Outcome) -> Bool {
+  outcome.passed and outcome.hints * skill.hint_cost_percent < 100
+}
+
 // What one exercise gave one skill on the day, and how much of that hasn't faded.
 pub data Credit { earned: Amount, remaining: Amount }
 

@@ -90,60 +90,55 @@ fn trials_of(curriculum: Curriculum, outcomes: Map<Id, Outcome>) -> List<Trial> 
   })
 }
 
-// Whether the exercise was passed on this attempt's day or since, by the date.
-spec fn is_made_up_for(attempt: Attempt, attempts: [Attempt], date: Date) -> Bool {
-  any pass in attempts {
-    pass.passed
-      and pass.exercise == attempt.exercise
-      and 0 <= age_of(pass, date) <= age_of(attempt, date)
-  }
-}
+// The outcome of each day on which an exercise was tried, with the latest first.
+pub type DailyOutcomes = Map<Id, List<Outcome>>
 
-fn open_failures(rules: Curriculum, attempts: [Attempt], date: Date, days: Int) -> List<Attempt> {
-  claim every one: Attempt {
-    result.has(one)
-      == (attempts.has(one)
-        and not is_left_out(one, rules, date)
-        and age_of(one, date) < days
-        and not is_made_up_for(one, attempts, date))
-  }
-
-  last_passes = latest_outcomes(attempts.filter(one => one.passed), date)
-  prove every one in attempts {
-    is_made_up_for(one, attempts, date)
-      == (last_passes.get(one.exercise) is some(pass) and pass.age <= age_of(one, date))
-  }
-
-  without_retired_failures(rules, attempts).filter(one => {
-    age = date.day_number() - one.date.day_number()
-    0 <= age < days and not (last_passes.get(one.exercise) is some(pass) and pass.age <= age)
-  })
-}
-
-// An exercise, and a day on which it was failed.
-pub type FailedDay = (Id, time.DayNumber)
-
-// Those among the `days` that end with the date, unless the exercise was passed on that day or
-// since. They're sorted, so that the order of the attempts doesn't show.
-pub fn recent_failures(
+// This covers the `days` that end with the date, and no retired exercise.
+pub fn recent_outcomes(
   rules: Curriculum,
   attempts: [Attempt],
   date: Date,
   days: Int,
-) -> List<FailedDay> {
-  distinct_days(open_failures(rules, attempts, date, days))
-}
-
-fn distinct_days(attempts: [Attempt]) -> List<FailedDay> {
-  claim result.strictly_sorted((a, b) => a < b)
-  claim every day: FailedDay {
-    result.has(day) == any one in attempts { (one.exercise, one.date.day_number()) == day }
+) -> DailyOutcomes {
+  var by_exercise = Map<Id, List<Outcome>>()
+  for (exercise, age, passed, hints) in distinct_tries(recent(rules, attempts, date, days), date) {
+    new = Outcome { age, passed, hints }
+    edit outcomes = by_exercise.get_or_insert(exercise, [])
+    if edit outcomes.last() is some(known) and known.age == age {
+      known = known.merged_with(new)
+    } else {
+      outcomes.push(new)
+    }
   }
 
-  Set.of(attempts.map(one => (one.exercise, one.date.day_number()))).keys().sorted()
+  by_exercise
 }
 
-pub proof fn same_attempts_give_same_failures(
+fn recent(rules: Curriculum, attempts: [Attempt], date: Date, days: Int) -> List<Attempt> {
+  attempts.filter(one => {
+    0 <= date.day_number() - one.date.day_number() < days
+      and rules.exercises.get(one.exercise)?.is_retired != true
+  })
+}
+
+// An attempt's exercise, age, result and hints.
+type Try = (Id, Int, Bool, Hints)
+
+fn Attempt.as_try(self, date: Date) -> Try {
+  (@exercise, date.day_number() - @date.day_number(), @passed, @hints)
+}
+
+// These are sorted, so that the order of the attempts doesn't show.
+fn distinct_tries(attempts: [Attempt], date: Date) -> List<Try> {
+  claim result.strictly_sorted((a, b) => a < b)
+  claim every found: Try {
+    result.has(found) == any one in attempts { one.as_try(date) == found }
+  }
+
+  Set.of(attempts.map(one => one.as_try(date))).keys().sorted()
+}
+
+pub proof fn same_attempts_give_same_outcomes(
   rules: Curriculum,
   a: [Attempt],
   b: [Attempt],
@@ -151,11 +146,15 @@ pub proof fn same_attempts_give_same_failures(
   days: Int,
 ) {
   require are_among(a, b, rules, date), are_among(b, a, rules, date)
-  claim identical(recent_failures(rules, a, date, days), recent_failures(rules, b, date, days))
+  claim identical(recent_outcomes(rules, a, date, days), recent_outcomes(rules, b, date, days))
 
-  (open_a, open_b) = (open_failures(rules, a, date, days), open_failures(rules, b, date, days))
-  prove every one: Attempt { open_a.has(one) == open_b.has(one) }
-  same_members_sorted(distinct_days(open_a), distinct_days(open_b), (x, y) => x < y)
+  (recent_a, recent_b) = (recent(rules, a, date, days), recent(rules, b, date, days))
+  prove every one: Attempt { recent_a.has(one) == recent_b.has(one) }
+  same_members_sorted(
+    distinct_tries(recent_a, date),
+    distinct_tries(recent_b, date),
+    (x, y) => x < y,
+  )
 }
 
 // Whether the skill was used in a pass without hints on the day that was `age` days ago, or since.

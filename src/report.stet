@@ -1,13 +1,14 @@
 // What a teacher is told about a class: how each learner is doing, and which skills need help.
 import json { Json }
 import time { Date }
-import ./assessment { Assessment }
+import ./assessment { Assessment, Standing }
 import ./classes { Assigned }
-import ./curriculum { Curriculum, Id }
-import ./evidence { Attempt, FailedDay }
+import ./credit
+import ./curriculum { Curriculum, Id, Skill }
+import ./evidence { Attempt, DailyOutcomes }
 import ./recommendation { Kind }
 
-// A learner is stuck on a skill that they struggle with, after so many failures in so many days.
+// It takes so many failures in so many days to be stuck on a skill.
 const stuck_failures = 3
 const stuck_days = 14
 
@@ -46,19 +47,20 @@ pub fn progress(
     }
   }
 
-  claim every id in result.stuck { result.struggling.has(id) }
+  claim if assessment.assess(rules, attempts, date) returns learner {
+    every id in result.stuck { not learner.has_mastered(id) }
+  }
 
   learner = assessment.assess(rules, attempts, date)
   choice = recommendation.recommend(rules, learner, assigned)
-  struggling =
-    learner.standings.keys().filter(id => learner.standings[id].status is :struggling).sorted()
-  failures = evidence.recent_failures(rules, attempts, date, stuck_days)
+  unmastered = learner.standings.keys().filter(id => not learner.has_mastered(id)).sorted()
+  recent = evidence.recent_outcomes(rules, attempts, date, stuck_days)
   Progress {
     mastered: learner.mastered().size,
     last_attempt: last_attempt(learner, date),
     next: Next { kind: choice.kind(), exercise: choice.exercise(), skills: choice.skills() },
-    stuck: stuck_among(struggling, learner, failures),
-    struggling,
+    stuck: unmastered.filter(id => is_stuck(rules.skills[id], learner.standings[id], recent)),
+    struggling: unmastered.filter(id => learner.standings[id].status is :struggling),
   }
 }
 
@@ -67,15 +69,22 @@ fn last_attempt(learner: Assessment, date: Date) -> Date? {
   date.plus_days(-age) else panic("it's an attempt's date")
 }
 
-fn stuck_among(skills: [Id], learner: Assessment, failures: [FailedDay]) -> List<Id> {
-  var counts = Map<Id, Int>()
-  for (exercise, _) in failures { counts.increment(exercise) }
+// A pass whose hints cost all of the skill's points counts as a failure. It leaves no blame, so
+// with one of those the skill needn't be `struggling`.
+fn is_stuck(skill: Skill, standing: Standing, recent: DailyOutcomes) -> Bool {
+  var failures = 0, has_unearned_pass = false
 
   // A skill's credits name every exercise that uses it and has been tried, passed or not.
-  skills.filter(id => {
-    learner.standings[id].credits.keys().sum(exercise => counts.get(exercise) else 0)
-      >= stuck_failures
-  })
+  for exercise, _ in standing.credits {
+    latest_first = recent.get(exercise) else continue
+    for outcome in latest_first {
+      if credit.is_earned_pass(skill, outcome) { break }  // It cancels the earlier failures.
+      failures += 1
+      if outcome.passed { has_unearned_pass = true }
+    }
+  }
+
+  failures >= stuck_failures and (has_unearned_pass or standing.status is :struggling)
 }
 
 // Order, duplicates and the attempts that scores leave out make no difference.
@@ -92,55 +101,41 @@ pub proof fn replays_agree(
   }
 
   assessment.replays_agree(rules, a, b, date)
-  evidence.same_attempts_give_same_failures(rules, a, b, date, stuck_days)
+  evidence.same_attempts_give_same_outcomes(rules, a, b, date, stuck_days)
 }
 
-pub data Gap is Json { skill: Id, struggling: List<Id> = [], stuck: List<Id> = [] }
+pub data Gap is Json { skill: Id, struggling: List<Id>, stuck: List<Id> }
 
-// Whether the gaps list each learner under just the skills that they're struggling with.
+// Whether the gaps list each learner under just the skills that they're struggling with, and just
+// those that they're stuck on.
 pub spec fn lists_all_struggles(found: [Gap], learners: Map<Id, Progress>) -> Bool {
   every learner: Id {
     every skill: Id {
       (any gap in found { gap.skill == skill and gap.struggling.has(learner) })
-        == (learners.get(learner) is some(row) and row.struggling.has(skill))
+          == (learners.get(learner) is some(row) and row.struggling.has(skill))
+        and (any gap in found { gap.skill == skill and gap.stuck.has(learner) })
+          == (learners.get(learner) is some(row) and row.stuck.has(skill))
     }
   }
-}
-
-spec fn is_noted(learner: Id, skill: Id, by_skill: Map<Id, Gap>) -> Bool {
-  by_skill.get(skill) is some(gap) and gap.struggling.has(learner)
 }
 
 // The most urgent comes first. Each lists its learners in the order that they're given.
 pub fn gaps(learners: Map<Id, Progress>) -> List<Gap> {
   claim lists_all_struggles(result, learners)
 
-  var by_skill = Map<Id, Gap>()
-  for learner, found in learners {
-    invariant every skill, gap in by_skill { gap.skill == skill }
-    invariant every who: Id {
-      every skill: Id {
-        is_noted(who, skill, by_skill)
-          == (not _rest.has(who) and learners.get(who) is some(it) and it.struggling.has(skill))
-      }
-    }
-
-    spec before = by_skill
-    stuck = Set.of(found.stuck)
-    for at, skill in found.struggling {
-      invariant every key, gap in by_skill { gap.skill == key }
-      invariant every who: Id {
-        every key: Id {
-          is_noted(who, key, by_skill)
-            == (is_noted(who, key, before) or (who == learner and found.struggling[..at].has(key)))
-        }
-      }
-
-      edit gap = by_skill.get_or_insert(skill, Gap { skill })
-      gap.struggling.push(learner)
-      if stuck.has(skill) { gap.stuck.push(learner) }
-    }
+  var struggling = Map<Id, List<Id>>(), stuck = Map<Id, List<Id>>()
+  for learner, row in learners {
+    list_under(edit struggling, row.struggling, learner)
+    list_under(edit stuck, row.stuck, learner)
   }
 
-  by_skill.values().sorted_by(gap => (-gap.stuck.size, -gap.struggling.size, gap.skill))
+  found = Set.of(struggling.keys() + stuck.keys()).keys().map(skill => {
+    Gap { skill, struggling: struggling.get(skill) else [], stuck: stuck.get(skill) else [] }
+  })
+
+  found.sorted_by(gap => (-gap.stuck.size, -gap.struggling.size, gap.skill))
+}
+
+fn list_under(edit by_skill: Map<Id, List<Id>>, skills: [Id], learner: Id) {
+  for skill in skills { by_skill.get_or_insert(skill, []).push(learner) }
 }

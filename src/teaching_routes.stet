@@ -36,7 +36,7 @@ spec fn has_same_skills(row: Progress, own: SkillsReply) -> Bool {
     and (every skill: Id {
       row.struggling.has(skill) == (own.skills.get(skill)?.status is some(:struggling))
     })
-    and every skill in row.stuck { row.struggling.has(skill) }
+    and every skill in row.stuck { own.skills.get(skill)?.status is not some(:mastered) }
 }
 
 fn rows_for(state: State, learners: [Id], rules: Curriculum, date: Date) -> Map<Id, Progress> {
