@@ -1093,6 +1093,64 @@ test "an assignment waits until the learner has mastered its prerequisites" with
   })
 }
 
+const mixed_learners: List<Text> = ["di", "cy", "ann"]
+
+// Ann's loops have faded, Cy has mastered them, and Di has no attempts.
+fn with_mixed_class(exercise: Str, scene: fn(TestClient)) {
+  with_class([], teacher => {
+    for id in ["a", "b"] {
+      submit_for(teacher, "ann", id, true, "2026-12-20")
+      submit_for(teacher, "cy", id, true, "2027-01-05")
+    }
+
+    expect assign(teacher, "red", "Red", mixed_learners, exercise).status() == 200
+    scene(teacher)
+  })
+}
+
+fn not_ready_in(teacher: TestClient) -> Text {
+  report_on(teacher, "2027-01-06").json_at("not_ready")
+}
+
+test "a report says who isn't ready for the class's assignment, and what they lack" with scenarios {
+  with_mixed_class("bubble", teacher => {
+    expect loops_of(teacher, "ann") == "68 faded"
+    expect ["ann", "cy", "di"].map(learner => next_on(teacher, learner))
+      == ["review c", "assigned bubble", "new a"]
+    expect not_ready_in(teacher) == `{"ann":["loops"],"di":["loops"]}`
+
+    expect assign(teacher, "red", "Red", mixed_learners, "d").status() == 200
+    expect not_ready_in(teacher) == `{}`
+  })
+}
+
+test "what they lack goes all the way down" with scenarios {
+  with_mixed_class("bubble", teacher => {
+    expect teacher.put("/skills/trees", skill_needing("sorting")).status() == 200
+    expect put_exercise(teacher, "tree", `{"trees":40}`) == 200
+    expect assign(teacher, "red", "Red", mixed_learners, "tree").status() == 200
+    expect not_ready_in(teacher)
+      == `{"ann":["loops","sorting"],"cy":["sorting"],"di":["loops","sorting"]}`
+  })
+}
+
+test "that's only said of its own assignment, on its date, unless it's retired or missing"
+    with scenarios {
+  with_mixed_class("bubble", teacher => {
+    expect not report_on(teacher, "2027-01-05").contains("not_ready")
+
+    retire(teacher, "bubble", "sorting")
+    for revision in [5, 8, 9] {
+      reply = teacher.get("/classes/red/report?date=2027-01-06&revision={revision}")
+      expect reply.status() == 200 and reply.contains("not_ready") == (revision == 8)
+    }
+
+    expect assign(teacher, "blue", "Blue", mixed_learners, "merge").status() == 200
+    expect put_class(teacher, "red", "Red", mixed_learners).status() == 200
+    expect not report_on(teacher, "2027-01-06").contains("not_ready")
+  })
+}
+
 test "two classes that are assigned at the same time still go by their ids" with scenarios {
   with_red_class(teacher => {
     statuses = simulate(only: [], () => tasks.map_index(2, i => {
