@@ -96,6 +96,27 @@ pub fn Classroom.gaps(self) -> List<Gap> {
   found.sorted_by(gap => -gap.struggling.size).sorted_by(gap => -gap.stuck.size)
 }
 
+fn Classroom.builds_on(self, skill: Id, other: Id) -> Bool {
+  @rules.skills[skill].prerequisites.any(needed => needed == other or @builds_on(needed, other))
+}
+
+// `assigned` is the exercise that the class itself has for the date.
+pub fn Classroom.not_ready(self, assigned: Id) -> Map<Id, List<Id>>? {
+  exercise = try @rules.exercises.get(assigned)
+  if exercise.is_retired { return none }
+  var found = Map<Id, List<Id>>()
+  for learner in @attempts.keys().sorted() {
+    lacking = @rules.skills.keys().sorted().filter(skill => {
+      exercise.skills.any((used, _) => @builds_on(used, skill))
+        and @scores(learner).standing(skill).status is not :mastered
+    })
+
+    if not lacking.is_empty() { found[learner] = lacking }
+  }
+
+  found
+}
+
 fn is_ready_for(skill: Id, scores: Model) -> Bool {
   scores.rules.skills[skill].prerequisites.all(needed => {
     scores.standing(needed).status is :mastered and is_ready_for(needed, scores)

@@ -197,6 +197,20 @@ data ReportReply is Json {
   revision: Int,
   learners: Map<Id, class_model.Row>,
   gaps: List<Gap>,
+  not_ready: Map<Id, List<Id>>?,
+}
+
+// This goes by the server's own replies, and not by the models.
+fn School.expect_all_accounted_for(self, report: ReportReply, assigned: Id, query: Str) {
+  if @revisions[report.revision].exercises.get(assigned)?.is_retired != false { return }
+  for learner, row in report.learners {
+    lacking = report.not_ready?.get(learner) else []
+    has_tried = @rows[learner].any(one => one.exercise == assigned and one.date == report.date)
+    expect has_tried or row.next.kind is :assigned or not lacking.is_empty()
+
+    own = json.decode<SkillsReply>(@app.get("/learners/{learner}/skills?{query}").body)
+    expect lacking.all(skill => own.skills[skill].status is not :mastered)
+  }
 }
 
 fn School.expect_class_replies(self, query: Str, date: Date, revision: Int) {
@@ -207,8 +221,16 @@ fn School.expect_class_replies(self, query: Str, date: Date, revision: Int) {
     attempts = Map.of(row.learners, learner => (learner, @attempts_of(learner)))
     assigned = Map.of(row.learners, learner => (learner, @assigned_to(learner, date)))
     class = Classroom { rules: @revisions[revision], attempts, assigned, date }
-    expect json.decode_strict<ReportReply>(@teacher.get("/classes/{id}/report?{query}").body)
-      == ReportReply { date, revision, learners: class.rows(), gaps: class.gaps() }
+    report = json.decode_strict<ReportReply>(@teacher.get("/classes/{id}/report?{query}").body)
+    var not_ready: Map<Id, List<Id>>? = none
+    if row.assignment is some(own) and own.date == date {
+      @expect_all_accounted_for(report, own.exercise, query)
+      not_ready = class.not_ready(own.exercise)
+    }
+
+    expect report
+      == ReportReply { date, revision, learners: class.rows(), gaps: class.gaps(), not_ready }
+    expect report.not_ready?.keys() == not_ready?.keys()
 
     (groups, unplaced) = class.lesson(4)
     expect json.decode_strict<LessonReply>(@teacher.get("/classes/{id}/lesson?{query}").body)
