@@ -1,13 +1,8 @@
 # Notes
-## Open question
-Should a teacher's assignment be allowed to skip prerequisites? The ticket for assignments gives the exercise
-to the class's learners and doesn't mention prerequisites, but rules 2 and 11 and SPEC.md forbid skipping
-them. The rules are kept. The class is saved, but its assignment doesn't apply to a learner while any of the
-exercise's prerequisites isn't mastered. They get their next class's assignment, or their usual recommendation.
-
 ## Rules that must always hold
 1. Repeating one exercise never gives me mastery of a skill.
 2. I'm never recommended an exercise before I've mastered its prerequisites, and theirs in turn.
+   That outranks a teacher's assignment.
 3. The same attempts, date and rules always give me the same whole-number scores, whatever order the
    attempts arrived in and however often they were sent.
 4. A failure is only blamed on the skills that the exercise uses and their prerequisites, and never for
@@ -27,6 +22,8 @@ exercise's prerequisites isn't mastered. They get their next class's assignment,
 14. An assignment changes nobody's scores.
 15. An assignment changes no recommendation for another date, or for a learner outside its class.
 16. I'm never stuck on a skill that I've mastered, and whenever I'm stuck, I'm in that skill's gap.
+17. If I haven't tried my class's assignment on its date, I'm either recommended an assigned exercise or
+    listed as not ready, unless it's retired or missing. What I'm said to lack agrees with my own scores.
 
 ## Other rules
 - It's one school, with one curriculum and no limit on the number of learners. Every account may see
@@ -68,6 +65,8 @@ exercise's prerequisites isn't mastered. They get their next class's assignment,
 - An assignment may have a past date, or name a retired exercise.
 - An assignment starts to apply during its day if the learner masters its prerequisites then. Removing their
   attempts at it on that day brings it back.
+- `not_ready` only goes by mastery, so it can list a learner who has tried the assignment, or who gets another
+  class's. It can name one of the exercise's own skills, if another of them needs it.
 - An assignment's explanation has the class's present title, and the exercise's title in the revision that's
   asked for. The classroom application sees it too.
 - `last_attempt` goes by the attempts that scores count, so it passes over a failure at a retired exercise.

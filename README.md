@@ -148,6 +148,11 @@ If several classes' assignments apply to a learner, the first class by id wins. 
 usual recommendation. Reports and lessons follow each learner's recommendation, whichever class assigned it,
 so a report shows who is getting the assignment. In a lesson, it's the only exercise that suits its learner.
 
+**A class's report for the date of its own assignment has `not_ready`,** as in `{"ann":["loops"],"di":["loops"]}`.
+For each learner who hasn't mastered all of the exercise's prerequisites, however far down, it lists the ones
+that they lack. It's `{}` if everyone is ready. It's left out for any other date, and under a revision in which
+the exercise is retired or missing.
+
 **Like its class, an assignment has no history.** Changing or deleting either can change what's recommended
 for the assignment's date, even a past one, and even with `?revision=`.
 

@@ -4,7 +4,7 @@ import json { Json }
 import random
 import time { Date }
 import ./assessment
-import ./classes { Assigned }
+import ./classes { Assigned, Assignment }
 import ./curriculum { Curriculum, Id }
 import ./evidence { Attempt }
 import ./lesson { GroupCount }
@@ -193,6 +193,11 @@ test "the report agrees with the model" (seed: u64) {
   rows = class.real_rows()
   expect json.decode_strict<Map<Id, Row>>(json.encode(rows)) == class.rows()
   expect json.encode(report.gaps(rows)) == json.encode(class.gaps())
+  for exercise in class.rules.exercises.keys() + [schools.id("later")] {
+    found =
+      report.not_ready(rows, Assignment { exercise, date: class.date }, class.rules, class.date)
+    expect found?.entry_list() == class.not_ready(exercise)?.entry_list()
+  }
 }
 
 fn Classroom.real_lesson(self, max_groups: GroupCount) -> lesson.Lesson {

@@ -1,6 +1,7 @@
 // The teachers' rules: the skills, what it takes to master each, and the exercises that use them.
 part proofs/curriculum
 
+import graph
 import json { Json }
 
 const id_bytes = ascii_set("abcdefghijklmnopqrstuvwxyz0123456789-_")
@@ -101,6 +102,12 @@ fn find_level(id: Id, skills: Map<Id, Skill>, edit known: Levels) -> Int {
 
   known[id] = level
   level
+}
+
+// The skills that have to be mastered before an exercise with these, however far down.
+pub fn prerequisites_of(used: SkillPoints, skills: Map<Id, Skill>) -> Set<Id> {
+  direct = used.keys().flat_map(id => skills[id].prerequisites)
+  graph.reachable(direct, id => skills[id].prerequisites)
 }
 
 pub spec fn has_prerequisites_in(skill: Skill, ids: Set<Id>) -> Bool {

@@ -2,7 +2,7 @@
 import json { Json }
 import time { Date }
 import ./assessment { Assessment, Standing }
-import ./classes { Assigned }
+import ./classes { Assigned, Assignment }
 import ./credit
 import ./curriculum { Curriculum, Id, Skill }
 import ./evidence { Attempt, DailyOutcomes }
@@ -21,11 +21,13 @@ pub data Progress {
   next: Next,
   stuck: List<Id>,
   struggling: List<Id> = [],  // The report shows these in its gaps.
+  unmastered: List<Id> = [],  // It shows those that the class's assignment needs.
 }
 
 pub Progress is Json {
   writes_null = true
   skip struggling
+  skip unmastered
 }
 
 pub fn progress(
@@ -61,6 +63,7 @@ pub fn progress(
     next: Next { kind: choice.kind(), exercise: choice.exercise(), skills: choice.skills() },
     stuck: unmastered.filter(id => is_stuck(rules.skills[id], learner.standings[id], recent)),
     struggling: unmastered.filter(id => learner.standings[id].status is :struggling),
+    unmastered,
   }
 }
 
@@ -138,4 +141,29 @@ pub fn gaps(learners: Map<Id, Progress>) -> List<Gap> {
 
 fn list_under(edit by_skill: Map<Id, List<Id>>, skills: [Id], learner: Id) {
   for skill in skills { by_skill.get_or_insert(skill, []).push(learner) }
+}
+
+// The prerequisites that each learner lacks, for those who lack any.
+pub type NotReady = Map<Id, List<Id>>
+
+// Returns none unless the assignment is for this date, and the rules offer its exercise. The
+// learners are in the order that they're given.
+pub fn not_ready(
+  learners: Map<Id, Progress>,
+  assignment: Assignment?,
+  rules: Curriculum,
+  date: Date,
+) -> NotReady? {
+  chosen = try assignment
+  exercise = try rules.exercises.get(chosen.exercise)
+  if chosen.date != date or exercise.is_retired { return none }
+
+  needed = curriculum.prerequisites_of(exercise.skills, rules.skills)
+  var found = Map<Id, List<Id>>()
+  for learner, row in learners {
+    lacking = row.unmastered.filter(id => needed.has(id))
+    if not lacking.is_empty() { found[learner] = lacking }
+  }
+
+  found
 }

@@ -13,7 +13,7 @@ import ./evidence { Attempt }
 import ./lesson { Group, GroupCount, Lesson, Pupil }
 import ./progress_routes { AsOf, NextReply, SkillsReply, next_for, school_date, skills_for }
 import ./recommendation
-import ./report { Gap, Progress }
+import ./report { Gap, NotReady, Progress }
 import ./state { database, State }
 
 pub fn add_routes(edit router: http.Router<Text>) {
@@ -21,7 +21,13 @@ pub fn add_routes(edit router: http.Router<Text>) {
   router.read("GET /classes/:id/lesson", show_lesson)
 }
 
-data ReportReply is Json { date: Date, revision: Int, learners: Map<Id, Progress>, gaps: List<Gap> }
+data ReportReply is Json {
+  date: Date,
+  revision: Int,
+  learners: Map<Id, Progress>,
+  gaps: List<Gap>,
+  not_ready: NotReady?,
+}
 
 spec fn has_same_next(row: Progress, own: NextReply) -> Bool {
   (row.next.kind, row.next.exercise, row.next.skills) == (own.kind, own.exercise, own.skills)
@@ -90,7 +96,8 @@ fn report_for(state: State, id: Id, as_of: AsOf, today: Date) -> ReportReply {
     mastered_counts_agree(mastered)
   }
 
-  ReportReply { date, revision, gaps: report.gaps(learners), learners }
+  not_ready = report.not_ready(learners, class.assignment, rules, date)
+  ReportReply { date, revision, gaps: report.gaps(learners), learners, not_ready }
 }
 
 fn show_report(_: Teacher, request: Request, id: Id, as_of: AsOf) -> ReportReply {
