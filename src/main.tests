@@ -1173,6 +1173,41 @@ test "whatever fails, learners get the assignment that their class shows" with s
   })
 }
 
+// Jo passed three exercises, and two days later failed one of them and a fourth.
+fn with_jo(hints_at_c: Int, hints_in_failures: Int, scene: fn(TestClient)) {
+  with_class(["jo"], teacher => {
+    for id in ["a", "b"] { submit_for(teacher, "jo", id, true, "2027-01-04") }
+    submit_for(teacher, "jo", "c", true, "2027-01-04", hints_at_c)
+    for id in ["a", "d"] {
+      submit_for(teacher, "jo", id, false, "2027-01-06", hints_in_failures)
+    }
+
+    scene(teacher)
+  })
+}
+
+test "a retry that would restore mastery comes before repeats that are worth a point"
+    with scenarios {
+  with_jo(hints_at_c: 0, hints_in_failures: 0, teacher => {
+    expect next_on(teacher, "jo") == "review a"
+    submit_for(teacher, "jo", "a", true, "2027-01-06")
+    expect loops_of(teacher, "jo") == "78 mastered" and next_on(teacher, "jo") == "new bubble"
+  })
+}
+
+test "a repeat that can add a quarter of its points keeps its place" with scenarios {
+  with_jo(hints_at_c: 1, hints_in_failures: 0, teacher => {
+    expect next_on(teacher, "jo") == "review c"
+  })
+}
+
+test "even a retry that would only lift blame comes before a repeat worth a point" with scenarios {
+  with_jo(hints_at_c: 0, hints_in_failures: 4, teacher => {
+    reply = teacher.get("/learners/jo/next?date=2027-01-06")
+    expect next_on(teacher, "jo") == "review a" and reply.contains("can win points back")
+  })
+}
+
 test "the replies agree with the models, for any learner, date and revision" (seed: u64)
     with scenarios {
   with_server(() => {
