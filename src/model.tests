@@ -187,7 +187,7 @@ test "a learner who keeps passing is never given the same exercise twice in a da
 }
 
 // Passes what's recommended, without hints, until the answer is `nothing`.
-fn after_passing_all(
+pub fn after_passing_all(
   rules: Curriculum,
   take attempts: List<Attempt>,
   date: Date,
@@ -222,6 +222,48 @@ test "when the answer is nothing, no pass that day would help an unmastered skil
       })
 
       expect was.blame - now.blame <= rounding
+    }
+  }
+}
+
+// The exercises whose failures still cost the skill something.
+fn Model.blamed_for(self, name: Id) -> Set<Id> {
+  half_life = @rules.skills[name].half_life_days
+  Set.of(@results.filter_map(one => {
+    if not one.passed and fade(@shares(one)[name], one.age, half_life) > 0 { one.id } else { none }
+  }))
+}
+
+// This tries each pass too, all through a day of passing what's recommended.
+test "a repeat that does little for a gap waits for other work that adds credit" (seed: u64) {
+  Case { rules, attempts, today } = draw_case(seed)
+  whole_day = after_passing_all(rules, attempts, today)
+  for done in attempts.size..whole_day.size {
+    learner = assessment.assess(rules, whole_day[..done], today)
+    :practice(chosen) = recommendation.recommend(rules, learner) else continue
+    (before, after) =
+      (Model(rules, whole_day[..done], today), Model(rules, whole_day[..=done], today))
+    passes = before.results.filter(one => one.passed).map(one => one.id)
+    added = after.standing(chosen.skill).credit - before.standing(chosen.skill).credit
+    does_little = before.standing(chosen.skill).status is :struggling
+      and passes.has(chosen.exercise)
+      and 4 * added < rules.exercises[chosen.exercise].skills[chosen.skill]
+      and after.blamed_for(chosen.skill).has_all(before.blamed_for(chosen.skill))
+    if not does_little { continue }
+
+    unlocked = curriculum.unlocked_skills(rules.skills, learner.mastered())
+    for exercise, details in rules.exercises {
+      if passes.has(exercise)
+          or details.is_retired
+          or not details.skills.all((id, _) => unlocked.has(id)) {
+        continue
+      }
+
+      other = Attempt { exercise, date: today, passed: true, hints: 0 }
+      instead = Model(rules, whole_day[..done] + [other], today)
+      for id in unlocked.difference(learner.mastered()) {
+        expect instead.standing(id).credit == before.standing(id).credit
+      }
     }
   }
 }

@@ -105,7 +105,7 @@ fn Learner.would_lift_blame(self, id: Id, name: Id) -> Bool {
 }
 
 fn Learner.practice(self) -> Choice? {
-  var ranked = List<((Bool, Int, Int, Int, Bool, Int, Id, Id), Choice)>()
+  var ranked = List<(Int, (Bool, Int, Int, Int, Bool, Int, Id, Id), Choice)>()
   for (id, exercise) in @considered() {
     (used, last) = (exercise.skills.keys(), @last_try(id))
     for skill in used {
@@ -125,11 +125,18 @@ fn Learner.practice(self) -> Choice? {
       unmastered = used.count(other => not @has_mastered(other))
       blame = @standings[skill].blame
       rank = (last?.age == 0, Int(need), -blame, unmastered, last is not none, -gain, id, skill)
-      ranked.push((rank, Choice { kind, exercise: id, skills: [skill], reason: :need(need, gain) }))
+      comes_last = need is :close_gap
+        and last?.passed == true
+        and not @would_lift_blame(id, skill)
+        and gain * 100 < exercise.skills[skill] * 25
+      tier = if comes_last { 3 } else if gain == 0 { 2 } else { 1 }
+      ranked.push(
+        (tier, rank, Choice { kind, exercise: id, skills: [skill], reason: :need(need, gain) })
+      )
     }
   }
 
-  ranked.min_by(((rank, choice)) => (choice.reason is :need(_, 0), rank))?.1
+  ranked.min_by(((tier, rank, _)) => (tier, rank))?.2
 }
 
 fn Learner.assignment(self, assigned: Assigned) -> Choice? {
@@ -192,6 +199,16 @@ test "the recommendation agrees with the model" (plan: Plan, tries: List<Try>, t
 test "it agrees in larger schools too" (seed: u64) {
   Case { rules, attempts, today } = draw_case(seed)
   expect real_choice(rules, attempts, today) == choose(Model(rules, attempts, today))
+}
+
+// This reaches the exercises that come last.
+test "it agrees all through a day of passing what's recommended" (seed: u64) {
+  Case { rules, attempts, today } = draw_case(seed)
+  whole_day = model.after_passing_all(rules, attempts, today)
+  for done in attempts.size..=whole_day.size {
+    expect real_choice(rules, whole_day[..done], today)
+      == choose(Model(rules, whole_day[..done], today))
+  }
 }
 
 test "it agrees when classes have assigned exercises" (seed: u64) {
