@@ -55,6 +55,9 @@
 - A skill with no exercise tried is `not_started` even if it has blame. The one with the most is begun first.
 - Among exercises that serve the same need, the one with the fewest unmastered skills is chosen, then
   one that wasn't tried, then the one that adds the most, and then the first by id.
+- A repeat of a pass only lifts blame if it would clear the skill of a failure. Blame that merely shifts to
+  other skills as this one's credit grows doesn't keep a small repeat from coming last.
+- A repeat that does little for one skill can still be chosen earlier for another of its skills.
 - A skill whose exercises are too few for its mastery rule is accepted. Learners then get `nothing`
   once there's no other work, with that skill's name.
 - A title has at most 200 bytes and isn't blank, whether it's a skill's, an exercise's or a class's.

@@ -90,9 +90,12 @@ class for the date goes before all others (Assignments, below). Without one:
 2. Otherwise it's a `review` of the skill with the most blame, or of one that has faded.
 3. Otherwise it's `new` material, for a skill that was begun before one that wasn't.
 4. Otherwise it's a `review` that repeats an exercise for more credit.
-5. Otherwise it's a `review` whose pass would only lift blame, or `nothing`.
+5. Otherwise it's a `review` whose pass would only lift blame.
+6. Otherwise it's a repeat that does little for a `struggling` skill, or `nothing`. A repeat does little, and
+   waits until here, if the exercise's last result is a pass, and another would lift none of the skill's blame
+   and add less than a quarter of the exercise's points for it.
 
-An exercise that was already tried that day comes after all others that add credit.
+An exercise that was already tried that day comes after all others that add credit, apart from those in 6.
 
 ## Classes
 A learner may be in several classes, and needn't have attempts. Deleting a learner takes them out of every

@@ -234,36 +234,42 @@ fn Model.blamed_for(self, name: Id) -> Set<Id> {
   }))
 }
 
+// Whether passing some exercise that was untried or failed would add credit to an unmastered skill.
+fn has_other_work(rules: Curriculum, attempts: [Attempt], today: Date) -> Bool {
+  (before, mastered) =
+    (Model(rules, attempts, today), assessment.assess(rules, attempts, today).mastered())
+  unlocked = curriculum.unlocked_skills(rules.skills, mastered)
+  rules.exercises.any((exercise, details) => {
+    after =
+      Model(rules, attempts + [Attempt { exercise, date: today, passed: true, hints: 0 }], today)
+    not before.has_passed(exercise)
+      and not details.is_retired
+      and details.skills.all((id, _) => unlocked.has(id))
+      and details.skills.any(
+        (id, _) => not mastered.has(id) and after.credits(id).sum() > before.credits(id).sum()
+      )
+  })
+}
+
+fn Model.has_passed(self, exercise: Id) -> Bool {
+  @results.any(one => one.id == exercise and one.passed)
+}
+
 // This tries each pass too, all through a day of passing what's recommended.
 test "a repeat that does little for a gap waits for other work that adds credit" (seed: u64) {
   Case { rules, attempts, today } = draw_case(seed)
   whole_day = after_passing_all(rules, attempts, today)
   for done in attempts.size..whole_day.size {
-    learner = assessment.assess(rules, whole_day[..done], today)
-    :practice(chosen) = recommendation.recommend(rules, learner) else continue
-    (before, after) =
-      (Model(rules, whole_day[..done], today), Model(rules, whole_day[..=done], today))
-    passes = before.results.filter(one => one.passed).map(one => one.id)
-    added = after.standing(chosen.skill).credit - before.standing(chosen.skill).credit
-    does_little = before.standing(chosen.skill).status is :struggling
-      and passes.has(chosen.exercise)
-      and 4 * added < rules.exercises[chosen.exercise].skills[chosen.skill]
-      and after.blamed_for(chosen.skill).has_all(before.blamed_for(chosen.skill))
-    if not does_little { continue }
-
-    unlocked = curriculum.unlocked_skills(rules.skills, learner.mastered())
-    for exercise, details in rules.exercises {
-      if passes.has(exercise)
-          or details.is_retired
-          or not details.skills.all((id, _) => unlocked.has(id)) {
-        continue
-      }
-
-      other = Attempt { exercise, date: today, passed: true, hints: 0 }
-      instead = Model(rules, whole_day[..done] + [other], today)
-      for id in unlocked.difference(learner.mastered()) {
-        expect instead.standing(id).credit == before.standing(id).credit
-      }
+    so_far = whole_day[..done]
+    :practice(chosen) =
+      recommendation.recommend(rules, assessment.assess(rules, so_far, today)) else continue
+    (before, after) = (Model(rules, so_far, today), Model(rules, whole_day[..=done], today))
+    if before.standing(chosen.skill).status is :struggling
+        and before.has_passed(chosen.exercise)
+        and has_other_work(rules, so_far, today) {
+      added = after.standing(chosen.skill).credit - before.standing(chosen.skill).credit
+      expect 4 * added >= rules.exercises[chosen.exercise].skills[chosen.skill]
+        or not after.blamed_for(chosen.skill).has_all(before.blamed_for(chosen.skill))
     }
   }
 }

@@ -86,8 +86,17 @@ fn practice_for(
   }
 }
 
+// Whether it repeats a pass for a gap, only to lift no blame and add under a quarter of its points.
+fn does_little(practice: Practice, candidate: Candidate, learner: Assessment) -> Bool {
+  practice.purpose is :close_gap
+    and candidate.last?.passed == true
+    and 4 * practice.gain < candidate.exercise.skills[practice.skill]
+    and not learner.remedies.has(candidate.id, practice.skill, hints_today(candidate.last))
+}
+
 // The lowest is chosen, and the fields are compared in this order.
 data Rank {
+  does_little: Bool,
   only_lifts_blame: Bool,
   was_tried_today: Bool,
   purpose: Int,
@@ -103,6 +112,7 @@ Rank is Ordered
 
 fn rank(practice: Practice, candidate: Candidate, demands: Demands, learner: Assessment) -> Rank {
   Rank {
+    does_little: does_little(practice, candidate, learner),
     only_lifts_blame: practice.gain == 0,
     was_tried_today: candidate.was_tried_since(0),
     purpose: Int(practice.purpose),

@@ -178,6 +178,31 @@ test "an exercise with all of its credit is repeated, if that would clear a skil
   expect next_in(strict, slipped + [passed("count")]) == "review bubble sorting"
 }
 
+test "a repeat that does little comes after new material, and before nothing" {
+  var rules = school()
+  rules.exercises["table"].is_retired = true
+  rules.skills["text"] = curriculum.Skill { title: "Text" }
+  rules.skills["parsing"] = curriculum.Skill { title: "Parsing", prerequisites: ["text"] }
+  rules.exercises["greet"] = exercise_using("Greet", [("text", 40)])
+  rules.exercises["scan"] = exercise_using("Scan", [("loops", 100), ("parsing", 1)])
+
+  // Only a pass of "scan" would lift the blame on loops, and it's locked.
+  blamed = variables() + loops(-2) + [failed("scan", -3)]
+  expect next_in(rules, blamed) == "new greet text"
+  expect next_in(rules, blamed + [passed("greet")]) == "review count loops"
+  expect next_in(rules, blamed + [passed("greet")] + loops()) == "nothing - loops,text"
+}
+
+test "a repeat worth a point keeps its place if it would clear the skill of blame" {
+  var strict = school()
+  strict.skills["loops"].mastery_score = 100
+  strict.skills["text"] = curriculum.Skill { title: "Text" }
+  strict.exercises["greet"] = exercise_using("Greet", [("text", 40)])
+  strict.exercises["table"].skills["loops"] = 20
+  slipped = variables(-2) + loops(-2) + [passed("table", -2), failed("merge")]
+  expect next_in(strict, slipped) == "review count loops"
+}
+
 test "a failure doesn't lock its own exercise, whatever points a prerequisite has in it" {
   var rules = school()
   rules.exercises["table"].is_retired = true
