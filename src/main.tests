@@ -54,6 +54,18 @@ test "a new password replaces the old one, and ends its sessions" with scenarios
   })
 }
 
+fn is_signed_in(client: TestClient) -> Bool { client.get("/curriculum").status() == 200 }
+
+test "200 computers can share a classroom account, also after a restart" with scenarios {
+  with_server(() => {
+    computers = [add_account("app", :classroom)] + List.filled_by(199, _ => log_in("app"))
+    expect computers.count(is_signed_in) == 200
+    kill()
+    start([])
+    expect computers.count(is_signed_in) == 200
+  })
+}
+
 test "a skill is saved with defaults for the rules that it leaves out" with scenarios {
   with_server(() => {
     expect anonymous().put("/skills/loops", `{"title":"Loops"}`).status() == 401
