@@ -1,5 +1,6 @@
 // These tests run the real server on a simulated network, disk and clock.
 import json { Json }
+import random
 import tasks
 import time
 import server/access_test { Customer }
@@ -8,6 +9,7 @@ import server/scenarios {
   Reply, TestClient, anonymous, as_user, checkpoint, count_files_containing, kill, move_clock,
   start, start_command, wait,
 }
+import ./schools
 import ./server_model
 
 fn with_server(scene: fn()) {
@@ -63,6 +65,38 @@ test "200 computers can share a classroom account, also after a restart" with sc
     kill()
     start([])
     expect computers.count(is_signed_in) == 200
+  })
+}
+
+data Computer { client: TestClient, last_day: Int }
+
+test "a token works for 30 days or until it logs out, whoever else signs in" (seed: u64)
+    with scenarios {
+  with_server(() => {
+    for role in [Role.classroom, Role.teacher] { _ = add_account(role.name, role) }
+    var rng = random.new(seed), computers = List<Computer>(), day = 0
+    for _ in 0..6 {
+      name =
+        schools.one_of(edit rng, [Role.classroom, Role.classroom, Role.teacher, Role.admin]).name
+      for _ in 0..rng.below(33) {
+        computers.push(Computer { client: log_in(name), last_day: day + 29 })
+      }
+
+      for edit computer in computers {
+        if computer.last_day >= day and rng.below(10) == 0 {
+          expect computer.client.post("/logout", "").status() == 204
+          computer.last_day = -1
+        }
+      }
+
+      days = schools.one_of(edit rng, [0, 1, 14, 29])
+      move_clock(24h * days)
+      day += days
+      if rng.below(3) == 0 { start([]) }
+      for computer in computers {
+        expect is_signed_in(computer.client) == (day <= computer.last_day)
+      }
+    }
   })
 }
 
