@@ -68,6 +68,9 @@ Defaults are in brackets. Each change to the curriculum returns its new `revisio
 of a-z, 0-9, - and _. There can be 1,000 skills with 20 prerequisites each, 5,000 exercises with 10 skills
 each, 20,000 attempts for each learner, and 1,000 classes.
 
+An account holds up to 1,000 tokens at once, so a room's computers can share one. Past that, a sign-in still
+works, and ends one other token, which then gets 401. That's the least recently used of the account's 32 oldest.
+
 ## Scores
 1. **Each exercise counts once,** by the last day on which it was tried. It passed if any attempt that day
    did, with the most hints that any of them used. Under a revision in which an exercise is retired, every

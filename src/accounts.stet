@@ -9,6 +9,9 @@ import server/verbs { Verbs }
 import ./access { Admin, Role }
 import ./state { database }
 
+// This many lets a room of 33 computers share an account, and sign in on each of a token's 30 days.
+pub const max_tokens = 1_000
+
 pub fn add_routes(edit router: http.Router<Text>) {
   router.write("POST /logout", log_out)
   router.read("GET /accounts", list)

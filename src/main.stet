@@ -49,9 +49,14 @@ fn main() {
     logged_params: ["id"],  // The log shows each write's :id, so it mustn't be a secret.
   }
 
+  store_options = saved_state.Options {
+    members: members.Options { max_sessions_per_member: accounts.max_tokens },
+  }
+
   // Check the settings first, since opening the data may upgrade it, and that can't be undone.
   http_config.validate(host)
-  with saved_state.Store = database.open(), settings.Given = settings.give(school_zone) {
+  with saved_state.Store = database.open(store_options),
+      settings.Given = settings.give(school_zone) {
     admins.apply_settings()
     cores.each(config.core_count(port), _ => {
       http.serve(

@@ -68,6 +68,19 @@ test "200 computers can share a classroom account, also after a restart" with sc
   })
 }
 
+test "past 1,000 tokens, a sign-in ends the least recently used of the 32 oldest" with scenarios {
+  with_server(() => {
+    computers = [add_account("app", :classroom)] + List.filled_by(999, _ => log_in("app"))
+    wait(24h)
+    for i in 0..32 {
+      if i != 5 { expect is_signed_in(computers[i]) }
+    }
+
+    expect is_signed_in(log_in("app"))
+    expect not is_signed_in(computers[5]) and computers.count(is_signed_in) == 999
+  })
+}
+
 data Computer { client: TestClient, last_day: Int }
 
 test "a token works for 30 days or until it logs out, whoever else signs in" (seed: u64)
