@@ -127,11 +127,12 @@ recommendation, and the skills that they're `stuck` on.
 
 **How long they take** depends mostly on how many exercises were failed, and how many skills each could be
 blamed on. These times are from `stet build`, with ten skills in each exercise, up to 20 prerequisites for
-each skill, and every exercise failed by everyone. A usual curriculum takes a fraction of them.
+each skill, and, except in the chain, every exercise failed by everyone. A usual curriculum takes a fraction of them.
 
 | 100 learners, with | A report or a lesson takes |
 |-|-|
 | 2,000 attempts each, 200 skills and 1,000 exercises | 1.0 to 1.9 s |
+| 200 passes each, which master a chain of 1,000 skills, in any order of ids or prerequisites | Under 1 s |
 | The limits: 20,000 attempts each, 1,000 skills and 5,000 exercises | 15 to 18 s. It needs about 130 MB, and the report is 20 MB |
 
 Other requests are served meanwhile. One that hasn't finished in 30 s gets 504, as happens when many of the

@@ -137,36 +137,27 @@ pub fn unlocked_skills(skills: Map<Id, Skill>, mastered: Set<Id>) -> Set<Id> {
 
   claim avoids_cycles(result, skills)
 
-  var unlocked = Set<Id>()
-  loop {
-    invariant is_earned(unlocked, skills, mastered)
-    invariant avoids_cycles(unlocked, skills)
+  var search = Search {}
+  for id, _ in skills { _ = search.unlock(id, skills, mastered) }
+  search.unlocked
+}
 
-    var has_grown = false
-    for id, skill in skills {
-      invariant is_earned(unlocked, skills, mastered)
-      invariant has_grown or every seen, other in skills {
-        _rest.has(seen)
-          or unlocked.has(seen)
-          or not (has_prerequisites_in(other, mastered) and has_prerequisites_in(other, unlocked))
-      }
+// Each skill is entered once, so the work doesn't depend on the order of the skills.
+data Search { entered: Set<Id> = Set(), unlocked: Set<Id> = Set() }
 
-      if unlocked.has(id) { continue }
-      if skill.prerequisites.all(needed => unlocked.has(needed) and mastered.has(needed)) {
-        // A cycle through this skill would lead from unlocked skills back to it, but it's locked.
-        prove every path: [Id] {
-          if is_cycle(path, skills) { path[0] != id }
-        } by {
-          if path[0] == id { paths_are_mastered(path[1..], unlocked, skills, mastered) }
-        }
-
-        unlocked.add(id)
-        has_grown = true
-      }
-    }
-
-    if not has_grown { return unlocked }
+// Returns whether the skill is unlocked. One that leads back to itself isn't.
+// allow(may-not-terminate): It enters each skill once, and there are at most 1,000.
+fn Search.unlock(edit self, id: Id, skills: Map<Id, Skill>, mastered: Set<Id>) -> Bool {
+  if @unlocked.has(id) { return true }
+  if @entered.has(id) { return false }
+  @entered.add(id)
+  skill = skills.get(id) else return false
+  for needed in skill.prerequisites {
+    if not (mastered.has(needed) and @unlock(needed, skills, mastered)) { return false }
   }
+
+  @unlocked.add(id)
+  true
 }
 
 // Whether each skill in the path is a prerequisite of the one before it.

@@ -13,8 +13,7 @@ const class_count = 1_000
 const date = "2026-06-01"
 const assigned_date = "2026-06-02"
 
-// The ids are as long as they can be. Skills sort against the order in which they're learned, which
-// makes unlocking them take the longest.
+// The ids are as long as they can be. Skills sort against the order in which they're learned.
 fn skill_id(level: Int) -> Text { (skill_count - level).zero_pad(64) }
 fn exercise_id(number: Int) -> Text { number.zero_pad(64) }
 
