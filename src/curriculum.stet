@@ -138,22 +138,73 @@ pub fn unlocked_skills(skills: Map<Id, Skill>, mastered: Set<Id>) -> Set<Id> {
   claim avoids_cycles(result, skills)
 
   var search = Search {}
-  for id, _ in skills { _ = search.unlock(id, skills, mastered) }
+  for id, _ in skills {
+    invariant search.is_sound(skills, mastered)
+    invariant every done, _ in skills { _rest.has(done) or search.entered.has(done) }
+    invariant every one in search.entered { search.has_settled(one, skills, mastered) }
+
+    _ = search.unlock(id, skills, mastered)
+  }
+
   search.unlocked
 }
 
 // Each skill is entered once, so the work doesn't depend on the order of the skills.
 data Search { entered: Set<Id> = Set(), unlocked: Set<Id> = Set() }
 
+spec fn Search.is_sound(self, skills: Map<Id, Skill>, mastered: Set<Id>) -> Bool {
+  is_earned(@unlocked, skills, mastered)
+    and avoids_cycles(@unlocked, skills)
+    and every id in @unlocked { @entered.has(id) }
+}
+
+// Whether the skill is unlocked, or else is missing or held back by a prerequisite.
+spec fn Search.has_settled(self, id: Id, skills: Map<Id, Skill>, mastered: Set<Id>) -> Bool {
+  @unlocked.has(id)
+    or if skills.get(id) is some(skill) {
+      any needed in skill.prerequisites {
+        not mastered.has(needed) or (@entered.has(needed) and not @unlocked.has(needed))
+      }
+    } else {
+      true
+    }
+}
+
+spec fn Search.follows(self, earlier: Search) -> Bool {
+  every id in earlier.entered {
+    @entered.has(id) and @unlocked.has(id) == earlier.unlocked.has(id)
+  }
+}
+
 // Returns whether the skill is unlocked. One that leads back to itself isn't.
 // allow(may-not-terminate): It enters each skill once, and there are at most 1,000.
 fn Search.unlock(edit self, id: Id, skills: Map<Id, Skill>, mastered: Set<Id>) -> Bool {
+  proved require @is_sound(skills, mastered)
+  claim @is_sound(skills, mastered) and @follows(old self)
+  claim @entered.has(id) and result == @unlocked.has(id)
+  claim every one in @entered {
+    (old @entered).has(one)
+      or if result { @unlocked.has(one) } else { @has_settled(one, skills, mastered) }
+  }
+
   if @unlocked.has(id) { return true }
   if @entered.has(id) { return false }
   @entered.add(id)
   skill = skills.get(id) else return false
-  for needed in skill.prerequisites {
+  for at, needed in skill.prerequisites {
+    invariant @is_sound(skills, mastered) and @follows(old self)
+    invariant @entered.has(id) and not @unlocked.has(id)
+    invariant every one in @entered { (old @entered).has(one) or one == id or @unlocked.has(one) }
+    invariant every one in skill.prerequisites[..at] { mastered.has(one) and @unlocked.has(one) }
+
     if not (mastered.has(needed) and @unlock(needed, skills, mastered)) { return false }
+  }
+
+  // A cycle through this skill would lead from unlocked skills back to it, but it's locked.
+  prove every path: [Id] {
+    if is_cycle(path, skills) { path[0] != id }
+  } by {
+    if path[0] == id { paths_are_mastered(path[1..], @unlocked, skills, mastered) }
   }
 
   @unlocked.add(id)

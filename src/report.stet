@@ -128,6 +128,15 @@ pub fn gaps(learners: Map<Id, Progress>) -> List<Gap> {
 
   var struggling = Map<Id, List<Id>>(), stuck = Map<Id, List<Id>>()
   for learner, row in learners {
+    invariant every who: Id {
+      every skill: Id {
+        is_listed(who, skill, struggling)
+            == (not _rest.has(who) and learners.get(who) is some(it) and it.struggling.has(skill))
+          and is_listed(who, skill, stuck)
+            == (not _rest.has(who) and learners.get(who) is some(it) and it.stuck.has(skill))
+      }
+    }
+
     list_under(edit struggling, row.struggling, learner)
     list_under(edit stuck, row.stuck, learner)
   }
@@ -139,7 +148,18 @@ pub fn gaps(learners: Map<Id, Progress>) -> List<Gap> {
   found.sorted_by(gap => (-gap.stuck.size, -gap.struggling.size, gap.skill))
 }
 
+spec fn is_listed(learner: Id, skill: Id, by_skill: Map<Id, List<Id>>) -> Bool {
+  by_skill.get(skill) is some(listed) and listed.has(learner)
+}
+
 fn list_under(edit by_skill: Map<Id, List<Id>>, skills: [Id], learner: Id) {
+  claim every who: Id {
+    every skill: Id {
+      is_listed(who, skill, by_skill)
+        == (is_listed(who, skill, old by_skill) or (who == learner and skills.has(skill)))
+    }
+  }
+
   for skill in skills { by_skill.get_or_insert(skill, []).push(learner) }
 }
 
