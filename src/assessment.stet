@@ -115,6 +115,11 @@ pub fn assess(curriculum: Curriculum, attempts: [Attempt], date: Date) -> Assess
     }
   }
 
+  claim every id, _ in curriculum.skills { result.standings.has(id) }
+  claim every trial in result.trials {
+    evidence.is_backed(trial.outcome, trial.exercise, attempts, date)
+  }
+
   weigh(curriculum.skills, evidence.trials(curriculum, attempts, date))
 }
 
@@ -146,6 +151,8 @@ fn weigh(skills: Map<Id, Skill>, trials: [Trial]) -> Assessment {
   claim every id, standing in result.standings {
     standing.blame == 0 or any trial in trials { is_blamed_by(trial, id, skills) }
   }
+
+  claim identical(result.trials, trials) and every id, _ in skills { result.standings.has(id) }
 
   by_skill = credit.credits_by_skill(skills, trials)
   (failures, blames, remedies) = spread_failures(trials, skills, by_skill)

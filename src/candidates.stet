@@ -21,6 +21,10 @@ pub spec fn is_untried(id: Id, learner: Assessment) -> Bool {
   every trial in learner.trials { trial.exercise != id }
 }
 
+pub spec fn was_tried_today(id: Id, learner: Assessment) -> Bool {
+  any trial in learner.trials { trial.exercise == id and trial.outcome.age == 0 }
+}
+
 pub fn list(rules: Curriculum, learner: Assessment, unlocked: Set<Id>) -> List<Candidate> {
   claim every candidate in result { is_offered_within(candidate.id, rules, unlocked) }
   claim every candidate in result {
@@ -29,6 +33,10 @@ pub fn list(rules: Curriculum, learner: Assessment, unlocked: Set<Id>) -> List<C
 
   claim every candidate in result {
     (candidate.last is none) == is_untried(candidate.id, learner)
+  }
+
+  claim every candidate in result {
+    if candidate.was_tried_since(0) { was_tried_today(candidate.id, learner) }
   }
 
   claim every id, _ in rules.exercises {

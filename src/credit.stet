@@ -69,6 +69,8 @@ pub fn credits_by_skill(skills: Map<Id, Skill>, trials: [Trial]) -> Map<Id, Cred
     every exercise, credit in credits { credit.remaining == 0 or has_pass(trials, exercise, id) }
   }
 
+  claim every id, _ in skills { result.has(id) }
+
   var by_skill = Map<Id, Credits>()
   for id, _ in skills { by_skill[id] = Map() }
   for trial in trials {

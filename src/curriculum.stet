@@ -1,7 +1,6 @@
 // The teachers' rules: the skills, what it takes to master each, and the exercises that use them.
 part proofs/curriculum
 
-import graph
 import json { Json }
 
 const id_bytes = ascii_set("abcdefghijklmnopqrstuvwxyz0123456789-_")
@@ -104,12 +103,6 @@ fn find_level(id: Id, skills: Map<Id, Skill>, edit known: Levels) -> Int {
   level
 }
 
-// The skills that have to be mastered before an exercise with these, however far down.
-pub fn prerequisites_of(used: SkillPoints, skills: Map<Id, Skill>) -> Set<Id> {
-  direct = used.keys().flat_map(id => skills[id].prerequisites)
-  graph.reachable(direct, id => skills[id].prerequisites)
-}
-
 pub spec fn has_prerequisites_in(skill: Skill, ids: Set<Id>) -> Bool {
   every needed in skill.prerequisites { ids.has(needed) }
 }
@@ -151,30 +144,6 @@ pub fn unlocked_skills(skills: Map<Id, Skill>, mastered: Set<Id>) -> Set<Id> {
 
 // Each skill is entered once, so the work doesn't depend on the order of the skills.
 data Search { entered: Set<Id> = Set(), unlocked: Set<Id> = Set() }
-
-spec fn Search.is_sound(self, skills: Map<Id, Skill>, mastered: Set<Id>) -> Bool {
-  is_earned(@unlocked, skills, mastered)
-    and avoids_cycles(@unlocked, skills)
-    and every id in @unlocked { @entered.has(id) }
-}
-
-// Whether the skill is unlocked, or else is missing or held back by a prerequisite.
-spec fn Search.has_settled(self, id: Id, skills: Map<Id, Skill>, mastered: Set<Id>) -> Bool {
-  @unlocked.has(id)
-    or if skills.get(id) is some(skill) {
-      any needed in skill.prerequisites {
-        not mastered.has(needed) or (@entered.has(needed) and not @unlocked.has(needed))
-      }
-    } else {
-      true
-    }
-}
-
-spec fn Search.follows(self, earlier: Search) -> Bool {
-  every id in earlier.entered {
-    @entered.has(id) and @unlocked.has(id) == earlier.unlocked.has(id)
-  }
-}
 
 // Returns whether the skill is unlocked. One that leads back to itself isn't.
 // allow(may-not-terminate): It enters each skill once, and there are at most 1,000.
@@ -244,10 +213,69 @@ pub proof fn paths_are_mastered(
   }
 }
 
+// A plain list would limit the length of a path.
+spec data Path { ids: List<Id> }
+
+spec fn Path.leads_to(self, id: Id, used: SkillPoints, skills: Map<Id, Skill>) -> Bool {
+  @ids.size > 1
+    and used.has(@ids[0])
+    and @ids[@ids.size - 1] == id
+    and is_prerequisite_path(@ids, skills)
+}
+
+// Whether this is a prerequisite of one of the used skills, however far down.
+pub spec fn is_below(id: Id, used: SkillPoints, skills: Map<Id, Skill>) -> Bool {
+  any path: Path { path.leads_to(id, used, skills) }
+}
+
+// The skills that have to be mastered before an exercise with these, however far down.
+pub fn prerequisites_of(used: SkillPoints, skills: Map<Id, Skill>) -> Set<Id> {
+  claim every id: Id { result.has(id) == is_below(id, used, skills) }
+
+  var found = Set<Id>(), waiting = used.keys()
+  loop {
+    invariant every one in found { is_below(one, used, skills) }
+    invariant every one in waiting { used.has(one) or found.has(one) }
+    invariant every one: Id {
+      if used.has(one) or found.has(one) { waiting.has(one) or has_needs_in(one, found, skills) }
+    }
+
+    id = waiting.pop() else break
+    for at, needed in skills[id].prerequisites {
+      invariant every one in found { is_below(one, used, skills) }
+      invariant every one in waiting { used.has(one) or found.has(one) }
+      invariant used.has(id) or found.has(id)
+      invariant every one in skills[id].prerequisites[..at] { found.has(one) }
+      invariant every one: Id {
+        if used.has(one) or found.has(one) {
+          one == id or waiting.has(one) or has_needs_in(one, found, skills)
+        }
+      }
+
+      if found.has(needed) { continue }
+      proof one_step_down(id, needed, used, skills)
+      found.add(needed)
+      waiting.push(needed)
+    }
+  }
+
+  proof all_below_are_covered(found, used, skills)
+  found
+}
+
 pub spec fn has_every_prerequisite(skills: Map<Id, Skill>) -> Bool {
   every _, skill in skills {
     every needed in skill.prerequisites { skills.has(needed) }
   }
+}
+
+// Whether it has no cycle, and refers to no skill that's missing. `State.revise` refuses any other.
+pub spec fn Curriculum.is_sound(self) -> Bool {
+  has_every_prerequisite(@skills)
+    and (every path: [Id] { not is_cycle(path, @skills) })
+    and every _, exercise in @exercises {
+      every id, _ in exercise.skills { @skills.has(id) }
+    }
 }
 
 pub fn can_all_be_learned(skills: Map<Id, Skill>) -> Bool {
@@ -260,7 +288,7 @@ pub fn can_all_be_learned(skills: Map<Id, Skill>) -> Bool {
       any path: [Id] { is_cycle(path, skills) }
     }
   } by {
-    locked_skills_form_a_cycle([id], unlocked, skills)
+    locked_skills_form_a_cycle([id], skills, other => not unlocked.has(other))
   }
 
   skills.all((id, _) => unlocked.has(id))

@@ -66,9 +66,17 @@ fn first_that_applies(assigned: [Assigned], options: [Candidate]) -> Assigned? {
     assigned.has(chosen) and any candidate in options { candidate.id == chosen.exercise }
   }
 
+  claim if result is none {
+    every one in assigned {
+      every candidate in options { candidate.id != one.exercise or candidate.was_tried_since(0) }
+    }
+  }
+
   if assigned.is_empty() { return none }
   var open = Set<Id>()
-  for candidate in options {
+  for at, candidate in options {
+    invariant every done in options[..at] { done.was_tried_since(0) or open.has(done.id) }
+
     if not candidate.was_tried_since(0) { open.add(candidate.id) }
   }
 
@@ -93,6 +101,17 @@ pub fn recommend(
   claim if result.exercise() is some(id) { rules.exercises.get(id)?.is_retired == false }
 
   claim if result is :assigned(chosen, _) { assigned.has(chosen) }
+
+  // An assignment that the learner is ready for is only passed over once they've tried it.
+  claim if result is not :assigned(_, _) {
+    if curriculum.unlocked_skills(rules.skills, learner.mastered()) returns ready {
+      every one in assigned {
+        if candidates.is_offered_within(one.exercise, rules, ready) {
+          candidates.was_tried_today(one.exercise, learner)
+        }
+      }
+    }
+  }
 
   // A diagnostic separates the likely gaps that its explanation names.
   claim if result is :diagnostic(chosen) {

@@ -50,7 +50,9 @@ pub fn progress(
   }
 
   claim if assessment.assess(rules, attempts, date) returns learner {
-    every id in result.stuck { not learner.has_mastered(id) }
+    (every id in result.stuck { not learner.has_mastered(id) }) and every id: Id {
+      result.unmastered.has(id) == (learner.standings.has(id) and not learner.has_mastered(id))
+    }
   }
 
   learner = assessment.assess(rules, attempts, date)
@@ -148,8 +150,8 @@ pub fn gaps(learners: Map<Id, Progress>) -> List<Gap> {
   found.sorted_by(gap => (-gap.stuck.size, -gap.struggling.size, gap.skill))
 }
 
-spec fn is_listed(learner: Id, skill: Id, by_skill: Map<Id, List<Id>>) -> Bool {
-  by_skill.get(skill) is some(listed) and listed.has(learner)
+pub spec fn is_listed(id: Id, key: Id, lists: Map<Id, List<Id>>) -> Bool {
+  lists.get(key) is some(listed) and listed.has(id)
 }
 
 fn list_under(edit by_skill: Map<Id, List<Id>>, skills: [Id], learner: Id) {
@@ -166,6 +168,10 @@ fn list_under(edit by_skill: Map<Id, List<Id>>, skills: [Id], learner: Id) {
 // The prerequisites that each learner lacks, for those who lack any.
 pub type NotReady = Map<Id, List<Id>>
 
+pub spec fn is_offered_on(assignment: Assignment, rules: Curriculum, date: Date) -> Bool {
+  assignment.date == date and rules.exercises.get(assignment.exercise)?.is_retired == false
+}
+
 // Returns none unless the assignment is for this date, and the rules offer its exercise. The
 // learners are in the order that they're given.
 pub fn not_ready(
@@ -174,16 +180,78 @@ pub fn not_ready(
   rules: Curriculum,
   date: Date,
 ) -> NotReady? {
+  claim (result is not none) == (assignment is some(one) and is_offered_on(one, rules, date))
+  claim if result is some(found)
+      and assignment is some(one)
+      and rules.exercises.get(one.exercise) is some(exercise) {
+    only_has_lacking_learners(found, learners) and every learner, row in learners {
+      every skill: Id {
+        is_listed(skill, learner, found)
+          == (row.unmastered.has(skill)
+            and curriculum.is_below(skill, exercise.skills, rules.skills))
+      }
+    }
+  }
+
   chosen = try assignment
   exercise = try rules.exercises.get(chosen.exercise)
   if chosen.date != date or exercise.is_retired { return none }
+  lacking_among(curriculum.prerequisites_of(exercise.skills, rules.skills), learners)
+}
 
-  needed = curriculum.prerequisites_of(exercise.skills, rules.skills)
+pub spec fn only_has_lacking_learners(found: NotReady, learners: Map<Id, Progress>) -> Bool {
+  every learner, lacking in found { learners.has(learner) and lacking.size > 0 }
+}
+
+fn lacking_among(needed: Set<Id>, learners: Map<Id, Progress>) -> NotReady {
+  claim only_has_lacking_learners(result, learners)
+  claim every learner, row in learners {
+    every skill: Id {
+      is_listed(skill, learner, result) == (row.unmastered.has(skill) and needed.has(skill))
+    }
+  }
+
   var found = Map<Id, List<Id>>()
   for learner, row in learners {
+    invariant only_has_lacking_learners(found, learners)
+      and every who, _ in found { not _rest.has(who) }
+    invariant every who, done in learners {
+      _rest.has(who) or every skill: Id {
+        is_listed(skill, who, found) == (done.unmastered.has(skill) and needed.has(skill))
+      }
+    }
+
     lacking = row.unmastered.filter(id => needed.has(id))
     if not lacking.is_empty() { found[learner] = lacking }
   }
 
   found
+}
+
+// A learner who lacks nothing for one of their assignments, and hasn't tried it that day, is
+// recommended an assigned exercise.
+pub proof fn the_ready_are_assigned(
+  rules: Curriculum,
+  attempts: [Attempt],
+  assigned: [Assigned],
+  date: Date,
+  id: Id,
+) {
+  require rules.is_sound(), any one in assigned { one.exercise == id }
+  require every one in attempts { one.exercise != id or evidence.age_of(one, date) != 0 }
+  claim if progress(rules, attempts, assigned, date) returns row {
+    if rules.exercises.get(id) is some(exercise) and not exercise.is_retired {
+      row.next.kind is :assigned
+        or any skill in row.unmastered { curriculum.is_below(skill, exercise.skills, rules.skills) }
+    }
+  }
+
+  (row, learner) =
+    (progress(rules, attempts, assigned, date), assessment.assess(rules, attempts, date))
+  if rules.exercises.get(id) is some(exercise)
+      and (every skill in row.unmastered {
+        not curriculum.is_below(skill, exercise.skills, rules.skills)
+      }) {
+    curriculum.mastery_unlocks(rules, id, learner.mastered())
+  }
 }

@@ -202,6 +202,23 @@ spec fn State.has_every_used_skill(self) -> Bool {
 // Whether the latest curriculum has no cycle, and refers to no skill that's missing.
 pub spec fn State.is_sound(self) -> Bool { is_learnable(@skills) and @has_every_used_skill() }
 
+// Each revision was once the latest, and reads back as it did then, so this goes for them all.
+pub proof fn latest_revision_is_sound(state: State) {
+  require state.matches_its_edits(), state.is_sound()
+  claim if state.curriculum_at(state.revision()) returns some(rules) { rules.is_sound() }
+
+  if state.curriculum_at(state.revision()) is some(rules) {
+    prove every id: Id {
+      identical(rules.skills.get(id), state.skills.row(id))
+        and identical(rules.exercises.get(id), state.exercises.row(id))
+    }
+
+    prove every path: [Id] {
+      is_cycle_in(path, state.skills) == curriculum.is_cycle(path, rules.skills)
+    }
+  }
+}
+
 // Makes a new revision, unless the edit changes nothing. A failure leaves the edit in place, so let
 // it end the change, which then saves nothing.
 pub fn State.revise(edit self, change: Edit) {
@@ -297,6 +314,12 @@ pub fn State.assigned_to(self, learner: Id, date: Date) -> List<Assigned> {
   claim every one in result {
     any id: Id {
       @assigns(id, learner, date) and @classes.row(id)?.assignment?.exercise == one.exercise
+    }
+  }
+
+  claim every id: Id {
+    if @assigns(id, learner, date) {
+      any one in result { @classes.row(id)?.assignment?.exercise == one.exercise }
     }
   }
 

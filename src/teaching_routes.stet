@@ -8,6 +8,7 @@ import server/http { Request }
 import server/verbs { Verbs }
 import ./access { Teacher }
 import ./assessment
+import ./classes { Assignment, Class }
 import ./curriculum { Curriculum, Id }
 import ./evidence { Attempt }
 import ./lesson { Group, GroupCount, Lesson, Pupil }
@@ -37,11 +38,24 @@ spec fn mastered_in(own: SkillsReply) -> [Id] {
   own.skills.keys().filter(id => own.skills.get(id)?.status is some(:mastered))
 }
 
+spec fn is_unmastered_in(own: SkillsReply, skill: Id) -> Bool {
+  own.skills.get(skill) is some(shown) and shown.status is not :mastered
+}
+
+spec fn has_tried(state: State, learner: Id, assignment: Assignment) -> Bool {
+  any attempt: Attempt {
+    state.has_attempt(learner, attempt)
+      and attempt.exercise == assignment.exercise
+      and evidence.age_of(attempt, assignment.date) == 0
+  }
+}
+
 spec fn has_same_skills(row: Progress, own: SkillsReply) -> Bool {
   row.mastered == mastered_in(own).size
     and (every skill: Id {
       row.struggling.has(skill) == (own.skills.get(skill)?.status is some(:struggling))
     })
+    and (every skill: Id { row.unmastered.has(skill) == is_unmastered_in(own, skill) })
     and every skill in row.stuck { own.skills.get(skill)?.status is not some(:mastered) }
 }
 
@@ -73,6 +87,43 @@ fn report_for(state: State, id: Id, as_of: AsOf, today: Date) -> ReportReply {
 
   claim if succeeds { report.lists_all_struggles(result.gaps, result.learners) }
 
+  // It says who isn't ready just if the class has an assignment for the date, which is on offer.
+  claim if succeeds and state.curriculum_at(result.revision) is some(rules) {
+    (result.not_ready is not none)
+      == (state.classes.row(id)?.assignment is some(own)
+        and report.is_offered_on(own, rules, result.date))
+  }
+
+  // A learner is said to lack just the prerequisites that their own /skills shows as unmastered.
+  claim if succeeds
+      and result.not_ready is some(not_ready)
+      and state.curriculum_at(result.revision) is some(rules)
+      and state.classes.row(id)?.assignment is some(own)
+      and rules.exercises.get(own.exercise) is some(exercise) {
+    report.only_has_lacking_learners(not_ready, result.learners)
+      and every learner, _ in result.learners {
+        if skills_for(state, learner, as_of, today) returns shown {
+          every skill: Id {
+            report.is_listed(skill, learner, not_ready)
+              == (is_unmastered_in(shown, skill)
+                and curriculum.is_below(skill, exercise.skills, rules.skills))
+          }
+        }
+      }
+  }
+
+  // Everyone has tried the assignment, is recommended an assigned exercise, or is said not to be
+  // ready.
+  claim if succeeds
+      and result.not_ready is some(not_ready)
+      and state.curriculum_at(result.revision) is some(rules)
+      and rules.is_sound()
+      and state.classes.row(id)?.assignment is some(own) {
+    every learner, row in result.learners {
+      has_tried(state, learner, own) or row.next.kind is :assigned or not_ready.has(learner)
+    }
+  }
+
   class = error.found(state.classes.get(id))
   (date, revision, rules) = as_of.resolve(state, today)
   learners = rows_for(state, class.learners, rules, date)
@@ -96,6 +147,7 @@ fn report_for(state: State, id: Id, as_of: AsOf, today: Date) -> ReportReply {
     mastered_counts_agree(mastered)
   }
 
+  proof the_ready_are_assigned(state, id, class, rules, date)
   not_ready = report.not_ready(learners, class.assignment, rules, date)
   ReportReply { date, revision, gaps: report.gaps(learners), learners, not_ready }
 }

@@ -15,6 +15,49 @@ proof fn mastered_counts_agree(mastered: Set<Id>) {
   }
 }
 
+spec fn is_accounted_for(row: Progress, exercise: Id, rules: Curriculum) -> Bool {
+  row.next.kind is :assigned
+    or (rules.exercises.get(exercise) is some(found)
+      and any skill in row.unmastered { curriculum.is_below(skill, found.skills, rules.skills) })
+}
+
+proof fn the_ready_are_assigned(state: State, id: Id, class: Class, rules: Curriculum, date: Date) {
+  require identical(state.classes.row(id), some(class))
+  claim if rules.is_sound()
+      and class.assignment is some(own)
+      and report.is_offered_on(own, rules, date) {
+    if rows_for(state, class.learners, rules, date) returns rows {
+      every learner, row in rows {
+        has_tried(state, learner, own) or is_accounted_for(row, own.exercise, rules)
+      }
+    }
+  }
+
+  if rules.is_sound() and class.assignment is some(own) and report.is_offered_on(own, rules, date) {
+    prove every learner in class.learners {
+      if report.progress(
+        rules,
+        state.attempts_of(learner),
+        state.assigned_to(learner, date),
+        date,
+      ) returns row {
+        has_tried(state, learner, own) or is_accounted_for(row, own.exercise, rules)
+      }
+    } by {
+      prove state.assigns(id, learner, date)
+      if not has_tried(state, learner, own) {
+        report.the_ready_are_assigned(
+          rules,
+          state.attempts_of(learner),
+          state.assigned_to(learner, date),
+          date,
+          own.exercise,
+        )
+      }
+    }
+  }
+}
+
 spec fn count_the_same(a: State, b: State, learners: [Id], rules: Curriculum, date: Date) -> Bool {
   every id in learners {
     every attempt: Attempt {
