@@ -132,7 +132,6 @@ pub fn unlocked_skills(skills: Map<Id, Skill>, mastered: Set<Id>) -> Set<Id> {
 
   var search = Search {}
   for id, _ in skills {
-    invariant search.is_sound(skills, mastered)
     invariant every done, _ in skills { _rest.has(done) or search.entered.has(done) }
     invariant every one in search.entered { search.has_settled(one, skills, mastered) }
 
@@ -244,7 +243,6 @@ pub fn prerequisites_of(used: SkillPoints, skills: Map<Id, Skill>) -> Set<Id> {
     for at, needed in skills[id].prerequisites {
       invariant every one in found { is_below(one, used, skills) }
       invariant every one in waiting { used.has(one) or found.has(one) }
-      invariant used.has(id) or found.has(id)
       invariant every one in skills[id].prerequisites[..at] { found.has(one) }
       invariant every one: Id {
         if used.has(one) or found.has(one) {

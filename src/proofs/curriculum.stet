@@ -87,7 +87,7 @@ proof fn all_below_are_covered(found: Set<Id>, used: SkillPoints, skills: Map<Id
       found.has(path.ids[path.ids.size - 1])
     }
   } by {
-    paths_are_covered(path.ids, found, used, skills)
+    paths_are_covered(path.ids, found, used, skills)  // It goes by induction on the path's length.
   }
 }
 
