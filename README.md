@@ -126,14 +126,15 @@ recommendation, and the skills that they're `stuck` on.
    suits. A tie goes to the one that's recommended to the most of them, and then to the first by id.
 
 **How long they take** depends mostly on how many exercises were failed, and how many skills each could be
-blamed on. These times are from `stet build`, with ten skills in each exercise, up to 20 prerequisites for
-each skill, and, except in the chain, every exercise failed by everyone. A usual curriculum takes a fraction of them.
+blamed on. These times are from `stet build`, and vary with the machine's load. Each exercise has ten skills,
+and each skill up to 20 prerequisites. Except in the chain, everyone has failed every exercise. A usual
+curriculum takes a fraction of them.
 
 | 100 learners, with | A report or a lesson takes |
 |-|-|
-| 2,000 attempts each, 200 skills and 1,000 exercises | 1.0 to 1.9 s |
+| 2,000 attempts each, 200 skills and 1,000 exercises | 0.8 to 2.3 s |
 | 200 passes each, which master a chain of 1,000 skills, in any order of ids or prerequisites | Under 1 s |
-| The limits: 20,000 attempts each, 1,000 skills and 5,000 exercises | 15 to 18 s. It needs about 130 MB, and the report is 20 MB |
+| The limits: 20,000 attempts each, 1,000 skills and 5,000 exercises | 15 to 28 s. It needs about 160 MB, and the report is up to 27 MB |
 
 Other requests are served meanwhile. One that hasn't finished in 30 s gets 504, as happens when many of the
 largest are asked for at once. If too many long ones are under way, the next gets 429. Ask again later.
@@ -175,8 +176,8 @@ for the assignment's date, even a past one, and even with `?revision=`.
   needs the learner's assignments for that date to be the same, from the same classes with the same titles.
 - A class and its assignment make no difference to anyone's `/skills`. They only affect `/next` for the
   class's own learners, on the assignment's date.
-- An exercise is only called `assigned` if one of the learner's classes has it for that date. That an
-  assignment does apply, when it stops, and which class wins are only tested.
+- An exercise is only called `assigned` if one of the learner's classes has it for that date. When an
+  assignment stops, and which class wins, are only tested.
 - Both give the date and revision that were asked for, and refuse only a revision that doesn't exist.
 
 **Proved of a class's report and lesson,** for any saved data:
@@ -186,8 +187,13 @@ for the assignment's date, even a past one, and even with `?revision=`.
   that includes keeping retired exercises out of a lesson.
 - A report has just the class's learners. Each one's `next` is what their `/next` gives, and `mastered` counts
   the skills that their `/skills` shows as mastered.
-- A gap lists as `struggling` exactly the learners whose `/skills` says so. A learner's `stuck` only has
-  skills that they're struggling with. Which of those it has is only tested.
+- A gap lists as `struggling` exactly the learners whose `/skills` says so, and as `stuck` exactly those whose
+  own `stuck` has it. Nobody is stuck on a skill that their `/skills` shows as mastered. Which of the other
+  skills they're stuck on is only tested.
+- A report has `not_ready` just if the class's assignment is for its date, and isn't retired or missing. It
+  gives each learner exactly the prerequisites, however far down, that their `/skills` shows as unmastered, and
+  leaves out those who lack none. Anyone else who hasn't tried the assignment that day is recommended an assigned
+  exercise. That last part rests on the curriculum having no cycle or missing skill, as is proved below.
 - For the same date, revision, class and assignments, the order of the attempts and any duplicates change
   neither reply. Nor do later attempts, or failures at exercises that are retired in that revision.
 - Both give the date and revision that were asked for, and refuse only a class or a revision that doesn't exist.
@@ -229,10 +235,11 @@ Each removal of an admin checks that another is left.
   generated schools. That includes whether a mastered skill meets the teachers' `mastery_score` and
   `mastery_exercises`, and that passes of retired exercises and failures at the others do count.
 - That `nothing` is only the answer when no pass would add credit or lift blame, apart from rounding.
+- That a repeat which does little for a struggling skill waits for other work, and still comes before `nothing`.
 - That a learner can recover from any failures in a day, if each skill has enough exercises of its own that
   aren't retired, with or without assignments.
-- Who is stuck, `last_attempt`, the gaps' order and their `stuck`, and a lesson's groups, against slow models
-  on generated classes.
+- Who is stuck, `last_attempt`, the order of the gaps and of `not_ready`, and a lesson's groups, against slow
+  models on generated classes.
 - That a class is saved as it was sent, and that saving or deleting one leaves attempts and other classes alone.
 - That classes survive a restart, and that a deleted learner leaves them all, even among crashes and disk faults.
 - That an assignment survives a restart, and that learners get the one that their class shows, among crashes
@@ -242,9 +249,12 @@ Each removal of an admin checks that another is left.
 - The explanations' words, and that a diagnostic's result does narrow the gaps down.
 - Which date is today in the school's time zone, and that an unknown zone stops the start.
 - Signing in, who may call each route, and requests that race.
+- That a token works for its 30 days while others sign in, and which one ends past the limit.
+- That the work for a chain of 1,000 skills is small in any order, by a count of steps. test/long_chain.stet
+  runs a class of 100 on one, and prints its times.
 - That a removed admin can do nothing more, after drawn series of starts, and among crashes and disk faults.
 - That an acknowledged attempt survives crashes and disk faults, with all of its fields.
 - The largest sizes, in test/largest.stet, at which a recommendation takes about 0.1 s. Its classes have two
   learners with attempts, and test/busy_class.stet has 100 with 2,000 each. Both print their times, and don't
   check them. The first also gives each learner 1,000 assignments for one day. A class of 100 at the limits
-  was run by hand, without assignments.
+  was run by hand, with one assignment.
