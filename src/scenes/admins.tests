@@ -1,9 +1,8 @@
 // These tests start the real server again and again on the same data, with different settings.
 import json { Json }
-import server/scenarios {
-  HostProcess, Reply, TestClient, anonymous, as_user, becomes_true, start_command,
-}
-import ./main
+import server/scenarios { HostProcess, TestClient, anonymous, as_user, becomes_true, start_command }
+import /src/main
+import ./steps { log_in, post_account, post_login, with_server }
 
 fn with_no_server(scene: fn()) {
   scenarios.run(main.main, autostart: false, settings: ["PORT=8090", "DATA=data"], scene)
@@ -30,17 +29,6 @@ fn while_serving(variables: Str, steps: fn()) -> Text {
   server.stderr()
 }
 
-fn try_log_in(name: Str) -> Reply {
-  anonymous().post("/login", "name={name}&password={name}+password", :form)
-}
-
-fn log_in(name: Str) -> TestClient { as_user(name).with_login(try_log_in(name)) }
-
-fn add_teacher(admin: TestClient, name: Str) -> Int {
-  body = json.object().put("name", name).put("password", "{name} password").put("role", "teacher")
-  admin.post("/accounts", body.finish()).status()
-}
-
 data Account is Json { name: Text, role: Text }
 data Accounts is Json { accounts: List<Account> }
 
@@ -55,7 +43,7 @@ test "one start replaces an admin, whose work stays, and later starts change not
     var first = anonymous()
     _ = while_serving(adding("admin"), () => {
       first = log_in("admin")
-      expect add_teacher(first, "tess") == 201
+      expect post_account(first, "tess", :teacher).status() == 201
       expect first.put("/skills/loops", `{"title":"Loops"}`).status() == 200
       expect first.put("/exercises/a", `{"title":"A","skills":{"loops":40}}`).status() == 200
       attempt = `{"exercise":"a","date":"2027-03-01","passed":true}`
@@ -65,7 +53,7 @@ test "one start replaces an admin, whose work stays, and later starts change not
     replacing = "{adding("second")} REMOVE_ADMIN=admin"
     for variables in [replacing, replacing, "REMOVE_ADMIN=tess", adding("admin"), adding("Admin")] {
       _ = while_serving(variables, () => {
-        expect first.get("/accounts").status() == 401 and try_log_in("admin").status() == 401
+        expect first.get("/accounts").status() == 401 and post_login("admin").status() == 401
         expect roles(log_in("second")) == Map.of_pairs([("second", "admin"), ("tess", "teacher")])
         expect log_in("tess").get("/learners/ann/skills").int_at("skills.loops.score") == 40
       })
@@ -75,7 +63,9 @@ test "one start replaces an admin, whose work stays, and later starts change not
 
 test "the only admin isn't removed, and the start fails" with scenarios {
   with_no_server(() => {
-    _ = while_serving(adding("admin"), () => { expect add_teacher(log_in("admin"), "tess") == 201 })
+    _ = while_serving(adding("admin"), () => {
+      expect post_account(log_in("admin"), "tess", :teacher).status() == 201
+    })
 
     // The last two try to add an admin and don't, for a short password and a name that's taken.
     others = each("", adding("admin"), "ADMIN_NAME=second ADMIN_PASSWORD=x", adding("tess"))
@@ -110,14 +100,15 @@ fn Accounting.expect_access(edit self) {
       expect earlier.get("/accounts").status() == if @roles[name] == "admin" { 200 } else { 403 }
     }
 
-    reply = try_log_in(name)
+    reply = post_login(name)
     expect reply.status() == if @roles.has(name) { 200 } else { 401 }
     if @roles.has(name) { @sessions[name] = as_user(name).with_login(reply) }
   }
 
   // Such a token stays dead even if a teacher has been given the name since.
   for removed in @ended_sessions {
-    expect removed.get("/curriculum").status() == 401 and add_teacher(removed, "spy") == 401
+    expect removed.get("/curriculum").status() == 401
+      and post_account(removed, "spy", :teacher).status() == 401
   }
 
   expect @admins().is_empty() == @ever_admins.is_empty()
@@ -152,7 +143,8 @@ fn Accounting.try_start(edit self, start: Start) {
   log = while_serving(variables, () => {
     @expect_access()
     if start.teacher?.name is some(name) and @admins().first() is some(admin) {
-      expect add_teacher(@sessions[admin], name) == if @roles.has(name) { 409 } else { 201 }
+      expect post_account(@sessions[admin], name, :teacher).status()
+        == if @roles.has(name) { 409 } else { 201 }
       if not @roles.has(name) { @roles[name] = "teacher" }
     }
   })
@@ -171,8 +163,7 @@ test "after any starts, a removed admin can do nothing, and the school still has
 }
 
 test "whatever fails as an admin is replaced, the old one is never served again" with scenarios {
-  first_settings = ["ADMIN_NAME=admin", "ADMIN_PASSWORD=admin password"]
-  scenarios.run(main.main, settings: first_settings, () => {
+  with_server(() => {
     first = log_in("admin")
     simulate(() => {
       scenarios.start(["ADMIN_NAME=second", "ADMIN_PASSWORD=second password", "REMOVE_ADMIN=admin"])
