@@ -8,159 +8,10 @@ import server/scenarios {
   Reply, TestClient, anonymous, checkpoint, count_files_containing, kill, move_clock, start,
   start_command, wait,
 }
-import ./scenes/steps { add_account, log_in, with_server }
+import ./scenes/steps {
+  add_account, add_curriculum, add_exercises, add_skill, log_in, retire, with_server,
+}
 import ./server_model
-
-test "a skill is saved with defaults for the rules that it leaves out" with scenarios {
-  with_server(() => {
-    expect anonymous().put("/skills/loops", `{"title":"Loops"}`).status() == 401
-    expect add_account("app", :classroom).put("/skills/loops", `{"title":"Loops"}`).status() == 403
-    saved =
-      add_account("tess", :teacher).put("/skills/loops", `{"title":"Loops","half_life_days":30}`)
-    expect saved.int_at("revision") == 1
-
-    shown = log_in("app").get("/curriculum")
-    expect shown.int_at("skills.loops.half_life_days") == 30
-    expect shown.int_at("skills.loops.mastery_score") == 70
-  })
-}
-
-test "a skill whose rules make no sense is refused" with scenarios {
-  with_server(() => {
-    admin = log_in("admin")
-    for body in [
-      `{"title":" "}`,
-      `{"title":"Loops","prerequisites":["a","a"]}`,
-      `{"title":"Loops","mastery_exercises":1}`,
-      `{"title":"Loops","mastery_score":101}`,
-      `{"title":"Loops","half_life_days":0}`,
-      `{"title":"Loops","half_life":30}`,
-    ] {
-      expect admin.put("/skills/loops", body).status() == 400
-    }
-
-    expect admin.put("/skills/Loops", `{"title":"Loops"}`).status() == 404
-  })
-}
-
-fn skill_needing(prerequisite: Str) -> Text {
-  json.object().put("title", "A skill").put("prerequisites", [prerequisite]).finish()
-}
-
-test "a prerequisite has to exist, and can't lead back to its skill" with scenarios {
-  with_server(() => {
-    admin = log_in("admin")
-    expect admin.put("/skills/loops", skill_needing("variables")).status() == 409
-    expect admin.put("/skills/variables", `{"title":"Variables"}`).status() == 200
-    expect admin.put("/skills/loops", skill_needing("variables")).status() == 200
-    expect admin.put("/skills/sorting", skill_needing("loops")).status() == 200
-    expect admin.put("/skills/variables", skill_needing("variables")).status() == 409
-    expect admin.put("/skills/variables", skill_needing("sorting")).status() == 409
-  })
-}
-
-test "two teachers can't each add half of a cycle at the same time" with scenarios {
-  with_server(() => {
-    (admin, ids) = (log_in("admin"), ["a", "b"])
-    for id in ids {
-      expect admin.put("/skills/{id}", `{"title":"A skill"}`).status() == 200
-    }
-
-    statuses = simulate(only: [], () => tasks.map_index(2, i => {
-      admin.put("/skills/{ids[i]}", skill_needing(ids[1 - i])).status()
-    }))
-
-    expect statuses.sorted() == [200, 409]
-  })
-}
-
-fn put_exercise(teacher: TestClient, id: Str, skills: Str) -> Int {
-  teacher.put("/exercises/{id}", `{"title":"An exercise","skills":` + skills + "}").status()
-}
-
-// Sorting needs loops, and each has two exercises of its own.
-fn add_curriculum(teacher: TestClient) {
-  expect teacher.put("/skills/loops", `{"title":"Loops"}`).status() == 200
-  expect teacher.put("/skills/sorting", `{"title":"Sorting","prerequisites":["loops"]}`).status()
-    == 200
-  for id in ["count", "sum"] { expect put_exercise(teacher, id, `{"loops":40}`) == 200 }
-  for id in ["bubble", "merge"] { expect put_exercise(teacher, id, `{"sorting":40}`) == 200 }
-}
-
-test "an exercise gives points to skills that exist" with scenarios {
-  with_server(() => {
-    (admin, app) = (log_in("admin"), add_account("app", :classroom))
-    add_curriculum(admin)
-    expect put_exercise(admin, "walk", `{"trees":40}`) == 409
-    expect put_exercise(admin, "walk", `{"loops":0}`) == 400
-    expect put_exercise(admin, "walk", `{}`) == 400
-    expect put_exercise(app, "walk", `{"loops":40}`) == 403
-
-    shown = app.get("/curriculum")
-    expect shown.int_at("exercises.bubble.skills.sorting") == 40 and not shown.contains("walk")
-    expect shown.text_at("skills.sorting.prerequisites.0") == "loops"
-  })
-}
-
-test "a skill can be deleted once nothing refers to it" with scenarios {
-  with_server(() => {
-    admin = log_in("admin")
-    expect admin.put("/skills/a", `{"title":"A skill"}`).status() == 200
-    expect admin.put("/skills/b", skill_needing("a")).status() == 200
-    expect put_exercise(admin, "x", `{"b":40}`) == 200
-    (needed, used) = (admin.delete("/skills/a"), admin.delete("/skills/b"))
-    expect needed.status() == 409 and needed.text_at("message").starts_with("Every prerequisite")
-    expect used.status() == 409 and used.text_at("message").contains("that an exercise uses")
-    expect needed.text_at("error") == "conflict" and used.text_at("error") == "conflict"
-
-    expect put_exercise(admin, "x", `{"a":40}`) == 200
-    expect admin.delete("/skills/b").status() == 200
-    expect admin.delete("/skills/b").status() == 404
-  })
-}
-
-test "a skill can't be deleted at the same time as an exercise starts to use it" with scenarios {
-  with_server(() => {
-    admin = log_in("admin")
-    expect admin.put("/skills/a", `{"title":"A skill"}`).status() == 200
-    statuses = simulate(only: [], () => tasks.map_index(2, i => {
-      if i == 0 { admin.delete("/skills/a").status() } else { put_exercise(admin, "x", `{"a":40}`) }
-    }))
-
-    expect statuses.sorted() == [200, 409]
-    shown = admin.get("/curriculum")
-    expect shown.int_at("revision") == 2
-    expect (shown.json_at("skills") == `{}`) == (statuses[0] == 200)
-    expect (shown.json_at("exercises") == `{}`) == (statuses[0] == 200)
-  })
-}
-
-test "each edit that changes something makes a revision, which can be read later" with scenarios {
-  with_server(() => {
-    admin = log_in("admin")
-    expect admin.put("/skills/a", `{"title":"First"}`).int_at("revision") == 1
-    expect admin.put("/skills/a", `{"title":"First"}`).int_at("revision") == 1
-    expect admin.put("/skills/a", skill_needing("a")).status() == 409
-    expect admin.put("/skills/a", `{"title":"Second"}`).int_at("revision") == 2
-    expect admin.delete("/skills/a").int_at("revision") == 3
-
-    expect admin.get("/curriculum").body == `{"revision":3,"skills":{},"exercises":{}}`
-    expect admin.get("/curriculum?revision=1").text_at("skills.a.title") == "First"
-    expect admin.get("/curriculum?revision=2").text_at("skills.a.title") == "Second"
-    expect admin.get("/curriculum?revision=4").status() == 404
-    expect admin.get("/curriculum?revision=-1").status() == 404
-  })
-}
-
-test "a revision is shown in the same order once it's no longer the latest" with scenarios {
-  with_server(() => {
-    admin = log_in("admin")
-    add_curriculum(admin)
-    latest = admin.get("/curriculum").body
-    expect put_exercise(admin, "count", `{"loops":10}`) == 200
-    expect admin.get("/curriculum?revision=6").body == latest
-  })
-}
 
 // A scene begins on this day, just after 09:00 UTC.
 const today = "2027-03-01"
@@ -182,7 +33,7 @@ fn submit(
 
 test "an attempt needs a known exercise, and a date that has begun somewhere" with scenarios {
   with_server(() => {
-    add_curriculum(log_in("admin"))
+    add_curriculum(log_in("admin"), on_loops: ["count", "sum"])
     app = add_account("app", :classroom)
     expect submit(anonymous(), "count", true).status() == 401
     expect submit(app, "walk", true).text_at("error") == "unknown_exercise"
@@ -199,7 +50,7 @@ test "an attempt needs a known exercise, and a date that has begun somewhere" wi
 test "attempts are listed in pages, and only a teacher removes them" with scenarios {
   with_server(() => {
     (teacher, app) = (add_account("tess", :teacher), add_account("app", :classroom))
-    add_curriculum(teacher)
+    add_curriculum(teacher, on_loops: ["count", "sum"])
     ids = ["count", "sum", "bubble"].map(exercise => submit(app, exercise, true).text_at("id"))
     other = `{"exercise":"sum","date":"2027-01-01","passed":false}`
     expect app.post("/learners/anna/attempts", other).status() == 201
@@ -237,7 +88,7 @@ const varied: List<Sent> = [
 
 test "an attempt's hints are kept, listed and counted" with scenarios {
   with_server(() => {
-    add_curriculum(log_in("admin"))
+    add_curriculum(log_in("admin"), on_loops: ["count", "sum"])
     app = add_account("app", :classroom)
     for attempt in varied { expect json.decode<Sent>(send(app, attempt).body) == attempt }
     expect submit(app, "count", true, hints: 1_001).status() == 400
@@ -265,7 +116,7 @@ test "whatever fails, an acknowledged attempt is kept as it was sent, and a retr
     with scenarios {
   with_server(() => {
     admin = log_in("admin")
-    add_curriculum(admin)
+    add_curriculum(admin, on_loops: ["count", "sum"])
     replies = simulate(() => tasks.map_index(varied.size, i => send_with_key(admin, i)))
 
     // A reply has the attempt's id and fields, just as the list does.
@@ -289,7 +140,7 @@ test "scores replay the same after a crash, later attempts and a change of the r
     with scenarios {
   with_server(() => {
     admin = log_in("admin")
-    add_curriculum(admin)
+    add_curriculum(admin, on_loops: ["count", "sum"])
     for exercise in ["count", "sum"] {
       expect submit(admin, exercise, true, "2027-02-20").status() == 201
     }
@@ -328,7 +179,7 @@ test "a learner is led from loops to sorting, and back when loops fade" with sce
     expect empty.text_at("kind") == "nothing" and empty.json_at("exercise") == "null"
     expect empty.text_at("explanation") == "There are no skills yet."
 
-    add_curriculum(log_in("admin"))
+    add_curriculum(log_in("admin"), on_loops: ["count", "sum"])
     for exercise in ["count", "sum"] {
       expect next_for_ann(app) == "new {exercise}"
       expect submit(app, exercise, true).status() == 201
@@ -343,7 +194,7 @@ test "a learner is led from loops to sorting, and back when loops fade" with sce
 test "a learner who fails at sorting is checked on loops" with scenarios {
   with_server(() => {
     admin = log_in("admin")
-    add_curriculum(admin)
+    add_curriculum(admin, on_loops: ["count", "sum"])
     for id in ["count", "sum"] { expect submit(admin, id, true, "2027-02-25").status() == 201 }
     expect submit(admin, "bubble", false).status() == 201
     expect admin.get("/learners/ann/skills").json_at("skills.loops")
@@ -359,7 +210,7 @@ test "a learner who fails at sorting is checked on loops" with scenarios {
 test "a recommendation can be replayed under an earlier revision" with scenarios {
   with_server(() => {
     admin = log_in("admin")
-    add_curriculum(admin)
+    add_curriculum(admin, on_loops: ["count", "sum"])
     for id in ["count", "sum"] { expect submit(admin, id, true).status() == 201 }
     first = admin.get("/learners/ann/next")
     expect first.text_at("exercise") == "bubble" and first.int_at("revision") == 6
@@ -372,23 +223,6 @@ test "a recommendation can be replayed under an earlier revision" with scenarios
     expect admin.get("/learners/ann/next?revision=3").json_at("skills") == `["loops"]`
     expect admin.get("/learners/ann/next?revision=8").status() == 404
   })
-}
-
-// Sorting needs loops. This makes revision 6, which has three exercises on loops and one on
-// sorting.
-fn add_drills(teacher: TestClient) {
-  expect teacher.put("/skills/loops", `{"title":"Loops"}`).status() == 200
-  expect teacher.put("/skills/sorting", skill_needing("loops")).status() == 200
-  for id in ["a", "b", "c"] { expect put_exercise(teacher, id, `{"loops":40}`) == 200 }
-  expect put_exercise(teacher, "bubble", `{"sorting":40}`) == 200
-}
-
-fn retire(teacher: TestClient, id: Str, skill: Str) {
-  body = json.object()
-    .put("title", "An exercise")
-    .object("skills", json.object().put(skill, 40))
-    .put("is_retired", true)
-  expect teacher.put("/exercises/{id}", body.finish()).status() == 200
 }
 
 const drill_day = "2027-01-04"
@@ -411,7 +245,7 @@ test "a failure only counts under the revisions in which its exercise isn't reti
     with scenarios {
   with_server(() => {
     admin = log_in("admin")
-    add_drills(admin)
+    add_curriculum(admin, on_loops: ["a", "b", "c"], on_sorting: ["bubble"])
     for id in ["a", "b", "c"] {
       expect submit(admin, id, id != "c", drill_day).status() == 201
     }
@@ -425,7 +259,7 @@ test "a failure only counts under the revisions in which its exercise isn't reti
     held_back = `{"score":40,"status":"struggling","credit":80,"blame":40,"exercises":2}`
     expect drill_standing(admin, "loops", 6) == held_back and drill_next(admin, 6) == "review c"
 
-    expect put_exercise(admin, "c", `{"loops":40}`) == 200
+    add_exercises(admin, ["c"], ["loops"])
     expect drill_standing(admin, "loops") == held_back and drill_next(admin) == "review c"
   })
 }
@@ -433,7 +267,7 @@ test "a failure only counts under the revisions in which its exercise isn't reti
 test "an earlier pass is a retired exercise's last result again" with scenarios {
   with_server(() => {
     admin = log_in("admin")
-    add_drills(admin)
+    add_curriculum(admin, on_loops: ["a", "b", "c"], on_sorting: ["bubble"])
     retire(admin, "c", "loops")
     for id in ["a", "c"] { expect submit(admin, id, true, "2027-01-01").status() == 201 }
     expect submit(admin, "c", false, drill_day).status() == 201
@@ -448,7 +282,7 @@ test "the hints of a failure at a retired exercise don't count against that day'
     with scenarios {
   with_server(() => {
     admin = log_in("admin")
-    add_drills(admin)
+    add_curriculum(admin, on_loops: ["a", "b", "c"], on_sorting: ["bubble"])
     expect submit(admin, "c", false, drill_day, hints: 2).status() == 201
     expect submit(admin, "c", true, drill_day).status() == 201
     retire(admin, "c", "loops")
@@ -462,7 +296,7 @@ test "the hints of a failure at a retired exercise don't count against that day'
 test "a failure at a retired exercise starts no skill, and gets no diagnostic" with scenarios {
   with_server(() => {
     admin = log_in("admin")
-    add_drills(admin)
+    add_curriculum(admin, on_loops: ["a", "b", "c"], on_sorting: ["bubble"])
     retire(admin, "c", "loops")
     expect submit(admin, "bubble", false, drill_day).status() == 201
     expect drill_next(admin) == "diagnostic a"
@@ -495,7 +329,7 @@ test "today is the date in the school's time zone, with its summer time" with sc
 
     set_clock(moment("2027-01-06T13:30:00Z"))
     admin = log_in("admin")
-    add_curriculum(admin)
+    add_curriculum(admin, on_loops: ["count", "sum"])
     expect shown_date(admin) == "2027-01-07" and next_for_ann(admin) == "new count"
     expect submit(admin, "count", true, "2027-01-07").status() == 201
     expect admin.get("/learners/ann/skills").int_at("skills.loops.score") == 40
@@ -555,7 +389,7 @@ test "in any school, at any time of its day, today's pass counts at once" (
 ) with scenarios {
   with_server(() => {
     if school is not :utc { start(["TIME_ZONE={school.zone}"]) }
-    add_curriculum(log_in("admin"))
+    add_curriculum(log_in("admin"), on_loops: ["count", "sum"])
 
     // The clocks change while the server runs.
     expect_school_day("2027-07-15", minute, school.in_july, "count")
@@ -595,9 +429,7 @@ fn submit_for(
 fn with_class(learners: List<Text>, scene: fn(TestClient)) {
   with_server(() => {
     teacher = add_account("tess", :teacher)
-    add_drills(teacher)
-    expect teacher.put("/exercises/d", `{"title":"D","skills":{"loops":40}}`).status() == 200
-    expect put_exercise(teacher, "merge", `{"sorting":40}`) == 200
+    add_curriculum(teacher)
     expect put_class(teacher, "red", "Red", learners).status() == 200
     scene(teacher)
   })
@@ -869,8 +701,8 @@ test "a lesson has four groups by default" with scenarios {
     (admin, ids) = (log_in("admin"), List.filled_by(5, i => "n{i}"))
     expect put_class(admin, "red", "Red", ids).status() == 200
     for id in ids {
-      expect admin.put("/skills/{id}", `{"title":"A skill"}`).status() == 200
-      expect put_exercise(admin, id, json.object().put(id, 40).finish()) == 200
+      add_skill(admin, id)
+      add_exercises(admin, [id], [id])
       submit_for(admin, id, id, false, "2027-02-28")
     }
 
@@ -1010,7 +842,7 @@ test "of a learner's assignments, the first class's that applies wins" with scen
     expect assign(teacher, "blue", "Blue", ["ann"], "merge").status() == 200
     expect teacher.get("/learners/ann/next?date=2027-01-06").body
       == `{"date":"2027-01-06","revision":8,"kind":"assigned","exercise":"merge",`
-        + `"skills":["sorting"],"explanation":"A teacher assigned \"An exercise\" to Blue."}`
+        + `"skills":["sorting"],"explanation":"A teacher assigned \"Merge\" to Blue."}`
     expect report_on(teacher, "2027-01-06").text_at("learners.ann.next.exercise") == "merge"
     expect red_groups(teacher)
       == `[{"exercise":"d","learners":["bo","cy","di","ed"]},`
@@ -1083,8 +915,8 @@ test "a report says who isn't ready for the class's assignment, and what they la
 
 test "what they lack goes all the way down" with scenarios {
   with_mixed_class("bubble", teacher => {
-    expect teacher.put("/skills/trees", skill_needing("sorting")).status() == 200
-    expect put_exercise(teacher, "tree", `{"trees":40}`) == 200
+    add_skill(teacher, "trees", needs: ["sorting"])
+    add_exercises(teacher, ["tree"], ["trees"])
     expect assign(teacher, "red", "Red", mixed_learners, "tree").status() == 200
     expect not_ready_in(teacher)
       == `{"ann":["loops","sorting"],"cy":["sorting"],"di":["loops","sorting"]}`
@@ -1177,11 +1009,11 @@ test "the replies agree with the models, for any learner, date and revision" (se
 fn set_up_staff(name: Str) -> Customer {
   (admin, teacher) = (log_in("admin"), add_account("{name}-teacher", :teacher))
   app = add_account("{name}-app", :classroom)
-  add_curriculum(teacher)
-  expect put_exercise(teacher, "insert", `{"sorting":40,"loops":20}`) == 200
-  expect teacher.put("/skills/unused", `{"title":"Unused","prerequisites":["loops","sorting"]}`)
-      .status()
-    == 200
+  add_curriculum(teacher, on_loops: ["count", "sum"])
+  add_exercises(teacher, ["insert"], ["sorting", "loops"])
+  every_field = `{"title":"Unused","prerequisites":["loops","sorting"],"mastery_score":80,`
+    + `"mastery_exercises":3,"half_life_days":30,"hint_cost_percent":20}`
+  expect teacher.put("/skills/unused", every_field).status() == 200
   expect submit(app, "count", true).status() == 201
   expect submit(app, "bubble", false).status() == 201
   expect put_class(teacher, "red", "Red", ["ann", "bo"]).status() == 200

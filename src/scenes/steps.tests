@@ -28,3 +28,48 @@ pub fn add_account(name: Str, role: Role) -> TestClient {
   expect post_account(log_in("admin"), name, role).status() == 201
   log_in(name)
 }
+
+// Each title is its id with a capital, so that a reply which mixes the two up would show.
+fn title_for(id: Str) -> Text { id[..1].upper_ascii() + id[1..] }
+
+pub fn put_skill(client: TestClient, id: Str, needs: List<Text> = []) -> Reply {
+  body = json.object().put("title", title_for(id)).put("prerequisites", needs)
+  client.put("/skills/{id}", body.finish())
+}
+
+pub fn add_skill(teacher: TestClient, id: Str, needs: List<Text> = []) {
+  expect put_skill(teacher, id, needs).status() == 200
+}
+
+pub fn put_exercise(
+  client: TestClient,
+  id: Str,
+  skills: List<Text>,
+  points: Int = 40,
+  is_retired: Bool = false,
+) -> Reply {
+  used = Map.of(skills, skill => (skill, points))
+  body = json.object().put("title", title_for(id)).put("skills", used)
+  client.put("/exercises/{id}", body.put("is_retired", is_retired).finish())
+}
+
+// Each gives 40 points to each of the skills.
+pub fn add_exercises(teacher: TestClient, ids: List<Text>, skills: List<Text>) {
+  for id in ids { expect put_exercise(teacher, id, skills).status() == 200 }
+}
+
+pub fn retire(teacher: TestClient, id: Str, skill: Str) {
+  expect put_exercise(teacher, id, [skill], is_retired: true).status() == 200
+}
+
+// Sorting needs loops. Each skill and each exercise makes a revision, so by default this makes 8.
+pub fn add_curriculum(
+  teacher: TestClient,
+  on_loops: List<Text> = ["a", "b", "c", "d"],
+  on_sorting: List<Text> = ["bubble", "merge"],
+) {
+  add_skill(teacher, "loops")
+  add_skill(teacher, "sorting", needs: ["loops"])
+  add_exercises(teacher, on_loops, ["loops"])
+  add_exercises(teacher, on_sorting, ["sorting"])
+}
