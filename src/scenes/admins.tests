@@ -2,7 +2,9 @@
 import json { Json }
 import server/scenarios { HostProcess, TestClient, anonymous, as_user, becomes_true, start_command }
 import /src/main
-import ./steps { log_in, post_account, post_login, with_server }
+import ./steps {
+  add_attempt, add_curriculum, log_in, passed, post_account, post_login, with_server,
+}
 
 fn with_no_server(scene: fn()) {
   scenarios.run(main.main, autostart: false, settings: ["PORT=8090", "DATA=data"], scene)
@@ -44,10 +46,8 @@ test "one start replaces an admin, whose work stays, and later starts change not
     _ = while_serving(adding("admin"), () => {
       first = log_in("admin")
       expect post_account(first, "tess", :teacher).status() == 201
-      expect first.put("/skills/loops", `{"title":"Loops"}`).status() == 200
-      expect first.put("/exercises/a", `{"title":"A","skills":{"loops":40}}`).status() == 200
-      attempt = `{"exercise":"a","date":"2027-03-01","passed":true}`
-      expect first.post("/learners/ann/attempts", attempt).status() == 201
+      add_curriculum(first)
+      add_attempt(first, "ann", passed("a"))
     })
 
     replacing = "{adding("second")} REMOVE_ADMIN=admin"

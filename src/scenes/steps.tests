@@ -3,10 +3,13 @@
 //
 // A step that's named for an HTTP method returns the reply, whatever it is. One whose name begins
 // with `add` expects the server to accept it.
-import json
+import json { Json }
 import server/scenarios { Reply, TestClient, anonymous, as_user }
 import /src/access { Role }
 import /src/main
+
+// A scene begins on this day, just after 09:00 UTC.
+pub const today = "2027-03-01"
 
 pub fn with_server(scene: fn()) {
   scenarios.run(main.main, settings: ["ADMIN_NAME=admin", "ADMIN_PASSWORD=admin password"], scene)
@@ -72,4 +75,43 @@ pub fn add_curriculum(
   add_skill(teacher, "sorting", needs: ["loops"])
   add_exercises(teacher, on_loops, ["loops"])
   add_exercises(teacher, on_sorting, ["sorting"])
+}
+
+// An attempt as it's sent. Its fields may have values that the server refuses.
+pub data Sent is Json { exercise: Text, date: Text, passed: Bool, hints: Int }
+
+pub fn passed(exercise: Str, date: Str = today, hints: Int = 0) -> Sent {
+  Sent { exercise, date, passed: true, hints }
+}
+
+pub fn failed(exercise: Str, date: Str = today, hints: Int = 0) -> Sent {
+  Sent { exercise, date, passed: false, hints }
+}
+
+pub fn post_attempt(client: TestClient, learner: Str, attempt: Sent) -> Reply {
+  client.post("/learners/{learner}/attempts", json.encode(attempt))
+}
+
+pub fn add_attempt(client: TestClient, learner: Str, attempt: Sent) {
+  expect post_attempt(client, learner, attempt).status() == 201
+}
+
+// What's none is left out of the query, so the server chooses it.
+pub fn get_as_of(client: TestClient, path: Str, date: Str?, revision: Int? = none) -> Reply {
+  var query = List<Text>()
+  if date is some(given) { query.push("date={given}") }
+  if revision is some(given) { query.push("revision={given}") }
+  client.get(if query.is_empty() { path } else { "{path}?{query.join("&")}" })
+}
+
+// Returns the recommendation's kind and exercise, as in "new a".
+pub fn next_of(client: TestClient, learner: Str, date: Str? = none, revision: Int? = none) -> Text {
+  reply = get_as_of(client, "/learners/{learner}/next", date, revision)
+  "{reply.text_at("kind")} {reply.text_at("exercise")}"
+}
+
+// Returns the skill's score and status, as in "80 mastered".
+pub fn score_of(client: TestClient, learner: Str, skill: Str, date: Str) -> Text {
+  reply = get_as_of(client, "/learners/{learner}/skills", date)
+  "{reply.int_at("skills.{skill}.score")} {reply.text_at("skills.{skill}.status")}"
 }

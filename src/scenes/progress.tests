@@ -1,0 +1,86 @@
+// A learner's scores and recommendation, as they follow the attempts, the date and the revision.
+import server/scenarios { kill, start }
+import ./steps {
+  add_account, add_attempt, add_curriculum, failed, log_in, next_of, passed, today, with_server,
+}
+
+test "scores replay the same after a crash, later attempts and a change of the rules"
+    with scenarios {
+  with_server(() => {
+    admin = log_in("admin")
+    add_curriculum(admin, on_loops: ["count", "sum"])
+    for exercise in ["count", "sum"] { add_attempt(admin, "ann", passed(exercise, "2027-02-20")) }
+
+    replay = "/learners/ann/skills?date=2027-02-26&revision=6"
+    first = admin.get(replay)
+    expect first.int_at("skills.loops.score") == 76
+      and first.text_at("skills.loops.status") == "mastered"
+    expect admin.get("/learners/ann/skills?date=2027-02-26").body == first.body
+    expect admin.get("/learners/anna/skills").text_at("skills.loops.status") == "not_started"
+
+    add_attempt(admin, "ann", passed("count"))
+    expect admin.put("/skills/loops", `{"title":"Loops","half_life_days":9}`).status() == 200
+    kill()
+    start([])
+    expect admin.get(replay).body == first.body
+
+    latest = admin.get("/learners/ann/skills")
+    expect latest.text_at("date") == today and latest.int_at("revision") == 7
+    expect latest.int_at("skills.loops.score") == 60
+    expect admin.get("/learners/ann/skills?revision=8").status() == 404
+    expect admin.get("/learners/ann/skills?date=tomorrow").status() == 400
+  })
+}
+
+test "a learner is led from loops to sorting, and back when loops fade" with scenarios {
+  with_server(() => {
+    app = add_account("app", :classroom)
+    empty = app.get("/learners/ann/next")
+    expect empty.text_at("kind") == "nothing" and empty.json_at("exercise") == "null"
+    expect empty.text_at("explanation") == "There are no skills yet."
+
+    add_curriculum(log_in("admin"), on_loops: ["count", "sum"])
+    for exercise in ["count", "sum"] {
+      expect next_of(app, "ann") == "new {exercise}"
+      add_attempt(app, "ann", passed(exercise))
+    }
+
+    expect next_of(app, "ann") == "new bubble"
+    later = app.get("/learners/ann/next?date=2027-04-01")
+    expect later.text_at("kind") == "review" and later.json_at("skills") == `["loops"]`
+  })
+}
+
+test "a learner who fails at sorting is checked on loops" with scenarios {
+  with_server(() => {
+    admin = log_in("admin")
+    add_curriculum(admin, on_loops: ["count", "sum"])
+    for id in ["count", "sum"] { add_attempt(admin, "ann", passed(id, "2027-02-25")) }
+    add_attempt(admin, "ann", failed("bubble"))
+    expect admin.get("/learners/ann/skills").json_at("skills.loops")
+      == `{"score":73,"status":"mastered","credit":78,"blame":5,"exercises":2}`
+    expect next_of(admin, "ann") == "diagnostic count"
+
+    add_attempt(admin, "ann", passed("count"))
+    expect admin.get("/learners/ann/skills").int_at("skills.sorting.blame") == 40
+    expect next_of(admin, "ann") == "review merge"
+  })
+}
+
+test "a recommendation can be replayed under an earlier revision" with scenarios {
+  with_server(() => {
+    admin = log_in("admin")
+    add_curriculum(admin, on_loops: ["count", "sum"])
+    for id in ["count", "sum"] { add_attempt(admin, "ann", passed(id)) }
+    first = admin.get("/learners/ann/next")
+    expect first.text_at("exercise") == "bubble" and first.int_at("revision") == 6
+
+    expect admin.put("/skills/loops", `{"title":"Loops","mastery_exercises":3}`).status() == 200
+    expect admin.get("/learners/ann/next").text_at("kind") == "nothing"
+    expect admin.get("/learners/ann/next?revision=6").body == first.body
+
+    // "sum" came in revision 4, so before that Ann's pass of it is ignored.
+    expect admin.get("/learners/ann/next?revision=3").json_at("skills") == `["loops"]`
+    expect admin.get("/learners/ann/next?revision=8").status() == 404
+  })
+}
