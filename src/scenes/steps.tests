@@ -115,3 +115,51 @@ pub fn score_of(client: TestClient, learner: Str, skill: Str, date: Str) -> Text
   reply = get_as_of(client, "/learners/{learner}/skills", date)
   "{reply.int_at("skills.{skill}.score")} {reply.text_at("skills.{skill}.status")}"
 }
+
+// The day that the scenes with a class ask about.
+pub const class_day = "2027-01-06"
+
+pub fn put_class(client: TestClient, id: Str, learners: List<Text>, title: Text? = none) -> Reply {
+  class = json.object().put("title", title else title_for(id)).put("learners", learners)
+  client.put("/classes/{id}", class.finish())
+}
+
+// Puts a class that has an assignment, and returns the reply.
+pub fn assign(
+  client: TestClient,
+  id: Str,
+  learners: List<Text>,
+  exercise: Str,
+  date: Str = class_day,
+) -> Reply {
+  assignment = json.object().put("exercise", exercise).put("date", date)
+  class = json.object().put("title", title_for(id)).put("learners", learners)
+  client.put("/classes/{id}", class.object("assignment", assignment).finish())
+}
+
+pub fn red_report(teacher: TestClient, date: Str = class_day, revision: Int? = none) -> Reply {
+  get_as_of(teacher, "/classes/red/report", date, revision)
+}
+
+// Runs a scene as a teacher, at revision 8, with these learners in the class `red`.
+pub fn with_class(learners: List<Text>, scene: fn(TestClient)) {
+  with_server(() => {
+    teacher = add_account("tess", :teacher)
+    add_curriculum(teacher)
+    expect put_class(teacher, "red", learners).status() == 200
+    scene(teacher)
+  })
+}
+
+// Ann has mastered loops. Bo has failed three times over two days, and Cy three times in one. Di
+// has no attempts, and Ed has failed at sorting.
+pub fn with_red_class(scene: fn(TestClient)) {
+  with_class(["ed", "di", "cy", "bo", "ann"], teacher => {
+    for id in ["a", "b"] { add_attempt(teacher, "ann", passed(id, "2027-01-05")) }
+    add_attempt(teacher, "bo", failed("a", "2027-01-04"))
+    for id in ["a", "b"] { add_attempt(teacher, "bo", failed(id, "2027-01-05")) }
+    for _ in 0..3 { add_attempt(teacher, "cy", failed("a", "2027-01-05")) }
+    add_attempt(teacher, "ed", failed("bubble", "2027-01-05"))
+    scene(teacher)
+  })
+}
