@@ -1,7 +1,8 @@
 // A learner's scores and recommendation, as they follow the attempts, the date and the revision.
-import server/scenarios { kill, start }
+import server/scenarios { TestClient, kill, start }
 import ./steps {
-  add_account, add_attempt, add_curriculum, failed, log_in, next_of, passed, today, with_server,
+  add_account, add_attempt, add_curriculum, class_day, failed, log_in, next_of, passed, score_of,
+  today, with_class, with_server,
 }
 
 test "scores replay the same after a crash, later attempts and a change of the rules"
@@ -82,5 +83,42 @@ test "a recommendation can be replayed under an earlier revision" with scenarios
     // "sum" came in revision 4, so before that Ann's pass of it is ignored.
     expect admin.get("/learners/ann/next?revision=3").json_at("skills") == `["loops"]`
     expect admin.get("/learners/ann/next?revision=8").status() == 404
+  })
+}
+
+// Jo passed three exercises, and two days later failed one of them and a fourth.
+fn with_jo(hints_at_c: Int, hints_in_failures: Int, scene: fn(TestClient)) {
+  with_class(["jo"], teacher => {
+    for id in ["a", "b"] { add_attempt(teacher, "jo", passed(id, "2027-01-04")) }
+    add_attempt(teacher, "jo", passed("c", "2027-01-04", hints_at_c))
+    for id in ["a", "d"] {
+      add_attempt(teacher, "jo", failed(id, class_day, hints_in_failures))
+    }
+
+    scene(teacher)
+  })
+}
+
+test "a retry that would restore mastery comes before repeats that are worth a point"
+    with scenarios {
+  with_jo(hints_at_c: 0, hints_in_failures: 0, teacher => {
+    expect next_of(teacher, "jo", class_day) == "review a"
+    add_attempt(teacher, "jo", passed("a", class_day))
+    expect score_of(teacher, "jo", "loops", class_day) == "78 mastered"
+      and next_of(teacher, "jo", class_day) == "new bubble"
+  })
+}
+
+test "a repeat that can add a quarter of its points comes before a retry of the day's failure"
+    with scenarios {
+  with_jo(hints_at_c: 1, hints_in_failures: 0, teacher => {
+    expect next_of(teacher, "jo", class_day) == "review c"
+  })
+}
+
+test "even a retry that would only lift blame comes before a repeat worth a point" with scenarios {
+  with_jo(hints_at_c: 0, hints_in_failures: 4, teacher => {
+    reply = teacher.get("/learners/jo/next?date=2027-01-06")
+    expect next_of(teacher, "jo", class_day) == "review a" and reply.contains("can win points back")
   })
 }
