@@ -1,5 +1,5 @@
-// Sorting needs loops, which need variables. They're listed in the order that takes the most
-// passes.
+// Sorting needs loops, which need variables. Each is listed before its prerequisite, so that
+// unlocking them in the order of the list wouldn't work.
 fn chain() -> Map<Id, Skill> {
   var skills = Map<Id, Skill>()
   skills["sorting"] = Skill { title: "Sorting", prerequisites: ["loops"] }

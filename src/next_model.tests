@@ -5,6 +5,7 @@ import ./assessment
 import ./classes { Assigned }
 import ./curriculum { Curriculum, Exercise, Id }
 import ./evidence { Attempt }
+import ./learning
 import ./model { Model, Result, Standing }
 import ./recommendation { Kind, Recommendation }
 import ./samples { day }
@@ -196,22 +197,22 @@ test "the recommendation agrees with the model" (plan: Plan, tries: List<Try>, t
   expect real_choice(rules, attempts, day(today)) == choose(Model(rules, attempts, day(today)))
 }
 
-test "it agrees in larger schools too" (seed: u64) {
+test "the recommendation agrees with the model in larger schools" (seed: u64) {
   Case { rules, attempts, today } = draw_case(seed)
   expect real_choice(rules, attempts, today) == choose(Model(rules, attempts, today))
 }
 
 // This reaches the exercises that come last.
-test "it agrees all through a day of passing what's recommended" (seed: u64) {
+test "the recommendation agrees with the model all through a day of passes" (seed: u64) {
   Case { rules, attempts, today } = draw_case(seed)
-  whole_day = model.after_passing_all(rules, attempts, today)
+  whole_day = learning.after_passing_all(rules, attempts, today)
   for done in attempts.size..=whole_day.size {
     expect real_choice(rules, whole_day[..done], today)
       == choose(Model(rules, whole_day[..done], today))
   }
 }
 
-test "it agrees when classes have assigned exercises" (seed: u64) {
+test "the recommendation agrees with the model when classes have assigned exercises" (seed: u64) {
   Case { rules, attempts, today } = draw_case(seed)
   assigned = schools.draw_assigned(seed, rules)
   expect real_choice(rules, attempts, today, assigned)
