@@ -79,6 +79,20 @@ test "the only admin isn't removed, and the start fails" with scenarios {
   })
 }
 
+test "an empty REMOVE_ADMIN or TIME_ZONE is the same as none, and the name ignores capitals"
+    with scenarios {
+  with_no_server(() => {
+    _ = while_serving(adding("admin"), () => {})
+    _ = while_serving("{adding("second")} TIME_ZONE= REMOVE_ADMIN=", () => {
+      expect post_login("admin").status() == 200 and post_login("second").status() == 200
+    })
+
+    _ = while_serving("REMOVE_ADMIN=ADMIN", () => {
+      expect post_login("admin").status() == 401 and post_login("second").status() == 200
+    })
+  })
+}
+
 type Name = ann | bo | cy
 
 // The settings of one start, and a teacher whom an admin then tries to add.

@@ -3,7 +3,7 @@ import tasks
 import server/scenarios { TestClient, kill, start }
 import ./steps {
   add_account, add_attempt, add_exercises, add_skill, assign, class_day, failed, next_of, passed,
-  put_class, red_report, retire, score_of, with_class, with_red_class,
+  post_attempt, put_class, red_report, retire, score_of, with_class, with_red_class,
 }
 
 const red_learners: List<Text> = ["ann", "bo", "cy", "di", "ed"]
@@ -238,5 +238,44 @@ test "`not_ready` is only for the class's own assignment, on its date, unless re
     expect assign(teacher, "blue", mixed_learners, "merge").status() == 200
     expect put_class(teacher, "red", mixed_learners).status() == 200
     expect not red_report(teacher).contains("not_ready")
+  })
+}
+
+test "a skill that's put with only a title loses its prerequisites, which frees an assignment"
+    with scenarios {
+  with_class(["di"], teacher => {
+    expect assign(teacher, "red", ["di"], "bubble").status() == 200
+    expect next_of(teacher, "di", class_day) == "new a"
+
+    expect teacher.put("/skills/sorting", `{"title":"Sorts"}`).int_at("revision") == 9
+    expect teacher.get("/curriculum").json_at("skills.sorting.prerequisites") == "[]"
+    expect next_of(teacher, "di", class_day) == "assigned bubble" and not_ready_in(teacher) == `{}`
+  })
+}
+
+test "removing the day's attempt brings an assignment back, and assigning another day's ends it"
+    with scenarios {
+  with_class(["di"], teacher => {
+    expect assign(teacher, "red", ["di"], "d").status() == 200
+    attempt = post_attempt(teacher, "di", failed("d", class_day)).text_at("id")
+    expect next_of(teacher, "di", class_day) == "review a"
+    expect teacher.delete("/learners/di/attempts/{attempt}").status() == 204
+    expect next_of(teacher, "di", class_day) == "assigned d"
+
+    expect assign(teacher, "red", ["di"], "c", "2027-01-07").status() == 200
+    expect next_of(teacher, "di", class_day) == "new a"
+    expect next_of(teacher, "di", "2027-01-07") == "assigned c"
+  })
+}
+
+test "`not_ready` can name one of the assignment's own skills, even once it's been passed"
+    with scenarios {
+  with_class(["di"], teacher => {
+    add_exercises(teacher, ["mix"], ["loops", "sorting"])
+    expect assign(teacher, "red", ["di"], "mix").status() == 200
+    expect not_ready_in(teacher) == `{"di":["loops"]}`
+
+    add_attempt(teacher, "di", passed("mix", class_day))
+    expect not_ready_in(teacher) == `{"di":["loops"]}`
   })
 }

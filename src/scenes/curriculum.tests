@@ -1,9 +1,10 @@
 // Keeping the skills and the exercises, and reading their revisions.
+import json
 import tasks
 import server/scenarios { anonymous }
 import ./steps {
   add_account, add_curriculum, add_exercises, add_skill, log_in, put_exercise, put_skill,
-  with_server,
+  with_class, with_server,
 }
 
 test "a skill is saved with defaults for the rules that it leaves out" with scenarios {
@@ -139,5 +140,28 @@ test "a revision is shown in the same order once it's no longer the latest" with
     latest = admin.get("/curriculum").body
     expect put_exercise(admin, "a", ["loops"], points: 10).status() == 200
     expect admin.get("/curriculum?revision=8").body == latest
+  })
+}
+
+test "a title has up to 200 bytes, and an id up to 64" with scenarios {
+  with_class(["di"], teacher => {
+    for (title, status) in [("é".repeat(100), 200), ("é".repeat(100) + "a", 400)] {
+      body = json.object().put("title", title).finish()
+      expect teacher.put("/skills/text", body).status() == status
+    }
+
+    expect put_skill(teacher, "a".repeat(64)).status() == 200
+    expect put_skill(teacher, "a".repeat(65)).status() == 404
+  })
+}
+
+test "a skill has up to 20 prerequisites, and an exercise uses up to 10 skills" with scenarios {
+  with_class(["di"], teacher => {
+    ids = List.filled_by(21, i => "s{i}")
+    for id in ids { add_skill(teacher, id) }
+    expect put_skill(teacher, "top", needs: ids[..20]).status() == 200
+    expect put_skill(teacher, "top", needs: ids).status() == 400
+    expect put_exercise(teacher, "wide", ids[..10]).status() == 200
+    expect put_exercise(teacher, "wide", ids[..11]).status() == 400
   })
 }

@@ -1,8 +1,8 @@
 // A learner's scores and recommendation, as they follow the attempts, the date and the revision.
 import server/scenarios { TestClient, kill, start }
 import ./steps {
-  add_account, add_attempt, add_curriculum, class_day, failed, log_in, next_of, passed, score_of,
-  today, with_class, with_server,
+  add_account, add_attempt, add_curriculum, add_exercises, add_skill, class_day, failed, get_as_of,
+  log_in, next_of, passed, score_of, today, with_class, with_server,
 }
 
 test "scores replay the same after a crash, later attempts and a change of the rules"
@@ -120,5 +120,58 @@ test "even a retry that would only lift blame comes before a repeat worth a poin
   with_jo(hints_at_c: 0, hints_in_failures: 4, teacher => {
     reply = teacher.get("/learners/jo/next?date=2027-01-06")
     expect next_of(teacher, "jo", class_day) == "review a" and reply.contains("can win points back")
+  })
+}
+
+test "a pass for one skill can end another's mastery, and a failure can bring it back"
+    with scenarios {
+  with_class(["di"], teacher => {
+    add_exercises(teacher, ["heap", "quick", "shell"], ["sorting"])
+    for id in ["bubble", "heap", "merge"] { add_attempt(teacher, "ann", passed(id, "2027-01-04")) }
+    for id in ["quick", "shell"] { add_attempt(teacher, "ann", failed(id, "2027-01-04")) }
+    expect score_of(teacher, "ann", "sorting", "2027-01-05") == "100 mastered"
+
+    add_attempt(teacher, "ann", passed("a", "2027-01-05"))
+    expect score_of(teacher, "ann", "sorting", "2027-01-05") == "40 struggling"
+
+    add_attempt(teacher, "ann", failed("a", class_day))
+    expect score_of(teacher, "ann", "sorting", class_day) == "100 mastered"
+  })
+}
+
+test "a skill is out of reach if all of its exercises use one that builds on it" with scenarios {
+  with_class(["di"], teacher => {
+    add_skill(teacher, "lists")
+    add_skill(teacher, "search", needs: ["lists"])
+    add_exercises(teacher, ["find", "scan"], ["lists", "search"])
+    for id in ["a", "b", "bubble", "merge"] { add_attempt(teacher, "ann", passed(id, class_day)) }
+
+    reply = get_as_of(teacher, "/learners/ann/next", class_day)
+    expect reply.text_at("kind") == "nothing" and reply.json_at("skills") == `["lists"]`
+  })
+}
+
+test "among many equal prerequisites, rounding by id decides which are likely gaps" with scenarios {
+  (count, next, words) = each(
+    (3, "diagnostic p1a", "a gap in P1, P2, P3 or Top."),
+    (5, "diagnostic p1a", "a gap in P1 or Top."),
+    (6, "review final", "Top has lost"),
+  )
+
+  with_server(() => {
+    (admin, needed) = (log_in("admin"), List.filled_by(count, i => "p{i + 1}"))
+    for skill in needed {
+      add_skill(admin, skill)
+      for id in ["{skill}a", "{skill}b"] {
+        add_exercises(admin, [id], [skill])
+        add_attempt(admin, "ann", passed(id, "2027-01-05"))
+      }
+    }
+
+    add_skill(admin, "top", needs: needed)
+    add_exercises(admin, ["final"], ["top"])
+    add_attempt(admin, "ann", failed("final", class_day))
+    expect next_of(admin, "ann", class_day) == next
+    expect get_as_of(admin, "/learners/ann/next", class_day).text_at("explanation").contains(words)
   })
 }
