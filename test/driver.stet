@@ -23,6 +23,10 @@ pub fn start() -> exec.Child {
   server
 }
 
+pub fn stop(server: exec.Child) {
+  check(exec.stop(server, :term, 10s) is :exited(0), "the server stops cleanly")
+}
+
 pub fn log_in() -> web.Client {
   url = settings.url("URL") else panic("URL isn't set")
   var api = web.Client { site: web.site(url), timeout: 60s }
@@ -31,8 +35,8 @@ pub fn log_in() -> web.Client {
   api
 }
 
-pub fn put(api: web.Client, kind: Str, id: Str, body: json.Whole) {
-  _ = api.request("/{kind}/{id}", web.Request { method: "PUT", body: :json(body) })
+pub fn put(api: web.Client, kind: Str, name: Str, body: json.Whole) {
+  _ = api.request("/{kind}/{name}", web.Request { method: "PUT", body: :json(body) })
 }
 
 pub fn timed_get(api: web.Client, path: Url) -> Text {
@@ -44,4 +48,29 @@ pub fn timed_get(api: web.Client, path: Url) -> Text {
 
 pub fn check(holds: Bool, what: Str) {
   if not holds { panic("expected that {what}") }
+}
+
+// Ids and titles are as long as they can be.
+pub fn id(number: Int) -> Text { number.zero_pad(64) }
+fn with_title() -> json.Writer { json.object().put("title", "t".repeat(200)) }
+
+pub fn put_skill(api: web.Client, skill: Str, needed: [Text]) {
+  put(api, "skills", skill, with_title().put("prerequisites", needed).finish())
+}
+
+// `used` has each skill with its points.
+pub fn put_exercise(api: web.Client, exercise: Str, used: List<(Text, Int)>) {
+  put(api, "exercises", exercise, with_title().put("skills", Map.of_pairs(used)).finish())
+}
+
+pub data Assignment is Json { exercise: Text, date: Text }
+
+pub fn put_class(api: web.Client, class: Str, learners: [Text], assignment: Assignment? = none) {
+  body = with_title().put("learners", learners).put("assignment", assignment)
+  put(api, "classes", class, body.finish())
+}
+
+pub fn post_attempt(api: web.Client, learner: Str, exercise: Str, date: Str, passed: Bool) {
+  attempt = json.object().put("exercise", exercise).put("date", date).put("passed", passed)
+  _ = api.post("/learners/{learner}/attempts", :json(attempt.finish()))
 }

@@ -1,10 +1,11 @@
 // Runs the built server with the largest curriculum, history and classes that it allows, and kills
 // it to see that they're on the disk.
 import exec
-import json
 import tasks
 import web
-import ./driver { check, put, start, timed_get }
+import ./driver {
+  Assignment, check, id, post_attempt, put, put_class, put_exercise, put_skill, start, timed_get,
+}
 
 const skill_count = 1_000
 const exercise_count = 5_000
@@ -13,55 +14,38 @@ const class_count = 1_000
 const date = "2026-06-01"
 const assigned_date = "2026-06-02"
 
-// The ids are as long as they can be. Skills sort against the order in which they're learned.
-fn skill_id(level: Int) -> Text { (skill_count - level).zero_pad(64) }
-fn exercise_id(number: Int) -> Text { number.zero_pad(64) }
+// Skills sort against the order in which they're learned.
+fn skill_id(level: Int) -> Text { id(skill_count - level) }
 
 // Each skill needs the 20 before it, and each exercise uses ten skills that are far apart.
 fn add_curriculum(api: web.Client) {
-  title = "t".repeat(200)
   for level in 0..skill_count {
-    needed = List.filled_by(min(level, 20), i => skill_id(level - 1 - i))
-    put(
-      api,
-      "skills",
-      skill_id(level),
-      json.object().put("title", title).put("prerequisites", needed).finish(),
-    )
+    put_skill(api, skill_id(level), List.filled_by(min(level, 20), i => skill_id(level - 1 - i)))
   }
 
   _ = tasks.map_index(exercise_count, 16, number => {
-    used = Map.of_pairs(List.filled_by(10, i => (skill_id((number + 97 * i) % skill_count), 100)))
-    put(
-      api,
-      "exercises",
-      exercise_id(number),
-      json.object().put("title", title).put("skills", used).finish(),
-    )
+    used = List.filled_by(10, i => (skill_id((number + 97 * i) % skill_count), 100))
+    put_exercise(api, id(number), used)
   })
 }
 
-fn attempt(number: Int, passed: Bool) -> Text {
-  json.object()
-    .put("exercise", exercise_id(number % exercise_count))
-    .put("date", date)
-    .put("passed", passed)
-    .finish()
+// The attempts go through the exercises in turn.
+fn add_attempts(api: web.Client, learner: Str, count: Size, passed: Bool) {
+  _ = tasks.map_index(
+    count,
+    16,
+    i => post_attempt(api, learner, id(i % exercise_count), date, passed),
+  )
 }
 
 // Every class has Ann, Bo and 98 others, and an assignment.
 fn add_classes(api: web.Client) {
-  learners = List.filled_by(98, i => i.zero_pad(64)) + ["ann", "bo"]
-  assignment = json.object().put("exercise", exercise_id(0)).put("date", assigned_date)
-  class = json.object()
-    .put("title", "t".repeat(200))
-    .put("learners", learners)
-    .object("assignment", assignment)
-    .finish()
-  _ = tasks.map_index(class_count, 16, number => put(api, "classes", "{number}", class))
-  put(api, "classes", "0", class)
+  learners = List.filled_by(98, id) + ["ann", "bo"]
+  assignment = Assignment { exercise: id(0), date: assigned_date }
+  _ = tasks.map_index(class_count, 16, number => put_class(api, "{number}", learners, assignment))
+  put_class(api, "0", learners, assignment)
   is_refused = {
-    put(api, "classes", "one-more", class)
+    put_class(api, "one-more", learners, assignment)
     false
   } catch e {
     e.code == "409"
@@ -92,16 +76,8 @@ fn main() {
   add_curriculum(api)
 
   // Ann fails everything, and Bo passes everything.
-  _ = tasks.map_index(
-    attempt_count,
-    16,
-    i => api.post("/learners/ann/attempts", :json(attempt(i, false))).status,
-  )
-  _ = tasks.map_index(
-    exercise_count,
-    16,
-    i => api.post("/learners/bo/attempts", :json(attempt(i, true))).status,
-  )
+  add_attempts(api, "ann", attempt_count, passed: false)
+  add_attempts(api, "bo", exercise_count, passed: true)
 
   scores = timed_get(api, "/learners/ann/skills?date={date}")
   check(scores.count(`"struggling"`) == skill_count, "Ann struggles with every skill")
@@ -151,5 +127,5 @@ fn main() {
     timed_get(api, "/learners/ann/skills").count(`"not_started"`) == skill_count,
     "Ann is erased",
   )
-  check(exec.stop(server, :term, 10s) is :exited(0), "the server stops cleanly")
+  driver.stop(server)
 }

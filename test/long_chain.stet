@@ -1,38 +1,15 @@
 // Asks for a report and a lesson for 100 learners who have mastered all but the last of a chain of
 // 1,000 skills, with the ids in three orders. Each should take under two seconds from `stet build`.
 // The times are only printed, since they're about twice that build's under `stet test`.
-import exec
 import json
 import random
 import tasks
 import web
-import ./driver { check, put, timed_get }
+import ./driver { check, id, post_attempt, put_class, put_exercise, put_skill, timed_get }
 
 const skill_count = 1_000
 const drill_count = 200
 const learner_count = 100
-
-// The ids are as long as they can be.
-fn id(number: Int) -> Text { number.zero_pad(64) }
-
-fn put_skill(api: web.Client, skill: Str, needed: [Text]) {
-  put(
-    api,
-    "skills",
-    skill,
-    json.object().put("title", "A skill").put("prerequisites", needed).finish(),
-  )
-}
-
-fn put_exercise(api: web.Client, exercise: Str, used: [Text]) {
-  points = Map.of(used, skill => (skill, 40))
-  put(
-    api,
-    "exercises",
-    exercise,
-    json.object().put("title", "An exercise").put("skills", points).finish(),
-  )
-}
 
 // Each skill needs the first 19, and then the one before it. Each run of ten has two drills.
 fn put_chain(api: web.Client, chain: [Text]) {
@@ -44,19 +21,18 @@ fn put_chain(api: web.Client, chain: [Text]) {
   }
 
   for drill in 0..drill_count {
-    put_exercise(api, id(drill), chain[drill / 2 * 10..skill_count - 1].first_items(10))
+    used = chain[drill / 2 * 10..skill_count - 1].first_items(10)
+    put_exercise(api, id(drill), used.map(skill => (skill, 40)))
   }
 
-  put_exercise(api, "last", chain.last_items(1))
+  put_exercise(api, "last", [(chain[skill_count - 1], 40)])
 }
 
 fn add_class(api: web.Client, learners: [Text]) {
-  put(api, "classes", "red", json.object().put("title", "Red").put("learners", learners).finish())
+  put_class(api, "red", learners)
   _ = tasks.map_index(learners.size, 64, learner => {
     for drill in 0..drill_count {
-      attempt =
-        json.object().put("exercise", id(drill)).put("date", "2026-06-01").put("passed", true)
-      _ = api.post("/learners/{learners[learner]}/attempts", :json(attempt.finish()))
+      post_attempt(api, learners[learner], id(drill), "2026-06-01", passed: true)
     }
   })
 }
@@ -78,5 +54,5 @@ fn main() {
     check(lesson.contains(`"groups":[` + group + "]"), "everyone is in one group")
   }
 
-  check(exec.stop(server, :term, 10s) is :exited(0), "the server stops cleanly")
+  driver.stop(server)
 }
