@@ -178,7 +178,8 @@ pub fn Remedies.add(edit self, failure: Trial, portions: [Portion]) {
   @by_repeating[failure.exercise] = own
 }
 
-pub fn Remedies.has(self, exercise: Id, skill: Id, hints: Hints) -> Bool {
+// Whether passing the exercise with so many hints would take some failure's blame off the skill.
+pub fn Remedies.would_lift_blame(self, exercise: Id, skill: Id, hints: Hints) -> Bool {
   place = @places.get(skill) else return false
   (@by_repeating.get(exercise) is some(own) and own.has(place))
     or (hints == 0 and @by_clean_pass.get(place) == true)

@@ -108,7 +108,7 @@ pub spec fn has_prerequisites_in(skill: Skill, ids: Set<Id>) -> Bool {
 }
 
 // Each unlocked skill exists, and its prerequisites are both mastered and unlocked.
-pub spec fn is_earned(unlocked: Set<Id>, skills: Map<Id, Skill>, mastered: Set<Id>) -> Bool {
+pub spec fn rests_on_mastery(unlocked: Set<Id>, skills: Map<Id, Skill>, mastered: Set<Id>) -> Bool {
   every id in unlocked {
     skills.get(id) is some(skill)
       and has_prerequisites_in(skill, mastered)
@@ -119,7 +119,7 @@ pub spec fn is_earned(unlocked: Set<Id>, skills: Map<Id, Skill>, mastered: Set<I
 // Returns the skills that a learner may work on: those whose prerequisites are all mastered, and
 // their prerequisites in turn.
 pub fn unlocked_skills(skills: Map<Id, Skill>, mastered: Set<Id>) -> Set<Id> {
-  claim is_earned(result, skills, mastered)
+  claim rests_on_mastery(result, skills, mastered)
 
   // No skill is held back without a reason.
   claim every id, skill in skills {
@@ -203,7 +203,7 @@ pub proof fn paths_are_mastered(
   skills: Map<Id, Skill>,
   mastered: Set<Id>,
 ) {
-  require is_earned(unlocked, skills, mastered), is_prerequisite_path(path, skills)
+  require rests_on_mastery(unlocked, skills, mastered), is_prerequisite_path(path, skills)
   require path.size > 0, unlocked.has(path[0])
   claim every i in 1..path.size { mastered.has(path[i]) and unlocked.has(path[i]) }
 

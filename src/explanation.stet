@@ -12,7 +12,7 @@ pub fn explain(choice: Recommendation, rules: Curriculum, learner: Assessment) -
       "A teacher assigned \"{rules.exercises[chosen.exercise].title}\" to {chosen.class_title}."
     :diagnostic(chosen) => explain_diagnosis(chosen, rules)
     :practice(chosen) => explain_practice(chosen, rules, learner)
-    :stuck(skills) => "No exercise can add to {titles(skills, "or", rules)} today. Try another day, or ask a teacher for more exercises."
+    :no_exercise_helps(skills) => "No exercise can add to {titles(skills, "or", rules)} today. Try another day, or ask a teacher for more exercises."
     :finished => if rules.skills.is_empty() {
       "There are no skills yet."
     } else {

@@ -172,7 +172,7 @@ fn reason_for(found: Recommendation) -> Reason {
     :diagnostic(chosen) => :failure(chosen.failed_exercise, chosen.untested)
     :practice(chosen) =>
       :need(Need.from_name(chosen.purpose.name) else panic("they're named alike"), chosen.gain)
-    :stuck(_) => :no_exercise_helps
+    :no_exercise_helps(_) => :no_exercise_helps
     :finished => :all_mastered
   }
 }

@@ -39,7 +39,7 @@ pub spec fn Practice.suits(self, used: SkillPoints, learner: Assessment) -> Bool
   used.has(@skill)
     and not learner.has_mastered(@skill)
     and 0 <= @gain <= used[@skill]
-    and (@gain > 0 or learner.remedies.has(@exercise, @skill, hints: 0))
+    and (@gain > 0 or learner.remedies.would_lift_blame(@exercise, @skill, hints: 0))
     and (@is_new or every id, _ in used { learner.standings.get(id)?.status != :not_started })
 }
 
@@ -73,7 +73,8 @@ fn practice_for(
 
   purpose = try purpose_for(learner.standings[id].status, candidate.last is not none)
   points = gain(skill, candidate.exercise.skills[id], candidate.last)
-  if points == 0 and not learner.remedies.has(candidate.id, id, hints_today(candidate.last)) {
+  if points == 0
+      and not learner.remedies.would_lift_blame(candidate.id, id, hints_today(candidate.last)) {
     return none
   }
 
@@ -91,7 +92,11 @@ fn does_little(practice: Practice, candidate: Candidate, learner: Assessment) ->
   practice.purpose is :close_gap
     and candidate.last?.passed == true
     and 4 * practice.gain < candidate.exercise.skills[practice.skill]
-    and not learner.remedies.has(candidate.id, practice.skill, hints_today(candidate.last))
+    and not learner.remedies.would_lift_blame(
+      candidate.id,
+      practice.skill,
+      hints_today(candidate.last),
+    )
 }
 
 // The lowest is chosen, and the fields are compared in this order.

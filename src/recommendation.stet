@@ -11,7 +11,7 @@ pub type Recommendation =
   | assigned(Assigned, skills: List<Id>)
   | diagnostic(Diagnosis)
   | practice(Practice)
-  | stuck(List<Id>)  // These skills are unlocked and unmastered, but no exercise can help today.
+  | no_exercise_helps(List<Id>)  // These skills are unlocked and unmastered, but have to wait.
   | finished
 
 pub type Kind = new | review | diagnostic | assigned | nothing
@@ -27,7 +27,7 @@ pub fn Recommendation.kind(self) -> Kind {
     :assigned(_, _) => :assigned
     :diagnostic(_) => :diagnostic
     :practice(chosen) => if chosen.is_new { :new } else { :review }
-    :stuck(_) | :finished => :nothing
+    :no_exercise_helps(_) | :finished => :nothing
   }
 }
 
@@ -36,7 +36,7 @@ pub fn Recommendation.exercise(self) -> Id? {
     :assigned(chosen, _) => chosen.exercise
     :diagnostic(chosen) => chosen.exercise
     :practice(chosen) => chosen.exercise
-    :stuck(_) | :finished => none
+    :no_exercise_helps(_) | :finished => none
   }
 }
 
@@ -46,7 +46,7 @@ pub fn Recommendation.skills(self) -> List<Id> {
     :assigned(_, skills) => skills
     :diagnostic(chosen) => chosen.tested
     :practice(chosen) => [chosen.skill]
-    :stuck(skills) => skills
+    :no_exercise_helps(skills) => skills
     :finished => []
   }
 }
@@ -157,5 +157,5 @@ pub fn recommend(
   if practice.choose(options, rules.skills, learner) is some(chosen) { return :practice(chosen) }
 
   waiting = unlocked.difference(mastered)
-  if waiting.is_empty() { :finished } else { :stuck(waiting.keys().sorted()) }
+  if waiting.is_empty() { :finished } else { :no_exercise_helps(waiting.keys().sorted()) }
 }

@@ -149,7 +149,7 @@ test "an exercise that begins a skill is new, even if it's chosen to close a gap
   expect next_in(rules, [failed("assign")]) == "new swap variables"
 }
 
-test "the half is of the blame as it was given, however fast each skill fades" {
+test "a diagnostic halves the blame as it was given, however fast each skill fades" {
   var rules = Curriculum {}
   for id in ["a", "b", "c"] {
     rules.skills[id] = curriculum.Skill { title: "A skill" }

@@ -1,7 +1,7 @@
 part of curriculum
 
 spec fn Search.is_sound(self, skills: Map<Id, Skill>, mastered: Set<Id>) -> Bool {
-  is_earned(@unlocked, skills, mastered)
+  rests_on_mastery(@unlocked, skills, mastered)
     and avoids_cycles(@unlocked, skills)
     and every id in @unlocked { @entered.has(id) }
 }
