@@ -20,3 +20,14 @@ pub fn Class.assigned_to(self, learner: Id, date: Date) -> Assigned? {
   if assignment.date != date or not @learners.has(learner) { return none }
   Assigned { exercise: assignment.exercise, class_title: @title }
 }
+
+pub fn Class.without(self, learner: Id) -> Class {
+  Class { ..self, learners: all_but(@learners, learner) }
+}
+
+// The claim spares the caller from checking again that the learners are all different.
+fn all_but(learners: Learners, learner: Id) -> List<Id> {
+  claim result.size <= 100 and Set.of(result).size == result.size
+
+  learners.filter(other => other != learner)
+}

@@ -351,7 +351,7 @@ pub fn State.withdraw(edit self, learner: Id) {
   for id in @classes.all().keys() {
     class = @classes.get(id) else panic("it's one of the keys")
     if not class.learners.has(learner) { continue }
-    @classes.put(id, Class { ..class, learners: class.learners.filter(other => other != learner) })
+    @classes.put(id, class.without(learner))
   }
 }
 
