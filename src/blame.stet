@@ -3,6 +3,7 @@ import decimal
 import ./credit { Amount, Credits }
 import ./curriculum { HalfLife, Id, Skill, SkillPoints }
 import ./evidence { CleanPasses, Hints, Trial }
+import ./prerequisites
 
 // Even a skill with full credit can be the one that slipped.
 const least_doubt = 10
@@ -43,7 +44,7 @@ pub spec fn Lineup.is_of(self, skills: Map<Id, Skill>) -> Bool {
 pub fn Lineup.new(skills: Map<Id, Skill>, by_skill: Map<Id, Credits>, trials: [Trial]) -> Lineup {
   claim result.is_of(skills)
 
-  (clean_passes, levels) = (CleanPasses(trials), curriculum.levels_of(skills))
+  (clean_passes, levels) = (CleanPasses(trials), prerequisites.levels_of(skills))
   ids = skills.keys().sorted()
   var places = Map<Id, Size>()
   for place, id in ids { places[id] = place }

@@ -8,6 +8,8 @@ import ./lesson
 import ./report
 import ./samples { day, exercise_using, passed }
 import ./schools
+import ./id_maps
+import ./unlocking
 
 type Order = rising | falling | shuffled
 
@@ -38,7 +40,7 @@ fn chain_of(ids: [Id], needs_first: Bool, order: Order, edit rng: Rng) -> Curric
   }
 
   rules.exercises["last"] = exercise_using("Last", [(ids[ids.size - 1], 40)])
-  Curriculum { ..rules, skills: curriculum.sorted_by_id(rules.skills) }
+  Curriculum { ..rules, skills: id_maps.sorted_by_id(rules.skills) }
 }
 
 test "a chain of 1,000 skills takes little work, in any order of its ids and prerequisites" (
@@ -54,7 +56,7 @@ test "a chain of 1,000 skills takes little work, in any order of its ids and pre
   (is_accepted, row, pupil) = tasks.isolated(limits: tasks.Limits { cpu: :total(200ms) }, () => {
     learner = assessment.assess(rules, attempts, day(1))
     (
-      curriculum.can_all_be_learned(rules.skills),
+      unlocking.can_all_be_learned(rules.skills),
       report.progress(rules, attempts, [], day(1)),
       lesson.pupil("ann", rules, learner, []),
     )

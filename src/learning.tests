@@ -12,6 +12,7 @@ import ./model { Model }
 import ./recommendation
 import ./samples { day, passed }
 import ./schools { Case, Day, Plan, Small, Try, attempts_for, draw_case }
+import ./unlocking
 
 fn reversed<V: Copy>(map: Map<Id, V>) -> Map<Id, V> {
   Map.of(map.keys().reversed(), key => (key, map[key]))
@@ -70,7 +71,7 @@ test "when the answer is nothing, no pass that day would help an unmastered skil
   Case { rules, attempts, today } = draw_case(seed)
   so_far = after_passing_all(rules, attempts, today)
   before = assessment.assess(rules, so_far, today)
-  unlocked = curriculum.unlocked_skills(rules.skills, before.mastered())
+  unlocked = unlocking.unlocked_skills(rules.skills, before.mastered())
   for exercise, details in rules.exercises {
     if details.is_retired or not details.skills.all((id, _) => unlocked.has(id)) { continue }
     one_more = Attempt { exercise, date: today, passed: true, hints: 0 }
@@ -109,7 +110,7 @@ fn Model.has_passed(self, exercise: Id) -> Bool {
 fn has_other_work(rules: Curriculum, attempts: [Attempt], today: Date) -> Bool {
   (before, mastered) =
     (Model(rules, attempts, today), assessment.assess(rules, attempts, today).mastered())
-  unlocked = curriculum.unlocked_skills(rules.skills, mastered)
+  unlocked = unlocking.unlocked_skills(rules.skills, mastered)
   rules.exercises.any((exercise, details) => {
     after =
       Model(rules, attempts + [Attempt { exercise, date: today, passed: true, hints: 0 }], today)

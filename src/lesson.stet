@@ -5,6 +5,8 @@ import ./candidates { Candidate }
 import ./classes { Assigned }
 import ./curriculum { Curriculum, Id }
 import ./recommendation
+import ./unlocking
+import ./prerequisites
 
 pub type GroupCount = Int where 1 <= it <= 10
 
@@ -40,15 +42,15 @@ fn unlocked_candidates(rules: Curriculum, learner: Assessment) -> List<Candidate
   claim every candidate in result { is_ready_for(candidate.id, rules, learner) }
 
   mastered = learner.mastered()
-  unlocked = curriculum.unlocked_skills(rules.skills, mastered)
+  unlocked = unlocking.unlocked_skills(rules.skills, mastered)
   prove every path: [Id] {
     if path.size > 0
         and unlocked.has(path[0])
-        and curriculum.is_prerequisite_path(path, rules.skills) {
+        and prerequisites.is_prerequisite_path(path, rules.skills) {
       every i in 1..path.size { mastered.has(path[i]) }
     }
   } by {
-    curriculum.paths_are_mastered(path, unlocked, rules.skills, mastered)
+    unlocking.paths_are_mastered(path, unlocked, rules.skills, mastered)
   }
 
   candidates.list(rules, learner, unlocked)

@@ -6,6 +6,8 @@ import ./classes { Assigned }
 import ./curriculum { Curriculum, Id }
 import ./diagnosis { Diagnosis }
 import ./practice { Practice }
+import ./prerequisites
+import ./unlocking
 
 pub type Recommendation =
   | assigned(Assigned, skills: List<Id>)
@@ -57,7 +59,7 @@ pub spec fn leads_down_from(exercise: Id, path: [Id], rules: Curriculum) -> Bool
   path.size > 0
     and rules.exercises.get(exercise) is some(found)
     and found.skills.has(path[0])
-    and curriculum.is_prerequisite_path(path, rules.skills)
+    and prerequisites.is_prerequisite_path(path, rules.skills)
 }
 
 // An assigned exercise has to be a candidate like any other, so it can't skip a prerequisite.
@@ -104,7 +106,7 @@ pub fn recommend(
 
   // An assignment that the learner is ready for is only passed over once they've tried it.
   claim if result is not :assigned(_, _) {
-    if curriculum.unlocked_skills(rules.skills, learner.mastered()) returns ready {
+    if unlocking.unlocked_skills(rules.skills, learner.mastered()) returns ready {
       every one in assigned {
         if candidates.is_offered_within(one.exercise, rules, ready) {
           candidates.was_tried_today(one.exercise, learner)
@@ -127,7 +129,7 @@ pub fn recommend(
 
   // A learner isn't left with nothing while they're ready for an exercise that they've never tried.
   claim if result.exercise() is none {
-    if curriculum.unlocked_skills(rules.skills, learner.mastered()) returns ready {
+    if unlocking.unlocked_skills(rules.skills, learner.mastered()) returns ready {
       every id, exercise in rules.exercises {
         if candidates.is_offered_within(id, rules, ready) and candidates.is_untried(id, learner) {
           every skill, _ in exercise.skills { learner.has_mastered(skill) }
@@ -137,15 +139,15 @@ pub fn recommend(
   }
 
   mastered = learner.mastered()
-  unlocked = curriculum.unlocked_skills(rules.skills, mastered)
+  unlocked = unlocking.unlocked_skills(rules.skills, mastered)
   prove every path: [Id] {
     if path.size > 0
         and unlocked.has(path[0])
-        and curriculum.is_prerequisite_path(path, rules.skills) {
+        and prerequisites.is_prerequisite_path(path, rules.skills) {
       every i in 1..path.size { mastered.has(path[i]) }
     }
   } by {
-    curriculum.paths_are_mastered(path, unlocked, rules.skills, mastered)
+    unlocking.paths_are_mastered(path, unlocked, rules.skills, mastered)
   }
 
   options = candidates.list(rules, learner, unlocked)

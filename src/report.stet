@@ -7,6 +7,8 @@ import ./credit
 import ./curriculum { Curriculum, Id, Skill }
 import ./evidence { Attempt, DailyOutcomes }
 import ./recommendation { Kind }
+import ./prerequisites
+import ./unlocking
 
 // It takes so many failures in so many days to be stuck on a skill.
 const stuck_failures = 3
@@ -188,7 +190,7 @@ pub fn not_ready(
       every skill: Id {
         is_listed(skill, learner, found)
           == (row.unmastered.has(skill)
-            and curriculum.is_below(skill, exercise.skills, rules.skills))
+            and prerequisites.is_below(skill, exercise.skills, rules.skills))
       }
     }
   }
@@ -196,7 +198,7 @@ pub fn not_ready(
   chosen = try assignment
   exercise = try rules.exercises.get(chosen.exercise)
   if chosen.date != date or exercise.is_retired { return none }
-  lacking_among(curriculum.prerequisites_of(exercise.skills, rules.skills), learners)
+  lacking_among(prerequisites.prerequisites_of(exercise.skills, rules.skills), learners)
 }
 
 pub spec fn only_has_lacking_learners(found: NotReady, learners: Map<Id, Progress>) -> Bool {
@@ -237,12 +239,13 @@ pub proof fn the_ready_are_assigned(
   date: Date,
   id: Id,
 ) {
-  require rules.is_sound(), any one in assigned { one.exercise == id }
+  require prerequisites.is_sound(rules), any one in assigned { one.exercise == id }
   require every one in attempts { one.exercise != id or evidence.age_of(one, date) != 0 }
   claim if progress(rules, attempts, assigned, date) returns row {
     if rules.exercises.get(id) is some(exercise) and not exercise.is_retired {
-      row.next.kind is :assigned
-        or any skill in row.unmastered { curriculum.is_below(skill, exercise.skills, rules.skills) }
+      row.next.kind is :assigned or any skill in row.unmastered {
+        prerequisites.is_below(skill, exercise.skills, rules.skills)
+      }
     }
   }
 
@@ -250,8 +253,8 @@ pub proof fn the_ready_are_assigned(
     (progress(rules, attempts, assigned, date), assessment.assess(rules, attempts, date))
   if rules.exercises.get(id) is some(exercise)
       and (every skill in row.unmastered {
-        not curriculum.is_below(skill, exercise.skills, rules.skills)
+        not prerequisites.is_below(skill, exercise.skills, rules.skills)
       }) {
-    curriculum.mastery_unlocks(rules, id, learner.mastered())
+    unlocking.mastery_unlocks(rules, id, learner.mastered())
   }
 }

@@ -10,6 +10,9 @@ import ./access
 import ./classes { Assigned, Class }
 import ./curriculum { Curriculum, Edit, Exercise, Id, Skill }
 import ./evidence { Attempt }
+import ./id_maps
+import ./unlocking
+import ./prerequisites
 
 pub const max_skills = 1_000
 pub const max_exercises = 5_000
@@ -99,15 +102,12 @@ pub fn State.curriculum_at(self, revision: Int) -> Curriculum? {
   claim (result is not none) == (0 <= revision <= @revision())
   claim if @matches_its_edits() and result is some(found) { is_replay_of(found, @edits, revision) }
   claim if result is some(found) {
-    curriculum.is_by_id(found.skills) and curriculum.is_by_id(found.exercises)
+    id_maps.is_by_id(found.skills) and id_maps.is_by_id(found.exercises)
   }
 
   if not (0 <= revision <= @revision()) { return none }
   Curriculum { skills, exercises } = take @unsorted_at(revision)
-  Curriculum {
-    skills: curriculum.sorted_by_id(skills),
-    exercises: curriculum.sorted_by_id(exercises),
-  }
+  Curriculum { skills: id_maps.sorted_by_id(skills), exercises: id_maps.sorted_by_id(exercises) }
 }
 
 fn State.unsorted_at(self, revision: Size) -> Curriculum {
@@ -148,8 +148,8 @@ pub proof fn revisions_are_fixed(earlier: State, later: State, revision: Int) {
       later_edits_are_ignored(earlier.edits, later.edits, revision, id)
     }
 
-    curriculum.only_one_is_by_id(a.skills, b.skills)
-    curriculum.only_one_is_by_id(a.exercises, b.exercises)
+    id_maps.only_one_is_by_id(a.skills, b.skills)
+    id_maps.only_one_is_by_id(a.exercises, b.exercises)
   }
 }
 
@@ -185,10 +185,10 @@ fn can_all_be_learned(skills: Skills) -> Bool {
   by_id = skills.all().to_map()
   prove every id: Id { identical(by_id.get(id), skills.row(id)) }
   prove every path: [Id] {
-    is_cycle_in(path, skills) == curriculum.is_cycle(path, by_id)
+    is_cycle_in(path, skills) == prerequisites.is_cycle(path, by_id)
   }
 
-  curriculum.can_all_be_learned(by_id)
+  unlocking.can_all_be_learned(by_id)
 }
 
 spec fn State.has_every_used_skill(self) -> Bool {
@@ -205,7 +205,9 @@ pub spec fn State.is_sound(self) -> Bool { is_learnable(@skills) and @has_every_
 // Each revision was once the latest, and reads back as it did then, so this goes for them all.
 pub proof fn latest_revision_is_sound(state: State) {
   require state.matches_its_edits(), state.is_sound()
-  claim if state.curriculum_at(state.revision()) returns some(rules) { rules.is_sound() }
+  claim if state.curriculum_at(state.revision()) returns some(rules) {
+    prerequisites.is_sound(rules)
+  }
 
   if state.curriculum_at(state.revision()) is some(rules) {
     prove every id: Id {
@@ -214,7 +216,7 @@ pub proof fn latest_revision_is_sound(state: State) {
     }
 
     prove every path: [Id] {
-      is_cycle_in(path, state.skills) == curriculum.is_cycle(path, rules.skills)
+      is_cycle_in(path, state.skills) == prerequisites.is_cycle(path, rules.skills)
     }
   }
 }

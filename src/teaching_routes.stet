@@ -16,6 +16,7 @@ import ./progress_routes { AsOf, NextReply, SkillsReply, next_for, school_date, 
 import ./recommendation
 import ./report { Gap, NotReady, Progress }
 import ./state { database, State }
+import ./prerequisites
 
 pub fn add_routes(edit router: http.Router<Text>) {
   router.read("GET /classes/:id/report", show_report)
@@ -106,7 +107,7 @@ fn report_for(state: State, id: Id, as_of: AsOf, today: Date) -> ReportReply {
           every skill: Id {
             report.is_listed(skill, learner, not_ready)
               == (is_unmastered_in(shown, skill)
-                and curriculum.is_below(skill, exercise.skills, rules.skills))
+                and prerequisites.is_below(skill, exercise.skills, rules.skills))
           }
         }
       }
@@ -117,7 +118,7 @@ fn report_for(state: State, id: Id, as_of: AsOf, today: Date) -> ReportReply {
   claim if succeeds
       and result.not_ready is some(not_ready)
       and state.curriculum_at(result.revision) is some(rules)
-      and rules.is_sound()
+      and prerequisites.is_sound(rules)
       and state.classes.row(id)?.assignment is some(own) {
     every learner, row in result.learners {
       has_tried(state, learner, own) or row.next.kind is :assigned or not_ready.has(learner)

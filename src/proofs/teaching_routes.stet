@@ -18,12 +18,12 @@ proof fn mastered_counts_agree(mastered: Set<Id>) {
 spec fn is_accounted_for(row: Progress, exercise: Id, rules: Curriculum) -> Bool {
   row.next.kind is :assigned
     or (rules.exercises.get(exercise) is some(found)
-      and any skill in row.unmastered { curriculum.is_below(skill, found.skills, rules.skills) })
+      and any skill in row.unmastered { prerequisites.is_below(skill, found.skills, rules.skills) })
 }
 
 proof fn the_ready_are_assigned(state: State, id: Id, class: Class, rules: Curriculum, date: Date) {
   require identical(state.classes.row(id), some(class))
-  claim if rules.is_sound()
+  claim if prerequisites.is_sound(rules)
       and class.assignment is some(own)
       and report.is_offered_on(own, rules, date) {
     if rows_for(state, class.learners, rules, date) returns rows {
@@ -33,7 +33,9 @@ proof fn the_ready_are_assigned(state: State, id: Id, class: Class, rules: Curri
     }
   }
 
-  if rules.is_sound() and class.assignment is some(own) and report.is_offered_on(own, rules, date) {
+  if prerequisites.is_sound(rules)
+      and class.assignment is some(own)
+      and report.is_offered_on(own, rules, date) {
     prove every learner in class.learners {
       if report.progress(
         rules,

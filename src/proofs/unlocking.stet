@@ -1,4 +1,4 @@
-part of curriculum
+part of unlocking
 
 spec fn Search.is_sound(self, skills: Map<Id, Skill>, mastered: Set<Id>) -> Bool {
   rests_on_mastery(@unlocked, skills, mastered)
@@ -21,6 +21,22 @@ spec fn Search.has_settled(self, id: Id, skills: Map<Id, Skill>, mastered: Set<I
 spec fn Search.follows(self, earlier: Search) -> Bool {
   every id in earlier.entered {
     @entered.has(id) and @unlocked.has(id) == earlier.unlocked.has(id)
+  }
+}
+
+// Everything below an unlocked skill is mastered.
+pub proof fn paths_are_mastered(
+  path: [Id],
+  unlocked: Set<Id>,
+  skills: Map<Id, Skill>,
+  mastered: Set<Id>,
+) {
+  require rests_on_mastery(unlocked, skills, mastered), is_prerequisite_path(path, skills)
+  require path.size > 0, unlocked.has(path[0])
+  claim every i in 1..path.size { mastered.has(path[i]) and unlocked.has(path[i]) }
+
+  if path.size > 1 {
+    paths_are_mastered(path[..path.size - 1], unlocked, skills, mastered)
   }
 }
 
@@ -52,60 +68,9 @@ proof fn locked_skills_form_a_cycle(path: [Id], skills: Map<Id, Skill>, is_locke
   }
 }
 
-spec fn has_needs_in(id: Id, found: Set<Id>, skills: Map<Id, Skill>) -> Bool {
-  skills.get(id) is some(skill) and has_prerequisites_in(skill, found)
-}
-
-// Whether `found` has the prerequisites of the used skills, and of its own.
-spec fn covers_prerequisites(found: Set<Id>, used: SkillPoints, skills: Map<Id, Skill>) -> Bool {
-  every id: Id {
-    if used.has(id) or found.has(id) { has_needs_in(id, found, skills) }
-  }
-}
-
-proof fn one_step_down(id: Id, needed: Id, used: SkillPoints, skills: Map<Id, Skill>) {
-  require used.has(id) or is_below(id, used, skills)
-  require skills.get(id) is some(skill) and skill.prerequisites.has(needed)
-  claim is_below(needed, used, skills)
-
-  prove if used.has(id) { Path { ids: [id, needed] }.leads_to(needed, used, skills) }
-  prove every path: Path {
-    if path.leads_to(id, used, skills) {
-      Path { ids: path.ids + [needed] }.leads_to(needed, used, skills)
-    }
-  }
-}
-
-proof fn all_below_are_covered(found: Set<Id>, used: SkillPoints, skills: Map<Id, Skill>) {
-  require covers_prerequisites(found, used, skills)
-  claim every id: Id {
-    if is_below(id, used, skills) { found.has(id) }
-  }
-
-  prove every path: Path {
-    if path.ids.size > 1 and used.has(path.ids[0]) and is_prerequisite_path(path.ids, skills) {
-      found.has(path.ids[path.ids.size - 1])
-    }
-  } by {
-    paths_are_covered(path.ids, found, used, skills)  // It goes by induction on the path's length.
-  }
-}
-
-proof fn paths_are_covered(path: [Id], found: Set<Id>, used: SkillPoints, skills: Map<Id, Skill>) {
-  require covers_prerequisites(found, used, skills), is_prerequisite_path(path, skills)
-  require path.size > 1, used.has(path[0])
-  claim found.has(path[path.size - 1])
-
-  if path.size > 2 {
-    paths_are_covered(path[..path.size - 1], found, used, skills)
-  }
-
-  prove has_needs_in(path[path.size - 2], found, skills)
-}
-
 // In a sound curriculum, mastering all that's below an exercise's skills unlocks them.
 pub proof fn mastery_unlocks(rules: Curriculum, exercise: Id, mastered: Set<Id>) {
-  require rules.is_sound()
+  require prerequisites.is_sound(rules)
   require rules.exercises.get(exercise) is some(found) and every id: Id {
     if rules.skills.has(id) and is_below(id, found.skills, rules.skills) { mastered.has(id) }
   }
@@ -122,7 +87,7 @@ pub proof fn mastery_unlocks(rules: Curriculum, exercise: Id, mastered: Set<Id>)
     }
   } by {
     prove every needed in skill.prerequisites { is_below(needed, used, skills) } by {
-      one_step_down(id, needed, used, skills)
+      prerequisites.one_step_down(id, needed, used, skills)
     }
   }
 
