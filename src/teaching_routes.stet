@@ -7,12 +7,13 @@ import time { Date }
 import server/http { Request }
 import server/verbs { Verbs }
 import ./access { Teacher }
+import ./as_of { AsOf, school_date }
 import ./assessment
 import ./classes { Assignment, Class }
 import ./curriculum { Curriculum, Id }
 import ./evidence { Attempt }
 import ./lesson { Group, GroupCount, Lesson, Pupil }
-import ./progress_routes { AsOf, NextReply, SkillsReply, next_for, school_date, skills_for }
+import ./progress_routes { NextReply, SkillsReply, next_for, skills_for }
 import ./recommendation
 import ./report { Gap, NotReady, Progress }
 import ./state { database, State }
