@@ -1,4 +1,6 @@
 // Where a learner stands in each skill on a date.
+part proofs/assessment
+
 import json { Json }
 import time { Date }
 import ./blame { Lineup, Remedies, Share }
@@ -207,15 +209,4 @@ fn spread_failures(
   }
 
   (failures, blames, remedies)
-}
-
-// Replaying the same attempts gives the same assessment, in any order, with any duplicates and with
-// any failures at retired exercises.
-pub proof fn replays_agree(curriculum: Curriculum, a: [Attempt], b: [Attempt], date: Date) {
-  require evidence.are_among(a, b, curriculum, date), evidence.are_among(b, a, curriculum, date)
-  claim if assess(curriculum, a, date) returns first {
-    if assess(curriculum, b, date) returns second { identical(first, second) }
-  }
-
-  evidence.same_attempts_give_same_trials(curriculum, a, b, date)
 }

@@ -1,4 +1,6 @@
 // A failure doesn't say which skill was lacking, so its blame is spread over all that could be.
+part proofs/blame
+
 import decimal
 import ./credit { Amount, Credits }
 import ./curriculum { HalfLife, Id, Skill, SkillPoints }
@@ -65,11 +67,6 @@ pub spec fn Lineup.has_suspect_at(self, place: Int, used: SkillPoints) -> Bool {
     @places.get(id) is some(user)
       and (user == place or (@suspects.get(user) is some(it) and it.needs.any(at => at == place)))
   }
-}
-
-pub proof fn suspects_agree(lineup: Lineup, place: Int, used: SkillPoints, skills: Map<Id, Skill>) {
-  require lineup.is_of(skills), lineup.has_suspect_at(place, used)
-  claim lineup.ids.get(place) is some(id) and is_suspect(id, used, skills)
 }
 
 // How heavily an exercise leans on each skill, which is 0 unless it could make someone fail. A

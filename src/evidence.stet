@@ -1,5 +1,7 @@
 // What a learner's attempts say about each exercise. However often an exercise was tried, it gives
 // one piece of evidence, which comes from the last day on which it was.
+part proofs/evidence
+
 import time { Date }
 import ./curriculum { Curriculum, Id, SkillPoints }
 
@@ -138,25 +140,6 @@ fn distinct_tries(attempts: [Attempt], date: Date) -> List<Try> {
   Set.of(attempts.map(one => one.as_try(date))).keys().sorted()
 }
 
-pub proof fn same_attempts_give_same_outcomes(
-  rules: Curriculum,
-  a: [Attempt],
-  b: [Attempt],
-  date: Date,
-  days: Int,
-) {
-  require are_among(a, b, rules, date), are_among(b, a, rules, date)
-  claim identical(recent_outcomes(rules, a, date, days), recent_outcomes(rules, b, date, days))
-
-  (recent_a, recent_b) = (recent(rules, a, date, days), recent(rules, b, date, days))
-  prove every one: Attempt { recent_a.has(one) == recent_b.has(one) }
-  same_members_sorted(
-    distinct_tries(recent_a, date),
-    distinct_tries(recent_b, date),
-    (x, y) => x < y,
-  )
-}
-
 // Whether the skill was used in a pass without hints on the day that was `age` days ago, or since.
 pub spec fn has_clean_pass(tried: [Trial], skill: Id, age: Int) -> Bool {
   any trial in tried {
@@ -216,45 +199,4 @@ pub fn CleanPasses.has_since(self, skill: Id, age: Size) -> Bool {
 pub spec fn is_left_out(attempt: Attempt, curriculum: Curriculum, date: Date) -> Bool {
   age_of(attempt, date) < 0
     or (not attempt.passed and curriculum.exercises.get(attempt.exercise)?.is_retired == true)
-}
-
-// Whether every attempt in `some_attempts` is also in `others`, apart from those that are left out.
-pub spec fn are_among(
-  some_attempts: [Attempt],
-  others: [Attempt],
-  curriculum: Curriculum,
-  date: Date,
-) -> Bool {
-  every attempt in some_attempts {
-    is_left_out(attempt, curriculum, date) or others.has(attempt)
-  }
-}
-
-// Order, duplicates, later attempts and failures at retired exercises make no difference.
-pub proof fn same_attempts_give_same_trials(
-  curriculum: Curriculum,
-  a: [Attempt],
-  b: [Attempt],
-  date: Date,
-) {
-  require are_among(a, b, curriculum, date), are_among(b, a, curriculum, date)
-  claim identical(trials(curriculum, a, date), trials(curriculum, b, date))
-
-  kept_a = without_retired_failures(curriculum, a)
-  kept_b = without_retired_failures(curriculum, b)
-  prove every one in kept_a { age_of(one, date) < 0 or kept_b.has(one) }
-  prove every one in kept_b { age_of(one, date) < 0 or kept_a.has(one) }
-  (from_a, from_b) = (latest_outcomes(kept_a, date), latest_outcomes(kept_b, date))
-  same_outcomes_give_same_trials(curriculum, from_a, from_b)
-}
-
-proof fn same_outcomes_give_same_trials(
-  curriculum: Curriculum,
-  a: Map<Id, Outcome>,
-  b: Map<Id, Outcome>,
-) {
-  require every id: Id { a.get(id) == b.get(id) }
-  claim identical(trials_of(curriculum, a), trials_of(curriculum, b))
-
-  filter_same(curriculum.exercises.keys(), id => a.has(id), id => b.has(id))
 }

@@ -87,8 +87,6 @@ pub spec fn State.matches_its_edits(self) -> Bool {
   }
 }
 
-pub proof fn new_state_is_valid() { claim State {}.matches_its_edits() and State {}.is_sound() }
-
 spec fn is_replay_of(found: Curriculum, edits: Edits, revision: Int) -> Bool {
   every id: Id {
     identical(found.skills.get(id), skill_at(edits, revision, id))
@@ -131,26 +129,6 @@ fn State.unsorted_at(self, revision: Size) -> Curriculum {
 pub spec fn State.follows(self, earlier: State) -> Bool {
   @revision() >= earlier.revision()
     and every n in 1..=earlier.revision() { identical(@edits.row(n), earlier.edits.row(n)) }
-}
-
-// A revision reads back exactly as it did, whatever has been edited since.
-pub proof fn revisions_are_fixed(earlier: State, later: State, revision: Int) {
-  require earlier.matches_its_edits(), later.matches_its_edits(), later.follows(earlier)
-  claim if earlier.curriculum_at(revision) returns some(first) {
-    if later.curriculum_at(revision) returns second { identical(second, some(first)) }
-  }
-
-  if earlier.curriculum_at(revision) is some(a) and later.curriculum_at(revision) is some(b) {
-    prove every id: Id {
-      identical(a.skills.get(id), b.skills.get(id))
-        and identical(a.exercises.get(id), b.exercises.get(id))
-    } by {
-      later_edits_are_ignored(earlier.edits, later.edits, revision, id)
-    }
-
-    id_maps.only_one_is_by_id(a.skills, b.skills)
-    id_maps.only_one_is_by_id(a.exercises, b.exercises)
-  }
 }
 
 // Whether the latest revision is already as this edit would leave it.
@@ -201,25 +179,6 @@ spec fn State.has_every_used_skill(self) -> Bool {
 
 // Whether the latest curriculum has no cycle, and refers to no skill that's missing.
 pub spec fn State.is_sound(self) -> Bool { is_learnable(@skills) and @has_every_used_skill() }
-
-// Each revision was once the latest, and reads back as it did then, so this goes for them all.
-pub proof fn latest_revision_is_sound(state: State) {
-  require state.matches_its_edits(), state.is_sound()
-  claim if state.curriculum_at(state.revision()) returns some(rules) {
-    prerequisites.is_sound(rules)
-  }
-
-  if state.curriculum_at(state.revision()) is some(rules) {
-    prove every id: Id {
-      identical(rules.skills.get(id), state.skills.row(id))
-        and identical(rules.exercises.get(id), state.exercises.row(id))
-    }
-
-    prove every path: [Id] {
-      is_cycle_in(path, state.skills) == prerequisites.is_cycle(path, rules.skills)
-    }
-  }
-}
 
 // Makes a new revision, unless the edit changes nothing. A failure leaves the edit in place, so let
 // it end the change, which then saves nothing.
@@ -286,19 +245,6 @@ pub spec fn State.assigns(self, id: Id, learner: Id, date: Date) -> Bool {
   @classes.row(id) is some(class) and class.learners.has(learner) and class.assignment?.date == date
 }
 
-// Whether the same classes have an assignment for this learner and date, with the same exercises
-// and titles.
-pub spec fn State.assigns_as(self, other: State, learner: Id, date: Date) -> Bool {
-  every id: Id {
-    if @assigns(id, learner, date) or other.assigns(id, learner, date) {
-      @assigns(id, learner, date)
-        and other.assigns(id, learner, date)
-        and @classes.row(id)?.title == other.classes.row(id)?.title
-        and @classes.row(id)?.assignment == other.classes.row(id)?.assignment
-    }
-  }
-}
-
 fn State.assigned_by(self, id: Id, learner: Id, date: Date) -> Assigned? {
   try @classes.read(id, class => class.assigned_to(learner, date))
 }
@@ -328,24 +274,6 @@ pub fn State.assigned_to(self, learner: Id, date: Date) -> List<Assigned> {
   @classes_assigning(learner, date).map(id => {
     @assigned_by(id, learner, date) else panic("it has an assignment for this learner")
   })
-}
-
-pub proof fn same_classes_assign_the_same(a: State, b: State, learner: Id, date: Date) {
-  require a.assigns_as(b, learner, date)
-  claim if a.assigned_to(learner, date) returns first {
-    if b.assigned_to(learner, date) returns second { identical(first, second) }
-  }
-
-  same_members_sorted(
-    a.classes_assigning(learner, date),
-    b.classes_assigning(learner, date),
-    (x, y) => x < y,
-  )
-}
-
-pub spec fn State.differs_only_in_class(self, other: State, id: Id) -> Bool {
-  identical(self, State { ..other, classes: @classes })
-    and @classes.differs_only_at(other.classes, id)
 }
 
 // Takes the learner out of every class.

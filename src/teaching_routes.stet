@@ -149,7 +149,7 @@ fn report_for(state: State, id: Id, as_of: AsOf, today: Date) -> ReportReply {
     mastered_counts_agree(mastered)
   }
 
-  proof the_ready_are_assigned(state, id, class, rules, date)
+  proof every_row_is_accounted_for(state, id, class, rules, date)
   not_ready = report.not_ready(learners, class.assignment, rules, date)
   ReportReply { date, revision, gaps: report.gaps(learners), learners, not_ready }
 }
@@ -209,43 +209,4 @@ fn lesson_for(state: State, id: Id, as_of: AsOf, wanted: Wanted, today: Date) ->
 fn show_lesson(_: Teacher, request: Request, id: Id, as_of: AsOf, wanted: Wanted) -> LessonReply {
   today = school_date()
   database.read(request, state => lesson_for(state, id, as_of, wanted, today))
-}
-
-// For a given date and revision, the report and the lesson only depend on who is in the class, on
-// their assignments for that date, and on which of their attempts scores count. So neither order
-// nor duplicates matter.
-pub proof fn replies_agree(
-  earlier: State,
-  later: State,
-  id: Id,
-  date: Date,
-  revision: Int,
-  wanted: Wanted,
-  todays: (Date, Date),
-) {
-  require earlier.matches_its_edits(), later.matches_its_edits(), later.follows(earlier)
-  require earlier.classes.row(id) is some(class)
-    and identical(later.classes.row(id), some(class))
-    and every learner in class.learners {
-      progress_routes.have_same_attempts(earlier, later, learner, date, revision)
-        and earlier.assigns_as(later, learner, date)
-    }
-
-  claim if report_for(earlier, id, AsOf { date, revision }, todays.0) returns first {
-    if report_for(later, id, AsOf { date, revision }, todays.1) returns second {
-      identical(first, second)
-    }
-  }
-
-  claim if lesson_for(earlier, id, AsOf { date, revision }, wanted, todays.0) returns first {
-    if lesson_for(later, id, AsOf { date, revision }, wanted, todays.1) returns second {
-      identical(first, second)
-    }
-  }
-
-  state.revisions_are_fixed(earlier, later, revision)
-  if earlier.curriculum_at(revision) is some(rules) and earlier.classes.row(id) is some(class) {
-    same_attempts_give_same_rows(earlier, later, class.learners, rules, date)
-    same_attempts_give_same_pupils(earlier, later, class.learners, rules, date)
-  }
 }

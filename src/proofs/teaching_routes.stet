@@ -1,5 +1,44 @@
 part of teaching_routes
 
+// For a given date and revision, the report and the lesson only depend on who is in the class, on
+// their assignments for that date, and on which of their attempts scores count. So neither order
+// nor duplicates matter.
+pub proof fn class_replies_agree(
+  earlier: State,
+  later: State,
+  id: Id,
+  date: Date,
+  revision: Int,
+  wanted: Wanted,
+  todays: (Date, Date),
+) {
+  require earlier.matches_its_edits(), later.matches_its_edits(), later.follows(earlier)
+  require earlier.classes.row(id) is some(class)
+    and identical(later.classes.row(id), some(class))
+    and every learner in class.learners {
+      progress_routes.have_same_attempts(earlier, later, learner, date, revision)
+        and earlier.assigns_as(later, learner, date)
+    }
+
+  claim if report_for(earlier, id, AsOf { date, revision }, todays.0) returns first {
+    if report_for(later, id, AsOf { date, revision }, todays.1) returns second {
+      identical(first, second)
+    }
+  }
+
+  claim if lesson_for(earlier, id, AsOf { date, revision }, wanted, todays.0) returns first {
+    if lesson_for(later, id, AsOf { date, revision }, wanted, todays.1) returns second {
+      identical(first, second)
+    }
+  }
+
+  state.revisions_are_fixed(earlier, later, revision)
+  if earlier.curriculum_at(revision) is some(rules) and earlier.classes.row(id) is some(class) {
+    same_attempts_give_same_rows(earlier, later, class.learners, rules, date)
+    same_attempts_give_same_pupils(earlier, later, class.learners, rules, date)
+  }
+}
+
 spec fn shows_mastered(own: SkillsReply, mastered: Set<Id>) -> Bool {
   every id: Id {
     mastered.has(id) == (own.skills.get(id)?.status is some(:mastered))
@@ -21,7 +60,13 @@ spec fn is_accounted_for(row: Progress, exercise: Id, rules: Curriculum) -> Bool
       and any skill in row.unmastered { prerequisites.is_below(skill, found.skills, rules.skills) })
 }
 
-proof fn the_ready_are_assigned(state: State, id: Id, class: Class, rules: Curriculum, date: Date) {
+proof fn every_row_is_accounted_for(
+  state: State,
+  id: Id,
+  class: Class,
+  rules: Curriculum,
+  date: Date,
+) {
   require identical(state.classes.row(id), some(class))
   claim if prerequisites.is_sound(rules)
       and class.assignment is some(own)
@@ -90,7 +135,13 @@ proof fn same_attempts_give_same_rows(
     }
   } by {
     state.same_classes_assign_the_same(a, b, id, date)
-    report.replays_agree(rules, a.attempts_of(id), b.attempts_of(id), a.assigned_to(id, date), date)
+    report.same_attempts_give_same_progress(
+      rules,
+      a.attempts_of(id),
+      b.attempts_of(id),
+      a.assigned_to(id, date),
+      date,
+    )
   }
 }
 
@@ -114,7 +165,7 @@ proof fn same_attempts_give_same_pupils(
       }
     }
   } by {
-    assessment.replays_agree(rules, a.attempts_of(id), b.attempts_of(id), date)
+    assessment.same_attempts_give_same_assessment(rules, a.attempts_of(id), b.attempts_of(id), date)
   }
 
   prove every id in learners {
