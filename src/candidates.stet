@@ -2,6 +2,8 @@
 import ./assessment { Assessment }
 import ./curriculum { Curriculum, Exercise, Id }
 import ./evidence { Outcome }
+import ./prerequisites
+import ./unlocking
 
 // `last` is none if the learner has never tried the exercise.
 pub data Candidate { id: Id, exercise: Exercise, last: Outcome? }
@@ -25,7 +27,28 @@ pub spec fn was_tried_today(id: Id, learner: Assessment) -> Bool {
   any trial in learner.trials { trial.exercise == id and trial.outcome.age == 0 }
 }
 
-pub fn list(rules: Curriculum, learner: Assessment, unlocked: Set<Id>) -> List<Candidate> {
+// The skills that a learner may work on, and the exercises that use no others.
+pub data Unlocked { skills: Set<Id>, candidates: List<Candidate> }
+
+// Recommendations and lessons both choose from this, so neither can skip a prerequisite.
+pub fn unlocked_for(rules: Curriculum, learner: Assessment) -> Unlocked {
+  claim every candidate in result.candidates {
+    prerequisites.is_ready_for(candidate.id, rules, skill => learner.has_mastered(skill))
+  }
+
+  mastered = learner.mastered()
+  skills = unlocking.unlocked_skills(rules.skills, mastered)
+  found = list(rules, learner, skills)
+  prove every candidate in found {
+    prerequisites.is_ready_for(candidate.id, rules, skill => mastered.has(skill))
+  } by {
+    unlocking.unlocked_means_ready(candidate.id, rules, skills, mastered)
+  }
+
+  Unlocked { skills, candidates: found }
+}
+
+fn list(rules: Curriculum, learner: Assessment, unlocked: Set<Id>) -> List<Candidate> {
   claim every candidate in result { is_offered_within(candidate.id, rules, unlocked) }
   claim every candidate in result {
     identical(rules.exercises.get(candidate.id), some(candidate.exercise))

@@ -5,7 +5,6 @@ import ./candidates { Candidate }
 import ./classes { Assigned }
 import ./curriculum { Curriculum, Id }
 import ./recommendation
-import ./unlocking
 import ./prerequisites
 
 pub type GroupCount = Int where 1 <= it <= 10
@@ -13,47 +12,22 @@ pub type GroupCount = Int where 1 <= it <= 10
 // A learner, and the exercises that they could be given.
 pub data Pupil { id: Id, recommended: Id?, suitable: Set<Id> }
 
-// Whether the learner has mastered all of the exercise's prerequisites, however far down.
-pub spec fn is_ready_for(exercise: Id, rules: Curriculum, learner: Assessment) -> Bool {
-  every path: [Id] {
-    if recommendation.leads_down_from(exercise, path, rules) {
-      every i in 1..path.size { learner.standings.get(path[i])?.status is some(:mastered) }
-    }
-  }
-}
-
 pub fn pupil(id: Id, rules: Curriculum, learner: Assessment, assigned: [Assigned]) -> Pupil {
   claim result.id == id
-  claim every exercise in result.suitable { is_ready_for(exercise, rules, learner) }
+  claim every exercise in result.suitable {
+    prerequisites.is_ready_for(exercise, rules, skill => learner.has_mastered(skill))
+  }
 
   choice = recommendation.recommend(rules, learner, assigned)
   var suitable = Set<Id>()
   if choice.exercise() is some(exercise) { suitable.add(exercise) }
   if choice is :practice(chosen) {
-    for candidate in unlocked_candidates(rules, learner) {
+    for candidate in candidates.unlocked_for(rules, learner).candidates {
       if is_alternative(candidate, chosen.skill) { suitable.add(candidate.id) }
     }
   }
 
   Pupil { id, recommended: choice.exercise(), suitable }
-}
-
-fn unlocked_candidates(rules: Curriculum, learner: Assessment) -> List<Candidate> {
-  claim every candidate in result { is_ready_for(candidate.id, rules, learner) }
-
-  mastered = learner.mastered()
-  unlocked = unlocking.unlocked_skills(rules.skills, mastered)
-  prove every path: [Id] {
-    if path.size > 0
-        and unlocked.has(path[0])
-        and prerequisites.is_prerequisite_path(path, rules.skills) {
-      every i in 1..path.size { mastered.has(path[i]) }
-    }
-  } by {
-    unlocking.paths_are_mastered(path, unlocked, rules.skills, mastered)
-  }
-
-  candidates.list(rules, learner, unlocked)
 }
 
 fn is_alternative(candidate: Candidate, skill: Id) -> Bool {

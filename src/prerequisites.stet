@@ -49,6 +49,19 @@ pub spec fn is_below(id: Id, used: SkillPoints, skills: Map<Id, Skill>) -> Bool 
   any path: Path { path.leads_to(id, used, skills) }
 }
 
+// Whether the skill has to be mastered before the exercise is given.
+pub spec fn is_needed_for(skill: Id, exercise: Id, rules: Curriculum) -> Bool {
+  rules.exercises.get(exercise) is some(found) and is_below(skill, found.skills, rules.skills)
+}
+
+// Whether every prerequisite of the exercise is mastered, however far down. Each claim that makes
+// this promise says so by this function.
+pub spec fn is_ready_for(exercise: Id, rules: Curriculum, has_mastered: fn(Id) -> Bool) -> Bool {
+  every skill: Id {
+    if is_needed_for(skill, exercise, rules) { has_mastered(skill) }
+  }
+}
+
 // The skills that have to be mastered before an exercise with these, however far down.
 pub fn prerequisites_of(used: SkillPoints, skills: Map<Id, Skill>) -> Set<Id> {
   claim every id: Id { result.has(id) == is_below(id, used, skills) }
@@ -79,7 +92,7 @@ pub fn prerequisites_of(used: SkillPoints, skills: Map<Id, Skill>) -> Set<Id> {
     }
   }
 
-  proof all_below_are_covered(found, used, skills)
+  proof holds_all_the_way_down(used, skills, id => found.has(id))
   found
 }
 

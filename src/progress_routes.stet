@@ -13,6 +13,7 @@ import ./evidence { Attempt }
 import ./explanation
 import ./recommendation { Kind }
 import ./state { database, State }
+import ./prerequisites
 
 pub fn add_routes(edit router: http.Router<Text>) {
   router.read("GET /learners/:learner/skills", show_skills)
@@ -36,6 +37,10 @@ pub data SkillReply is Json {
 }
 
 pub data SkillsReply is Json { date: Date, revision: Int, skills: Map<Id, SkillReply> }
+
+pub spec fn SkillsReply.has_mastered(self, skill: Id) -> Bool {
+  @skills.get(skill)?.status is some(:mastered)
+}
 
 fn skill_reply(standing: Standing) -> SkillReply {
   SkillReply {
@@ -117,11 +122,8 @@ pub fn next_for(state: State, learner: Id, as_of: AsOf, today: Date) -> NextRepl
   // An exercise is only named if /skills, asked the same, shows all its prerequisites as mastered.
   claim if succeeds and result.exercise is some(id) {
     if skills_for(state, learner, as_of, today) returns shown {
-      state.curriculum_at(result.revision) is some(rules) and every path: [Id] {
-        if recommendation.leads_down_from(id, path, rules) {
-          every i in 1..path.size { shown.skills.get(path[i])?.status is some(:mastered) }
-        }
-      }
+      state.curriculum_at(result.revision) is some(rules)
+        and prerequisites.is_ready_for(id, rules, skill => shown.has_mastered(skill))
     }
   }
 

@@ -53,15 +53,6 @@ pub fn Recommendation.skills(self) -> List<Id> {
   }
 }
 
-// Whether the path starts at a skill that the exercise uses, and goes on from each skill to one of
-// its prerequisites.
-pub spec fn leads_down_from(exercise: Id, path: [Id], rules: Curriculum) -> Bool {
-  path.size > 0
-    and rules.exercises.get(exercise) is some(found)
-    and found.skills.has(path[0])
-    and prerequisites.is_prerequisite_path(path, rules.skills)
-}
-
 // An assigned exercise has to be a candidate like any other, so it can't skip a prerequisite.
 fn first_that_applies(assigned: [Assigned], options: [Candidate]) -> Assigned? {
   claim if result is some(chosen) {
@@ -93,11 +84,7 @@ pub fn recommend(
 ) -> Recommendation {
   // No exercise of any kind comes before its prerequisites are mastered, however far down they are.
   claim if result.exercise() is some(id) {
-    every path: [Id] {
-      if leads_down_from(id, path, rules) {
-        every i in 1..path.size { learner.standings.get(path[i])?.status is some(:mastered) }
-      }
-    }
+    prerequisites.is_ready_for(id, rules, skill => learner.has_mastered(skill))
   }
 
   claim if result.exercise() is some(id) { rules.exercises.get(id)?.is_retired == false }
@@ -138,19 +125,8 @@ pub fn recommend(
     }
   }
 
-  mastered = learner.mastered()
-  unlocked = unlocking.unlocked_skills(rules.skills, mastered)
-  prove every path: [Id] {
-    if path.size > 0
-        and unlocked.has(path[0])
-        and prerequisites.is_prerequisite_path(path, rules.skills) {
-      every i in 1..path.size { mastered.has(path[i]) }
-    }
-  } by {
-    unlocking.paths_are_mastered(path, unlocked, rules.skills, mastered)
-  }
-
-  options = candidates.list(rules, learner, unlocked)
+  unlocked = candidates.unlocked_for(rules, learner)
+  options = unlocked.candidates
   if first_that_applies(assigned, options) is some(chosen) {
     return :assigned(chosen, rules.exercises[chosen.exercise].skills.keys().sorted())
   }
@@ -158,6 +134,6 @@ pub fn recommend(
   if diagnosis.choose(options, rules.skills, learner) is some(chosen) { return :diagnostic(chosen) }
   if practice.choose(options, rules.skills, learner) is some(chosen) { return :practice(chosen) }
 
-  waiting = unlocked.difference(mastered)
-  if waiting.is_empty() { :finished } else { :no_exercise_helps(waiting.keys().sorted()) }
+  waiting = unlocked.skills.keys().filter(skill => not learner.has_mastered(skill))
+  if waiting.is_empty() { :finished } else { :no_exercise_helps(waiting.sorted()) }
 }

@@ -168,14 +168,11 @@ pub fn not_ready(
   date: Date,
 ) -> NotReady? {
   claim (result is not none) == (assignment is some(one) and is_offered_on(one, rules, date))
-  claim if result is some(found)
-      and assignment is some(one)
-      and rules.exercises.get(one.exercise) is some(exercise) {
+  claim if result is some(found) and assignment is some(one) {
     only_has_lacking_learners(found, learners) and every learner, row in learners {
       every skill: Id {
         is_listed(skill, learner, found)
-          == (row.unmastered.has(skill)
-            and prerequisites.is_below(skill, exercise.skills, rules.skills))
+          == (row.unmastered.has(skill) and prerequisites.is_needed_for(skill, one.exercise, rules))
       }
     }
   }

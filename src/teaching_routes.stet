@@ -14,7 +14,6 @@ import ./curriculum { Curriculum, Id }
 import ./evidence { Attempt }
 import ./lesson { Group, GroupCount, Lesson, Pupil }
 import ./progress_routes { NextReply, SkillsReply, next_for, skills_for }
-import ./recommendation
 import ./report { Gap, NotReady, Progress }
 import ./state { database, State }
 import ./prerequisites
@@ -37,7 +36,7 @@ spec fn has_same_next(row: Progress, own: NextReply) -> Bool {
 }
 
 spec fn mastered_in(own: SkillsReply) -> [Id] {
-  own.skills.keys().filter(id => own.skills.get(id)?.status is some(:mastered))
+  own.skills.keys().filter(id => own.has_mastered(id))
 }
 
 spec fn is_unmastered_in(own: SkillsReply, skill: Id) -> Bool {
@@ -58,7 +57,7 @@ spec fn has_same_skills(row: Progress, own: SkillsReply) -> Bool {
       row.struggling.has(skill) == (own.skills.get(skill)?.status is some(:struggling))
     })
     and (every skill: Id { row.unmastered.has(skill) == is_unmastered_in(own, skill) })
-    and every skill in row.stuck { own.skills.get(skill)?.status is not some(:mastered) }
+    and every skill in row.stuck { not own.has_mastered(skill) }
 }
 
 fn rows_for(state: State, learners: [Id], rules: Curriculum, date: Date) -> Map<Id, Progress> {
@@ -100,15 +99,14 @@ fn report_for(state: State, id: Id, as_of: AsOf, today: Date) -> ReportReply {
   claim if succeeds
       and result.not_ready is some(not_ready)
       and state.curriculum_at(result.revision) is some(rules)
-      and state.classes.row(id)?.assignment is some(own)
-      and rules.exercises.get(own.exercise) is some(exercise) {
+      and state.classes.row(id)?.assignment is some(own) {
     report.only_has_lacking_learners(not_ready, result.learners)
       and every learner, _ in result.learners {
         if skills_for(state, learner, as_of, today) returns shown {
           every skill: Id {
             report.is_listed(skill, learner, not_ready)
               == (is_unmastered_in(shown, skill)
-                and prerequisites.is_below(skill, exercise.skills, rules.skills))
+                and prerequisites.is_needed_for(skill, own.exercise, rules))
           }
         }
       }
@@ -189,11 +187,7 @@ fn lesson_for(state: State, id: Id, as_of: AsOf, wanted: Wanted, today: Date) ->
     every group in result.groups {
       every learner in group.learners {
         if skills_for(state, learner, as_of, today) returns shown {
-          every path: [Id] {
-            if recommendation.leads_down_from(group.exercise, path, rules) {
-              every i in 1..path.size { shown.skills.get(path[i])?.status is some(:mastered) }
-            }
-          }
+          prerequisites.is_ready_for(group.exercise, rules, skill => shown.has_mastered(skill))
         }
       }
     }

@@ -29,19 +29,16 @@ pub proof fn the_ready_are_assigned(
   require prerequisites.is_sound(rules), any one in assigned { one.exercise == id }
   require every one in attempts { one.exercise != id or evidence.age_of(one, date) != 0 }
   claim if progress(rules, attempts, assigned, date) returns row {
-    if rules.exercises.get(id) is some(exercise) and not exercise.is_retired {
-      row.next.kind is :assigned or any skill in row.unmastered {
-        prerequisites.is_below(skill, exercise.skills, rules.skills)
-      }
+    if rules.exercises.get(id)?.is_retired == false {
+      row.next.kind is :assigned
+        or any skill in row.unmastered { prerequisites.is_needed_for(skill, id, rules) }
     }
   }
 
   (row, learner) =
     (progress(rules, attempts, assigned, date), assessment.assess(rules, attempts, date))
-  if rules.exercises.get(id) is some(exercise)
-      and (every skill in row.unmastered {
-        not prerequisites.is_below(skill, exercise.skills, rules.skills)
-      }) {
+  if rules.exercises.has(id)
+      and (every skill in row.unmastered { not prerequisites.is_needed_for(skill, id, rules) }) {
     unlocking.mastery_unlocks(rules, id, learner.mastered())
   }
 }

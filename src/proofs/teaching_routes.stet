@@ -40,9 +40,7 @@ pub proof fn class_replies_agree(
 }
 
 spec fn shows_mastered(own: SkillsReply, mastered: Set<Id>) -> Bool {
-  every id: Id {
-    mastered.has(id) == (own.skills.get(id)?.status is some(:mastered))
-  }
+  every id: Id { mastered.has(id) == own.has_mastered(id) }
 }
 
 proof fn mastered_counts_agree(mastered: Set<Id>) {
@@ -56,8 +54,7 @@ proof fn mastered_counts_agree(mastered: Set<Id>) {
 
 spec fn is_accounted_for(row: Progress, exercise: Id, rules: Curriculum) -> Bool {
   row.next.kind is :assigned
-    or (rules.exercises.get(exercise) is some(found)
-      and any skill in row.unmastered { prerequisites.is_below(skill, found.skills, rules.skills) })
+    or any skill in row.unmastered { prerequisites.is_needed_for(skill, exercise, rules) }
 }
 
 proof fn every_row_is_accounted_for(

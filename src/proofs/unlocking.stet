@@ -25,7 +25,7 @@ spec fn Search.follows(self, earlier: Search) -> Bool {
 }
 
 // Everything below an unlocked skill is mastered.
-pub proof fn paths_are_mastered(
+proof fn paths_are_mastered(
   path: [Id],
   unlocked: Set<Id>,
   skills: Map<Id, Skill>,
@@ -68,11 +68,31 @@ proof fn locked_skills_form_a_cycle(path: [Id], skills: Map<Id, Skill>, is_locke
   }
 }
 
+// A learner is ready for an exercise whose skills are all unlocked.
+pub proof fn unlocked_means_ready(
+  exercise: Id,
+  rules: Curriculum,
+  unlocked: Set<Id>,
+  mastered: Set<Id>,
+) {
+  require rests_on_mastery(unlocked, rules.skills, mastered)
+  require rules.exercises.get(exercise) is some(found)
+    and every id, _ in found.skills { unlocked.has(id) }
+  claim prerequisites.is_ready_for(exercise, rules, id => mastered.has(id))
+
+  used = rules.exercises[exercise].skills
+  prerequisites.holds_all_the_way_down(
+    used,
+    rules.skills,
+    id => unlocked.has(id) and mastered.has(id),
+  )
+}
+
 // In a sound curriculum, mastering all that's below an exercise's skills unlocks them.
 pub proof fn mastery_unlocks(rules: Curriculum, exercise: Id, mastered: Set<Id>) {
   require prerequisites.is_sound(rules)
-  require rules.exercises.get(exercise) is some(found) and every id: Id {
-    if rules.skills.has(id) and is_below(id, found.skills, rules.skills) { mastered.has(id) }
+  require rules.exercises.has(exercise) and every id, _ in rules.skills {
+    if prerequisites.is_needed_for(id, exercise, rules) { mastered.has(id) }
   }
 
   claim if unlocked_skills(rules.skills, mastered) returns unlocked {
