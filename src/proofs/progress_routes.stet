@@ -12,7 +12,8 @@ pub proof fn replies_agree(
 ) {
   require earlier.matches_its_edits(), later.matches_its_edits(), later.follows(earlier)
   claim if skills_for(earlier, learner, as_of, todays.0) returns first {
-    if have_same_attempts(earlier, later, learner, first.date, first.revision) {
+    if earlier.curriculum_at(first.revision) is some(rules)
+        and earlier.has_attempts_as(later, learner, rules, first.date) {
       if skills_for(
         later,
         learner,
@@ -26,7 +27,8 @@ pub proof fn replies_agree(
 
   // So does /next, if the learner's assignments for that date are the same too.
   claim if next_for(earlier, learner, as_of, todays.0) returns first {
-    if have_same_attempts(earlier, later, learner, first.date, first.revision)
+    if earlier.curriculum_at(first.revision) is some(rules)
+        and earlier.has_attempts_as(later, learner, rules, first.date)
         and earlier.assigns_as(later, learner, first.date) {
       if next_for(
         later,
@@ -42,7 +44,7 @@ pub proof fn replies_agree(
   (date, revision) = (as_of.date else todays.0, as_of.revision else earlier.revision())
   state.revisions_are_fixed(earlier, later, revision)
   if earlier.curriculum_at(revision) is some(rules)
-      and have_same_attempts(earlier, later, learner, date, revision) {
+      and earlier.has_attempts_as(later, learner, rules, date) {
     assessment.same_attempts_give_same_assessment(
       rules,
       earlier.attempts_of(learner),
@@ -79,11 +81,4 @@ pub proof fn assignments_change_nothing_else(
   }
 
   replies_agree(before, after, learner, as_of, (today, today))
-}
-
-pub spec fn have_same_attempts(a: State, b: State, learner: Id, date: Date, revision: Int) -> Bool {
-  a.curriculum_at(revision) is some(rules) and every attempt: Attempt {
-    evidence.is_left_out(attempt, rules, date)
-      or a.has_attempt(learner, attempt) == b.has_attempt(learner, attempt)
-  }
 }

@@ -41,6 +41,20 @@ pub proof fn latest_revision_is_sound(state: State) {
   }
 }
 
+// Whether the learner has the same attempts in both, apart from those that scores leave out.
+pub spec fn State.has_attempts_as(
+  self,
+  other: State,
+  learner: Id,
+  rules: Curriculum,
+  date: Date,
+) -> Bool {
+  every attempt: Attempt {
+    evidence.is_left_out(attempt, rules, date)
+      or @has_attempt(learner, attempt) == other.has_attempt(learner, attempt)
+  }
+}
+
 // Whether the same classes have an assignment for this learner and date, with the same exercises
 // and titles.
 pub spec fn State.assigns_as(self, other: State, learner: Id, date: Date) -> Bool {

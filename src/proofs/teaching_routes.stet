@@ -16,7 +16,8 @@ pub proof fn class_replies_agree(
   require earlier.classes.row(id) is some(class)
     and identical(later.classes.row(id), some(class))
     and every learner in class.learners {
-      progress_routes.have_same_attempts(earlier, later, learner, date, revision)
+      earlier.curriculum_at(revision) is some(rules)
+        and earlier.has_attempts_as(later, learner, rules, date)
         and earlier.assigns_as(later, learner, date)
     }
 
@@ -102,15 +103,6 @@ proof fn every_row_is_accounted_for(
   }
 }
 
-spec fn count_the_same(a: State, b: State, learners: [Id], rules: Curriculum, date: Date) -> Bool {
-  every id in learners {
-    every attempt: Attempt {
-      evidence.is_left_out(attempt, rules, date)
-        or a.has_attempt(id, attempt) == b.has_attempt(id, attempt)
-    }
-  }
-}
-
 proof fn same_attempts_give_same_rows(
   a: State,
   b: State,
@@ -118,8 +110,10 @@ proof fn same_attempts_give_same_rows(
   rules: Curriculum,
   date: Date,
 ) {
-  require count_the_same(a, b, learners, rules, date)
-  require every id in learners { a.assigns_as(b, id, date) }
+  require every id in learners {
+    a.has_attempts_as(b, id, rules, date) and a.assigns_as(b, id, date)
+  }
+
   claim if rows_for(a, learners, rules, date) returns first {
     if rows_for(b, learners, rules, date) returns second { identical(first, second) }
   }
@@ -149,8 +143,10 @@ proof fn same_attempts_give_same_pupils(
   rules: Curriculum,
   date: Date,
 ) {
-  require count_the_same(a, b, learners, rules, date)
-  require every id in learners { a.assigns_as(b, id, date) }
+  require every id in learners {
+    a.has_attempts_as(b, id, rules, date) and a.assigns_as(b, id, date)
+  }
+
   claim if pupils_for(a, learners, rules, date) returns first {
     if pupils_for(b, learners, rules, date) returns second { identical(first, second) }
   }
