@@ -2,9 +2,10 @@
 part proofs/blame
 
 import decimal
+import ./clean_passes { CleanPasses }
 import ./credit { Amount, Credits }
 import ./curriculum { HalfLife, Id, Skill, SkillPoints }
-import ./evidence { CleanPasses, Hints, Trial }
+import ./evidence { Hints, Trial }
 import ./prerequisites
 
 // Even a skill with full credit can be the one that slipped.

@@ -2,8 +2,8 @@
 import ./assessment { Assessment, Failure }
 import ./blame { Share }
 import ./candidates { Candidate }
+import ./clean_passes { CleanPasses, has_clean_pass }
 import ./curriculum { Id, Skill, SkillPoints }
-import ./evidence { CleanPasses }
 
 // Older failures still count toward scores, and are left to review.
 const max_failures_followed_up = 10
@@ -15,7 +15,7 @@ pub spec fn is_likely_gap(id: Id, failure: Failure, learner: Assessment) -> Bool
   (any share in failure.large_shares { share.skill == id and share.remaining > 0 })
     and learner.standings.get(id) is some(standing)
     and standing.score < 100
-    and not evidence.has_clean_pass(learner.trials, id, failure.age)
+    and not has_clean_pass(learner.trials, id, failure.age)
 }
 
 // Whether it's about one of the learner's failures, and names just that failure's likely gaps.
