@@ -1,9 +1,11 @@
-// What a learner's attempts say about each exercise. However often an exercise was tried, it gives
-// one piece of evidence, which comes from the last day on which it was.
+// What a learner's attempts say about each exercise. One day's attempts at an exercise have one
+// outcome, however many there were. Scores go by each exercise's last day, which is its trial, and
+// stuck.stet goes by the outcome of each recent day.
 part proofs/evidence
 
 import time { Date }
 import ./curriculum { Curriculum, Id, SkillPoints }
+import ./id_maps
 
 pub type Hints = Int where 0 <= it <= 1_000
 
@@ -13,8 +15,17 @@ pub data Attempt { exercise: Id, date: Date, passed: Bool, hints: Hints }
 // hints that any of them used, so that starting again doesn't hide the hints that were seen.
 pub data Outcome { age: Size, passed: Bool, hints: Hints }
 
+pub fn Attempt.age_on(self, date: Date) -> Int { date.day_number() - @date.day_number() }
+
+// Claims use this in place of `Attempt.age_on`, so that a slip in that doesn't change them too.
 pub spec fn age_of(attempt: Attempt, date: Date) -> Int {
   date.day_number() - attempt.date.day_number()
+}
+
+// Whether this attempt must make no difference: it's after the date, or failed a retired exercise.
+pub spec fn is_left_out(attempt: Attempt, curriculum: Curriculum, date: Date) -> Bool {
+  age_of(attempt, date) < 0
+    or (not attempt.passed and curriculum.exercises.get(attempt.exercise)?.is_retired == true)
 }
 
 // Whether the outcome takes this attempt into account, or else is from a later day.
@@ -38,7 +49,7 @@ pub spec fn is_backed(outcome: Outcome, id: Id, attempts: [Attempt], date: Date)
     })
 }
 
-// Attempts after `date` are left out.
+// Every outcome is worked out here. Attempts after `date` are left out.
 fn latest_outcomes(attempts: [Attempt], date: Date) -> Map<Id, Outcome> {
   claim every id, outcome in result { is_backed(outcome, id, attempts, date) }
   claim every a in attempts {
@@ -47,7 +58,7 @@ fn latest_outcomes(attempts: [Attempt], date: Date) -> Map<Id, Outcome> {
 
   var outcomes = Map<Id, Outcome>()
   for attempt in attempts {
-    age = Size.of(date.day_number() - attempt.date.day_number()) else continue
+    age = Size.of(attempt.age_on(date)) else continue
     new = Outcome { age, passed: attempt.passed, hints: attempt.hints }
     outcomes[attempt.exercise] = match outcomes.get(attempt.exercise) {
       some(known) => known.merged_with(new)
@@ -62,6 +73,21 @@ fn Outcome.merged_with(self, other: Outcome) -> Outcome {
   if @age < other.age { return self }
   if other.age < @age { return other }
   Outcome { age: @age, passed: @passed or other.passed, hints: max(@hints, other.hints) }
+}
+
+// The outcome of each exercise that was tried `age` days ago. They're in the order of their ids, so
+// that the order of the attempts doesn't show.
+pub fn outcomes_at(age: Size, attempts: [Attempt], date: Date) -> Map<Id, Outcome> {
+  claim id_maps.is_by_id(result)
+  claim every id, outcome in result {
+    outcome.age == age and is_backed(outcome, id, attempts, date)
+  }
+
+  claim every a in attempts {
+    age_of(a, date) != age or (result.get(a.exercise) is some(outcome) and covers(outcome, a, date))
+  }
+
+  id_maps.sorted_by_id(latest_outcomes(attempts.filter(one => one.age_on(date) == age), date))
 }
 
 // An exercise that the learner has tried, with the skills that it uses.
@@ -90,58 +116,4 @@ fn trials_of(curriculum: Curriculum, outcomes: Map<Id, Outcome>) -> List<Trial> 
     skills: curriculum.exercises[id].skills,
     outcome: outcomes[id],
   })
-}
-
-// The outcome of each day on which an exercise was tried, with the latest first.
-pub type DailyOutcomes = Map<Id, List<Outcome>>
-
-// This covers the `days` that end with the date, and no retired exercise.
-pub fn recent_outcomes(
-  rules: Curriculum,
-  attempts: [Attempt],
-  date: Date,
-  days: Int,
-) -> DailyOutcomes {
-  var by_exercise = Map<Id, List<Outcome>>()
-  for (exercise, age, passed, hints) in distinct_tries(recent(rules, attempts, date, days), date) {
-    new = Outcome { age, passed, hints }
-    edit outcomes = by_exercise.get_or_insert(exercise, [])
-    if edit outcomes.last() is some(known) and known.age == age {
-      known = known.merged_with(new)
-    } else {
-      outcomes.push(new)
-    }
-  }
-
-  by_exercise
-}
-
-fn recent(rules: Curriculum, attempts: [Attempt], date: Date, days: Int) -> List<Attempt> {
-  attempts.filter(one => {
-    0 <= date.day_number() - one.date.day_number() < days
-      and rules.exercises.get(one.exercise)?.is_retired != true
-  })
-}
-
-// An attempt's exercise, age, result and hints.
-type Try = (Id, Int, Bool, Hints)
-
-fn Attempt.as_try(self, date: Date) -> Try {
-  (@exercise, date.day_number() - @date.day_number(), @passed, @hints)
-}
-
-// These are sorted, so that the order of the attempts doesn't show.
-fn distinct_tries(attempts: [Attempt], date: Date) -> List<Try> {
-  claim result.strictly_sorted((a, b) => a < b)
-  claim every found: Try {
-    result.has(found) == any one in attempts { one.as_try(date) == found }
-  }
-
-  Set.of(attempts.map(one => one.as_try(date))).keys().sorted()
-}
-
-// Whether this attempt must make no difference: it's after the date, or failed a retired exercise.
-pub spec fn is_left_out(attempt: Attempt, curriculum: Curriculum, date: Date) -> Bool {
-  age_of(attempt, date) < 0
-    or (not attempt.passed and curriculum.exercises.get(attempt.exercise)?.is_retired == true)
 }

@@ -3,18 +3,14 @@ part proofs/report
 
 import json { Json }
 import time { Date }
-import ./assessment { Assessment, Standing }
+import ./assessment { Assessment }
 import ./classes { Assigned, Assignment }
-import ./credit
-import ./curriculum { Curriculum, Id, Skill }
-import ./evidence { Attempt, DailyOutcomes }
+import ./curriculum { Curriculum, Id }
+import ./evidence { Attempt }
 import ./recommendation { Kind }
+import ./stuck { is_stuck, recent_outcomes, same_attempts_give_same_outcomes }
 import ./prerequisites
 import ./unlocking
-
-// It takes so many failures in so many days to be stuck on a skill.
-const stuck_failures = 3
-const stuck_days = 14
 
 pub data Next { kind: Kind, exercise: Id?, skills: List<Id> }
 pub Next is Json { writes_null = true }
@@ -62,7 +58,7 @@ pub fn progress(
   learner = assessment.assess(rules, attempts, date)
   choice = recommendation.recommend(rules, learner, assigned)
   unmastered = learner.standings.keys().filter(id => not learner.has_mastered(id)).sorted()
-  recent = evidence.recent_outcomes(rules, attempts, date, stuck_days)
+  recent = recent_outcomes(rules, attempts, date)
   Progress {
     mastered: learner.mastered().size,
     last_attempt: last_attempt(learner, date),
@@ -76,24 +72,6 @@ pub fn progress(
 fn last_attempt(learner: Assessment, date: Date) -> Date? {
   age = try learner.trials.map(trial => trial.outcome.age).min()
   date.plus_days(-age) else panic("it's an attempt's date")
-}
-
-// A pass whose hints cost all of the skill's points counts as a failure. It leaves no blame, so
-// with one of those the skill needn't be `struggling`.
-fn is_stuck(skill: Skill, standing: Standing, recent: DailyOutcomes) -> Bool {
-  var failures = 0, has_unearned_pass = false
-
-  // A skill's credits name every exercise that uses it and has been tried, passed or not.
-  for exercise, _ in standing.credits {
-    latest_first = recent.get(exercise) else continue
-    for outcome in latest_first {
-      if credit.is_earned_pass(skill, outcome) { break }  // It cancels the earlier failures.
-      failures += 1
-      if outcome.passed { has_unearned_pass = true }
-    }
-  }
-
-  failures >= stuck_failures and (has_unearned_pass or standing.status is :struggling)
 }
 
 pub data Gap is Json { skill: Id, struggling: List<Id>, stuck: List<Id> }

@@ -41,21 +41,13 @@ proof fn same_outcomes_give_same_trials(
   filter_same(curriculum.exercises.keys(), id => a.has(id), id => b.has(id))
 }
 
-pub proof fn same_attempts_give_same_outcomes(
-  rules: Curriculum,
-  a: [Attempt],
-  b: [Attempt],
-  date: Date,
-  days: Int,
-) {
-  require are_among(a, b, rules, date), are_among(b, a, rules, date)
-  claim identical(recent_outcomes(rules, a, date, days), recent_outcomes(rules, b, date, days))
+pub proof fn same_attempts_give_same_day(age: Size, a: [Attempt], b: [Attempt], date: Date) {
+  require every one: Attempt { a.has(one) == b.has(one) }
+  claim identical(outcomes_at(age, a, date), outcomes_at(age, b, date))
 
-  (recent_a, recent_b) = (recent(rules, a, date, days), recent(rules, b, date, days))
-  prove every one: Attempt { recent_a.has(one) == recent_b.has(one) }
-  same_members_sorted(
-    distinct_tries(recent_a, date),
-    distinct_tries(recent_b, date),
-    (x, y) => x < y,
-  )
+  (from_a, from_b) = (outcomes_at(age, a, date), outcomes_at(age, b, date))
+  prove every id, _ in from_a { from_b.has(id) }
+  prove every id, _ in from_b { from_a.has(id) }
+  prove every id, outcome in from_a { from_b.get(id) == outcome }
+  id_maps.only_one_is_by_id(from_a, from_b)
 }

@@ -14,7 +14,7 @@ pub proof fn same_attempts_give_same_progress(
   }
 
   assessment.same_attempts_give_same_assessment(rules, a, b, date)
-  evidence.same_attempts_give_same_outcomes(rules, a, b, date, stuck_days)
+  same_attempts_give_same_outcomes(rules, a, b, date)
 }
 
 // A learner who lacks nothing for one of their assignments, and hasn't tried it that day, is
