@@ -53,14 +53,17 @@ test "a chain of 1,000 skills takes little work, in any order of its ids and pre
   ids = id_order.arrange(List.filled_by(1_000, i => schools.id(i.zero_pad(64))), edit rng)
   rules = chain_of(ids, needs_first, order, edit rng)
   attempts = rules.exercises.keys().filter(id => id != "last").map(id => passed(id))
-  (is_accepted, row, pupil) = tasks.isolated(limits: tasks.Limits { cpu: :total(200ms) }, () => {
-    learner = assessment.assess(rules, attempts, day(1))
-    (
-      unlocking.can_all_be_learned(rules.skills),
-      report.progress(rules, attempts, [], day(1)),
-      lesson.pupil("ann", rules, learner, []),
-    )
-  })
+  (is_accepted, progress, pupil) = tasks.isolated(
+    limits: tasks.Limits { cpu: :total(200ms) },
+    () => {
+      learner = assessment.assess(rules, attempts, day(1))
+      (
+        unlocking.can_all_be_learned(rules.skills),
+        report.progress(rules, attempts, [], day(1)),
+        lesson.pupil("ann", rules, learner, []),
+      )
+    },
+  )
 
-  expect is_accepted and row.mastered == 999 and pupil.recommended == "last"
+  expect is_accepted and progress.row.mastered == 999 and pupil.recommended == "last"
 }

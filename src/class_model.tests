@@ -184,18 +184,18 @@ fn draw_classroom(seed: u64) -> Classroom {
   Classroom { rules, attempts, assigned, date: day(20) }
 }
 
-fn Classroom.real_rows(self) -> Map<Id, report.Progress> {
+fn Classroom.real_progress(self) -> Map<Id, report.Progress> {
   Map.of(@attempts.keys(), id => (id, report.progress(@rules, @attempts[id], @assigned[id], @date)))
 }
 
 test "the report agrees with the model" (seed: u64) {
   class = draw_classroom(seed)
-  rows = class.real_rows()
-  expect json.decode_strict<Map<Id, Row>>(json.encode(rows)) == class.rows()
-  expect json.encode(report.gaps(rows)) == json.encode(class.gaps())
+  progress = class.real_progress()
+  expect json.decode_strict<Map<Id, Row>>(json.encode(report.rows(progress))) == class.rows()
+  expect json.encode(report.gaps(progress)) == json.encode(class.gaps())
   for exercise in class.rules.exercises.keys() + [schools.id("later")] {
     found =
-      report.not_ready(rows, Assignment { exercise, date: class.date }, class.rules, class.date)
+      report.not_ready(progress, Assignment { exercise, date: class.date }, class.rules, class.date)
     expect found?.entry_list() == class.not_ready(exercise)?.entry_list()
   }
 }
@@ -222,7 +222,8 @@ test "sending attempts again, or in another order, changes no report or lesson" 
     rng.shuffle(edit resent.attempts[learner])
   }
 
-  expect resent.real_rows() == class.real_rows() and resent.real_lesson(4) == class.real_lesson(4)
+  expect resent.real_progress() == class.real_progress()
+    and resent.real_lesson(4) == class.real_lesson(4)
 }
 
 // This goes by the scores, and doesn't ask how failures are counted.
@@ -241,7 +242,7 @@ test "three days of earning nothing are shown in each unmastered skill's gap" (s
     class.attempts[learner].retain(one => one.exercise != id or one.hints >= 4 or not one.passed)
   }
 
-  gaps = report.gaps(class.real_rows())
+  gaps = report.gaps(class.real_progress())
   for skill, _ in class.rules.exercises[id].skills {
     if class.rules.skills[skill].hint_cost_percent == 0 { continue }
     unmastered = class.attempts.keys().filter(learner => {
@@ -257,20 +258,23 @@ test "the drawn classes have stuck learners, several gaps, and lessons that take
   var seen = Map<Text, Int>()
   for seed in 0..300 {
     class = draw_classroom(u64(seed))
-    (rows, found) = (class.real_rows(), class.real_lesson(4))
-    if rows.any((_, row) => 0 < row.stuck.size < row.struggling.size) { seen.increment("stuck") }
-    if rows.any((_, row) => row.stuck.any(id => not row.struggling.has(id))) {
+    (progress, found) = (class.real_progress(), class.real_lesson(4))
+    if progress.any((_, one) => 0 < one.row.stuck.size < one.struggling.size) {
+      seen.increment("stuck")
+    }
+
+    if progress.any((_, one) => one.row.stuck.any(id => not one.struggling.has(id))) {
       seen.increment("only stuck")
     }
 
-    if 0 < rows.count((_, row) => row.next.kind is :assigned) < rows.size {
+    if 0 < progress.count((_, one) => one.row.next.kind is :assigned) < progress.size {
       seen.increment("assigned")
     }
 
-    if report.gaps(rows).size >= 3 { seen.increment("gaps") }
+    if report.gaps(progress).size >= 3 { seen.increment("gaps") }
     if found.groups.size == 4 and not found.unplaced.is_empty() { seen.increment("full") }
     if found.groups.any(
-      group => group.learners.any(id => rows[id].next.exercise != group.exercise)
+      group => group.learners.any(id => progress[id].row.next.exercise != group.exercise)
     ) {
       seen.increment("moved")
     }
@@ -280,7 +284,7 @@ test "the drawn classes have stuck learners, several gaps, and lessons that take
 }
 
 fn stuck_on(attempts: [Attempt], on: Int) -> List<Id> {
-  report.progress(samples.school(), attempts, [], day(on)).stuck
+  report.progress(samples.school(), attempts, [], day(on)).row.stuck
 }
 
 test "a pass cancels only its own exercise's failures, up to its day" {
@@ -300,5 +304,5 @@ test "what hints cost goes by each skill's percent, and not by its rounded credi
   rules.skills["sorting"].hint_cost_percent = 50
   rules.exercises["bubble"].skills["loops"] = 1
   three = List.filled_by(3, on => passed("bubble", on, hints: 2))
-  expect report.progress(rules, three, [], day(2)).stuck == ["sorting"]
+  expect report.progress(rules, three, [], day(2)).row.stuck == ["sorting"]
 }

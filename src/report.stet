@@ -15,20 +15,13 @@ import ./unlocking
 pub data Next { kind: Kind, exercise: Id?, skills: List<Id> }
 pub Next is Json { writes_null = true }
 
-pub data Progress {
-  mastered: Int,
-  last_attempt: Date?,
-  next: Next,
-  stuck: List<Id>,
-  struggling: List<Id> = [],  // The report shows these in its gaps.
-  unmastered: List<Id> = [],  // It shows those that the class's assignment needs.
-}
+// What the report shows of one learner.
+pub data Row { mastered: Int, last_attempt: Date?, next: Next, stuck: List<Id> }
+pub Row is Json { writes_null = true }
 
-pub Progress is Json {
-  writes_null = true
-  skip struggling
-  skip unmastered
-}
+// What's found out about one learner. The gaps are made from `struggling`, and `not_ready` from
+// `unmastered`.
+pub data Progress { row: Row, struggling: List<Id>, unmastered: List<Id> }
 
 pub fn progress(
   rules: Curriculum,
@@ -37,20 +30,20 @@ pub fn progress(
   date: Date,
 ) -> Progress {
   claim if assessment.assess(rules, attempts, date) returns learner {
-    result.mastered == learner.mastered().size and every id: Id {
+    result.row.mastered == learner.mastered().size and every id: Id {
       result.struggling.has(id) == (learner.standings.get(id)?.status is some(:struggling))
     }
   }
 
   claim if assessment.assess(rules, attempts, date) returns learner {
     if recommendation.recommend(rules, learner, assigned) returns choice {
-      (result.next.kind, result.next.exercise, result.next.skills)
+      (result.row.next.kind, result.row.next.exercise, result.row.next.skills)
         == (choice.kind(), choice.exercise(), choice.skills())
     }
   }
 
   claim if assessment.assess(rules, attempts, date) returns learner {
-    (every id in result.stuck { not learner.has_mastered(id) }) and every id: Id {
+    (every id in result.row.stuck { not learner.has_mastered(id) }) and every id: Id {
       result.unmastered.has(id) == (learner.standings.has(id) and not learner.has_mastered(id))
     }
   }
@@ -59,14 +52,15 @@ pub fn progress(
   choice = recommendation.recommend(rules, learner, assigned)
   unmastered = learner.standings.keys().filter(id => not learner.has_mastered(id)).sorted()
   recent = recent_outcomes(rules, attempts, date)
-  Progress {
+  row = Row {
     mastered: learner.mastered().size,
     last_attempt: last_attempt(learner, date),
     next: Next { kind: choice.kind(), exercise: choice.exercise(), skills: choice.skills() },
     stuck: unmastered.filter(id => is_stuck(rules.skills[id], learner.standings[id], recent)),
-    struggling: unmastered.filter(id => learner.standings[id].status is :struggling),
-    unmastered,
   }
+
+  struggling = unmastered.filter(id => learner.standings[id].status is :struggling)
+  Progress { row, struggling, unmastered }
 }
 
 fn last_attempt(learner: Assessment, date: Date) -> Date? {
@@ -74,38 +68,52 @@ fn last_attempt(learner: Assessment, date: Date) -> Date? {
   date.plus_days(-age) else panic("it's an attempt's date")
 }
 
+// These are in the order that they're given.
+pub fn rows(take learners: Map<Id, Progress>) -> Map<Id, Row> {
+  claim every learner, _ in old learners { result.has(learner) }
+  claim every learner, row in result {
+    (old learners).get(learner) is some(one) and identical(row, one.row)
+  }
+
+  var found = Map<Id, Row>()
+  for learner, one in take learners { found[learner] = one.row }
+  found
+}
+
 pub data Gap is Json { skill: Id, struggling: List<Id>, stuck: List<Id> }
 
-// Whether the gaps list each learner under just the skills that they're struggling with, and just
-// those that they're stuck on.
-pub spec fn lists_all_struggles(found: [Gap], learners: Map<Id, Progress>) -> Bool {
-  every learner: Id {
-    every skill: Id {
-      (any gap in found { gap.skill == skill and gap.struggling.has(learner) })
-          == (learners.get(learner) is some(row) and row.struggling.has(skill))
-        and (any gap in found { gap.skill == skill and gap.stuck.has(learner) })
-          == (learners.get(learner) is some(row) and row.stuck.has(skill))
-    }
-  }
+pub spec fn is_listed_as_struggling(learner: Id, skill: Id, found: [Gap]) -> Bool {
+  any gap in found { gap.skill == skill and gap.struggling.has(learner) }
+}
+
+pub spec fn is_listed_as_stuck(learner: Id, skill: Id, found: [Gap]) -> Bool {
+  any gap in found { gap.skill == skill and gap.stuck.has(learner) }
 }
 
 // The most urgent comes first. Each lists its learners in the order that they're given.
 pub fn gaps(learners: Map<Id, Progress>) -> List<Gap> {
-  claim lists_all_struggles(result, learners)
+  claim every learner: Id {
+    every skill: Id {
+      is_listed_as_struggling(learner, skill, result)
+          == (learners.get(learner) is some(one) and one.struggling.has(skill))
+        and is_listed_as_stuck(learner, skill, result)
+          == (learners.get(learner) is some(one) and one.row.stuck.has(skill))
+    }
+  }
 
   var struggling = Map<Id, List<Id>>(), stuck = Map<Id, List<Id>>()
-  for learner, row in learners {
+  for learner, one in learners {
     invariant every who: Id {
       every skill: Id {
-        is_listed(who, skill, struggling)
+        is_listed_under(who, skill, struggling)
             == (not _rest.has(who) and learners.get(who) is some(it) and it.struggling.has(skill))
-          and is_listed(who, skill, stuck)
-            == (not _rest.has(who) and learners.get(who) is some(it) and it.stuck.has(skill))
+          and is_listed_under(who, skill, stuck)
+            == (not _rest.has(who) and learners.get(who) is some(it) and it.row.stuck.has(skill))
       }
     }
 
-    list_under(edit struggling, row.struggling, learner)
-    list_under(edit stuck, row.stuck, learner)
+    list_under(edit struggling, one.struggling, learner)
+    list_under(edit stuck, one.row.stuck, learner)
   }
 
   found = Set.of(struggling.keys() + stuck.keys()).keys().map(skill => {
@@ -115,15 +123,15 @@ pub fn gaps(learners: Map<Id, Progress>) -> List<Gap> {
   found.sorted_by(gap => (-gap.stuck.size, -gap.struggling.size, gap.skill))
 }
 
-pub spec fn is_listed(id: Id, key: Id, lists: Map<Id, List<Id>>) -> Bool {
-  lists.get(key) is some(listed) and listed.has(id)
+spec fn is_listed_under(learner: Id, skill: Id, by_skill: Map<Id, List<Id>>) -> Bool {
+  by_skill.get(skill) is some(listed) and listed.has(learner)
 }
 
 fn list_under(edit by_skill: Map<Id, List<Id>>, skills: [Id], learner: Id) {
   claim every who: Id {
     every skill: Id {
-      is_listed(who, skill, by_skill)
-        == (is_listed(who, skill, old by_skill) or (who == learner and skills.has(skill)))
+      is_listed_under(who, skill, by_skill)
+        == (is_listed_under(who, skill, old by_skill) or (who == learner and skills.has(skill)))
     }
   }
 
@@ -132,6 +140,10 @@ fn list_under(edit by_skill: Map<Id, List<Id>>, skills: [Id], learner: Id) {
 
 // The prerequisites that each learner lacks, for those who lack any.
 pub type NotReady = Map<Id, List<Id>>
+
+pub spec fn is_listed_as_lacking(learner: Id, skill: Id, found: NotReady) -> Bool {
+  found.get(learner) is some(lacking) and lacking.has(skill)
+}
 
 pub spec fn is_offered_on(assignment: Assignment, rules: Curriculum, date: Date) -> Bool {
   assignment.date == date and rules.exercises.get(assignment.exercise)?.is_retired == false
@@ -145,19 +157,19 @@ pub fn not_ready(
   rules: Curriculum,
   date: Date,
 ) -> NotReady? {
-  claim (result is not none) == (assignment is some(one) and is_offered_on(one, rules, date))
-  claim if result is some(found) and assignment is some(one) {
-    only_has_lacking_learners(found, learners) and every learner, row in learners {
+  claim (result is not none) == (assignment is some(own) and is_offered_on(own, rules, date))
+  claim if result is some(found) and assignment is some(own) {
+    only_has_lacking_learners(found, learners) and every learner, one in learners {
       every skill: Id {
-        is_listed(skill, learner, found)
-          == (row.unmastered.has(skill) and prerequisites.is_needed_for(skill, one.exercise, rules))
+        is_listed_as_lacking(learner, skill, found)
+          == (one.unmastered.has(skill) and prerequisites.is_needed_for(skill, own.exercise, rules))
       }
     }
   }
 
-  chosen = try assignment
-  exercise = try rules.exercises.get(chosen.exercise)
-  if chosen.date != date or exercise.is_retired { return none }
+  own = try assignment
+  exercise = try rules.exercises.get(own.exercise)
+  if own.date != date or exercise.is_retired { return none }
   lacking_among(prerequisites.prerequisites_of(exercise.skills, rules.skills), learners)
 }
 
@@ -167,23 +179,25 @@ pub spec fn only_has_lacking_learners(found: NotReady, learners: Map<Id, Progres
 
 fn lacking_among(needed: Set<Id>, learners: Map<Id, Progress>) -> NotReady {
   claim only_has_lacking_learners(result, learners)
-  claim every learner, row in learners {
+  claim every learner, one in learners {
     every skill: Id {
-      is_listed(skill, learner, result) == (row.unmastered.has(skill) and needed.has(skill))
+      is_listed_as_lacking(learner, skill, result)
+        == (one.unmastered.has(skill) and needed.has(skill))
     }
   }
 
   var found = Map<Id, List<Id>>()
-  for learner, row in learners {
+  for learner, one in learners {
     invariant only_has_lacking_learners(found, learners)
       and every who, _ in found { not _rest.has(who) }
     invariant every who, done in learners {
       _rest.has(who) or every skill: Id {
-        is_listed(skill, who, found) == (done.unmastered.has(skill) and needed.has(skill))
+        is_listed_as_lacking(who, skill, found)
+          == (done.unmastered.has(skill) and needed.has(skill))
       }
     }
 
-    lacking = row.unmastered.filter(id => needed.has(id))
+    lacking = one.unmastered.filter(id => needed.has(id))
     if not lacking.is_empty() { found[learner] = lacking }
   }
 

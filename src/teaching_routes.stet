@@ -14,7 +14,7 @@ import ./curriculum { Curriculum, Id }
 import ./evidence { Attempt }
 import ./lesson { Group, GroupCount, Lesson, Pupil }
 import ./progress_routes { NextReply, SkillsReply, next_for, skills_for }
-import ./report { Gap, NotReady, Progress }
+import ./report { Gap, NotReady, Progress, Row }
 import ./state { database, State }
 import ./prerequisites
 
@@ -26,12 +26,12 @@ pub fn add_routes(edit router: http.Router<Text>) {
 data ReportReply is Json {
   date: Date,
   revision: Int,
-  learners: Map<Id, Progress>,
+  learners: Map<Id, Row>,
   gaps: List<Gap>,
   not_ready: NotReady?,
 }
 
-spec fn has_same_next(row: Progress, own: NextReply) -> Bool {
+spec fn has_same_next(row: Row, own: NextReply) -> Bool {
   (row.next.kind, row.next.exercise, row.next.skills) == (own.kind, own.exercise, own.skills)
 }
 
@@ -43,6 +43,10 @@ spec fn is_unmastered_in(own: SkillsReply, skill: Id) -> Bool {
   own.skills.get(skill) is some(shown) and shown.status is not :mastered
 }
 
+spec fn is_struggling_in(own: SkillsReply, skill: Id) -> Bool {
+  own.skills.get(skill)?.status is some(:struggling)
+}
+
 spec fn has_tried(state: State, learner: Id, assignment: Assignment) -> Bool {
   any attempt: Attempt {
     state.has_attempt(learner, attempt)
@@ -51,16 +55,11 @@ spec fn has_tried(state: State, learner: Id, assignment: Assignment) -> Bool {
   }
 }
 
-spec fn has_same_skills(row: Progress, own: SkillsReply) -> Bool {
-  row.mastered == mastered_in(own).size
-    and (every skill: Id {
-      row.struggling.has(skill) == (own.skills.get(skill)?.status is some(:struggling))
-    })
-    and (every skill: Id { row.unmastered.has(skill) == is_unmastered_in(own, skill) })
-    and every skill in row.stuck { not own.has_mastered(skill) }
+spec fn has_same_skills(row: Row, own: SkillsReply) -> Bool {
+  row.mastered == mastered_in(own).size and every skill in row.stuck { not own.has_mastered(skill) }
 }
 
-fn rows_for(state: State, learners: [Id], rules: Curriculum, date: Date) -> Map<Id, Progress> {
+fn progress_for(state: State, learners: [Id], rules: Curriculum, date: Date) -> Map<Id, Progress> {
   Map.of_pairs(learners.map(id => {
     (id, report.progress(rules, state.attempts_of(id), state.assigned_to(id, date), date))
   }))
@@ -86,7 +85,31 @@ fn report_for(state: State, id: Id, as_of: AsOf, today: Date) -> ReportReply {
     }
   }
 
-  claim if succeeds { report.lists_all_struggles(result.gaps, result.learners) }
+  // A gap lists as struggling just those of the class whose own /skills says so.
+  claim if succeeds {
+    every learner: Id {
+      if not result.learners.has(learner) {
+        every skill: Id {
+          not report.is_listed_as_struggling(learner, skill, result.gaps)
+        }
+      } else if skills_for(state, learner, as_of, today) returns own {
+        every skill: Id {
+          report.is_listed_as_struggling(learner, skill, result.gaps)
+            == is_struggling_in(own, skill)
+        }
+      }
+    }
+  }
+
+  // It lists as stuck just those whose own rows say so.
+  claim if succeeds {
+    every learner: Id {
+      every skill: Id {
+        report.is_listed_as_stuck(learner, skill, result.gaps)
+          == (result.learners.get(learner) is some(row) and row.stuck.has(skill))
+      }
+    }
+  }
 
   // It says who isn't ready just if the class has an assignment for the date, which is on offer.
   claim if succeeds and state.curriculum_at(result.revision) is some(rules) {
@@ -100,11 +123,11 @@ fn report_for(state: State, id: Id, as_of: AsOf, today: Date) -> ReportReply {
       and result.not_ready is some(not_ready)
       and state.curriculum_at(result.revision) is some(rules)
       and state.classes.row(id)?.assignment is some(own) {
-    report.only_has_lacking_learners(not_ready, result.learners)
+    (every learner, lacking in not_ready { result.learners.has(learner) and lacking.size > 0 })
       and every learner, _ in result.learners {
         if skills_for(state, learner, as_of, today) returns shown {
           every skill: Id {
-            report.is_listed(skill, learner, not_ready)
+            report.is_listed_as_lacking(learner, skill, not_ready)
               == (is_unmastered_in(shown, skill)
                 and prerequisites.is_needed_for(skill, own.exercise, rules))
           }
@@ -126,30 +149,29 @@ fn report_for(state: State, id: Id, as_of: AsOf, today: Date) -> ReportReply {
 
   class = error.found(state.classes.get(id))
   (date, revision, rules) = as_of.resolve(state, today)
-  learners = rows_for(state, class.learners, rules, date)
-  prove every learner, row in learners {
-    if next_for(state, learner, as_of, today) returns own { has_same_next(row, own) }
+  found = progress_for(state, class.learners, rules, date)
+  prove every learner, one in found {
+    if next_for(state, learner, as_of, today) returns own { has_same_next(one.row, own) }
   }
 
-  prove every learner, row in learners {
-    if skills_for(state, learner, as_of, today) returns own { has_same_skills(row, own) }
+  prove every learner, one in found {
+    if skills_for(state, learner, as_of, today) returns own { agrees_with(one, own) }
   } by {
-    spec found = assessment.assess(rules, state.attempts_of(learner), date)
-    spec mastered = found.mastered()
-    prove if skills_for(state, learner, as_of, today) returns own {
-      every skill: Id {
-        own.skills.get(skill)?.status == found.standings.get(skill)?.status
-      }
-    }
-
-    prove row.mastered == mastered.size
-    prove if skills_for(state, learner, as_of, today) returns own { shows_mastered(own, mastered) }
-    mastered_counts_agree(mastered)
+    progress_agrees_with_skills(state, learner, as_of, today, rules, date)
   }
 
-  proof every_row_is_accounted_for(state, id, class, rules, date)
-  not_ready = report.not_ready(learners, class.assignment, rules, date)
-  ReportReply { date, revision, gaps: report.gaps(learners), learners, not_ready }
+  (gaps, not_ready) = (report.gaps(found), report.not_ready(found, class.assignment, rules, date))
+  prove if not_ready is some(lacking)
+      and prerequisites.is_sound(rules)
+      and class.assignment is some(own) {
+    every learner, one in found {
+      has_tried(state, learner, own) or one.row.next.kind is :assigned or lacking.has(learner)
+    }
+  } by {
+    everyone_is_accounted_for(state, id, class, rules, date)
+  }
+
+  ReportReply { date, revision, learners: report.rows(found), gaps, not_ready }
 }
 
 fn show_report(_: Teacher, request: Request, id: Id, as_of: AsOf) -> ReportReply {

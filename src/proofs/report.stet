@@ -28,17 +28,17 @@ pub proof fn the_ready_are_assigned(
 ) {
   require prerequisites.is_sound(rules), any one in assigned { one.exercise == id }
   require every one in attempts { one.exercise != id or evidence.age_of(one, date) != 0 }
-  claim if progress(rules, attempts, assigned, date) returns row {
+  claim if progress(rules, attempts, assigned, date) returns found {
     if rules.exercises.get(id)?.is_retired == false {
-      row.next.kind is :assigned
-        or any skill in row.unmastered { prerequisites.is_needed_for(skill, id, rules) }
+      found.row.next.kind is :assigned
+        or any skill in found.unmastered { prerequisites.is_needed_for(skill, id, rules) }
     }
   }
 
-  (row, learner) =
+  (found, learner) =
     (progress(rules, attempts, assigned, date), assessment.assess(rules, attempts, date))
   if rules.exercises.has(id)
-      and (every skill in row.unmastered { not prerequisites.is_needed_for(skill, id, rules) }) {
+      and (every skill in found.unmastered { not prerequisites.is_needed_for(skill, id, rules) }) {
     unlocking.mastery_unlocks(rules, id, learner.mastered())
   }
 }

@@ -35,7 +35,7 @@ pub proof fn class_replies_agree(
 
   state.revisions_are_fixed(earlier, later, revision)
   if earlier.curriculum_at(revision) is some(rules) and earlier.classes.row(id) is some(class) {
-    same_attempts_give_same_rows(earlier, later, class.learners, rules, date)
+    same_attempts_give_same_class_progress(earlier, later, class.learners, rules, date)
     same_attempts_give_same_pupils(earlier, later, class.learners, rules, date)
   }
 }
@@ -53,12 +53,49 @@ proof fn mastered_counts_agree(mastered: Set<Id>) {
   }
 }
 
-spec fn is_accounted_for(row: Progress, exercise: Id, rules: Curriculum) -> Bool {
-  row.next.kind is :assigned
-    or any skill in row.unmastered { prerequisites.is_needed_for(skill, exercise, rules) }
+spec fn agrees_with(one: Progress, own: SkillsReply) -> Bool {
+  has_same_skills(one.row, own)
+    and (every skill: Id { one.struggling.has(skill) == is_struggling_in(own, skill) })
+    and every skill: Id { one.unmastered.has(skill) == is_unmastered_in(own, skill) }
 }
 
-proof fn every_row_is_accounted_for(
+proof fn progress_agrees_with_skills(
+  state: State,
+  learner: Id,
+  as_of: AsOf,
+  today: Date,
+  rules: Curriculum,
+  date: Date,
+) {
+  require date == (as_of.date else today)
+  require identical(state.curriculum_at(as_of.revision else state.revision()), some(rules))
+  claim if report.progress(
+    rules,
+    state.attempts_of(learner),
+    state.assigned_to(learner, date),
+    date,
+  ) returns one {
+    if skills_for(state, learner, as_of, today) returns own { agrees_with(one, own) }
+  }
+
+  found = assessment.assess(rules, state.attempts_of(learner), date)
+  mastered = found.mastered()
+  prove if skills_for(state, learner, as_of, today) returns own {
+    every skill: Id {
+      own.skills.get(skill)?.status == found.standings.get(skill)?.status
+    }
+  }
+
+  prove if skills_for(state, learner, as_of, today) returns own { shows_mastered(own, mastered) }
+  mastered_counts_agree(mastered)
+}
+
+spec fn is_accounted_for(one: Progress, exercise: Id, rules: Curriculum) -> Bool {
+  one.row.next.kind is :assigned
+    or any skill in one.unmastered { prerequisites.is_needed_for(skill, exercise, rules) }
+}
+
+proof fn everyone_is_accounted_for(
   state: State,
   id: Id,
   class: Class,
@@ -69,9 +106,9 @@ proof fn every_row_is_accounted_for(
   claim if prerequisites.is_sound(rules)
       and class.assignment is some(own)
       and report.is_offered_on(own, rules, date) {
-    if rows_for(state, class.learners, rules, date) returns rows {
-      every learner, row in rows {
-        has_tried(state, learner, own) or is_accounted_for(row, own.exercise, rules)
+    if progress_for(state, class.learners, rules, date) returns found {
+      every learner, one in found {
+        has_tried(state, learner, own) or is_accounted_for(one, own.exercise, rules)
       }
     }
   }
@@ -85,8 +122,8 @@ proof fn every_row_is_accounted_for(
         state.attempts_of(learner),
         state.assigned_to(learner, date),
         date,
-      ) returns row {
-        has_tried(state, learner, own) or is_accounted_for(row, own.exercise, rules)
+      ) returns one {
+        has_tried(state, learner, own) or is_accounted_for(one, own.exercise, rules)
       }
     } by {
       prove state.assigns(id, learner, date)
@@ -103,7 +140,7 @@ proof fn every_row_is_accounted_for(
   }
 }
 
-proof fn same_attempts_give_same_rows(
+proof fn same_attempts_give_same_class_progress(
   a: State,
   b: State,
   learners: [Id],
@@ -114,8 +151,8 @@ proof fn same_attempts_give_same_rows(
     a.has_attempts_as(b, id, rules, date) and a.assigns_as(b, id, date)
   }
 
-  claim if rows_for(a, learners, rules, date) returns first {
-    if rows_for(b, learners, rules, date) returns second { identical(first, second) }
+  claim if progress_for(a, learners, rules, date) returns first {
+    if progress_for(b, learners, rules, date) returns second { identical(first, second) }
   }
 
   prove every id in learners {
