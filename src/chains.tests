@@ -4,11 +4,11 @@ import random { Rng }
 import tasks
 import ./assessment
 import ./curriculum { Curriculum, Id, Points, Skill }
+import ./id_maps
 import ./lesson
 import ./report
 import ./samples { day, exercise_using, passed }
 import ./schools
-import ./id_maps
 import ./unlocking
 
 type Order = rising | falling | shuffled

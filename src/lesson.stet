@@ -4,8 +4,8 @@ import ./assessment { Assessment }
 import ./candidates { Candidate }
 import ./classes { Assigned }
 import ./curriculum { Curriculum, Id }
-import ./recommendation
 import ./prerequisites
+import ./recommendation
 
 pub type GroupCount = Int where 1 <= it <= 10
 

@@ -2,11 +2,11 @@
 import server/access_test { Customer }
 import server/request_search
 import server/scenarios
-import ./server_model
 import ./scenes/steps {
   add_account, add_attempt, add_curriculum, add_exercises, assign, failed, log_in, passed,
   put_class, today, with_server,
 }
+import ./server_model
 
 test "the replies agree with the models, for any learner, date and revision" (seed: u64)
     with scenarios {

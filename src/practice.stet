@@ -89,14 +89,11 @@ fn practice_for(
 
 // Whether it repeats a pass for a gap, only to lift no blame and add under a quarter of its points.
 fn does_little(practice: Practice, candidate: Candidate, learner: Assessment) -> Bool {
+  hints = hints_today(candidate.last)
   practice.purpose is :close_gap
     and candidate.last?.passed == true
     and 4 * practice.gain < candidate.exercise.skills[practice.skill]
-    and not learner.remedies.would_lift_blame(
-      candidate.id,
-      practice.skill,
-      hints_today(candidate.last),
-    )
+    and not learner.remedies.would_lift_blame(candidate.id, practice.skill, hints)
 }
 
 // The lowest is chosen, and the fields are compared in this order.

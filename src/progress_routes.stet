@@ -11,9 +11,9 @@ import ./credit
 import ./curriculum { Curriculum, Id }
 import ./evidence { Attempt }
 import ./explanation
+import ./prerequisites
 import ./recommendation { Kind }
 import ./state { database, State }
-import ./prerequisites
 
 pub fn add_routes(edit router: http.Router<Text>) {
   router.read("GET /learners/:learner/skills", show_skills)

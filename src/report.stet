@@ -7,9 +7,9 @@ import ./assessment { Assessment }
 import ./classes { Assigned, Assignment }
 import ./curriculum { Curriculum, Id }
 import ./evidence { Attempt }
+import ./prerequisites
 import ./recommendation { Kind }
 import ./stuck { is_stuck, recent_outcomes, same_attempts_give_same_outcomes }
-import ./prerequisites
 import ./unlocking
 
 pub data Next { kind: Kind, exercise: Id?, skills: List<Id> }

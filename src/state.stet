@@ -11,8 +11,8 @@ import ./classes { Assigned, Class }
 import ./curriculum { Curriculum, Edit, Exercise, Id, Skill }
 import ./evidence { Attempt }
 import ./id_maps
-import ./unlocking
 import ./prerequisites
+import ./unlocking
 
 pub const max_skills = 1_000
 pub const max_exercises = 5_000

@@ -13,10 +13,10 @@ import ./classes { Assignment, Class }
 import ./curriculum { Curriculum, Id }
 import ./evidence { Attempt }
 import ./lesson { Group, GroupCount, Lesson, Pupil }
+import ./prerequisites
 import ./progress_routes { NextReply, SkillsReply, next_for, skills_for }
 import ./report { Gap, NotReady, Progress, Row }
 import ./state { database, State }
-import ./prerequisites
 
 pub fn add_routes(edit router: http.Router<Text>) {
   router.read("GET /classes/:id/report", show_report)
