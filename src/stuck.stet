@@ -14,6 +14,24 @@ const stuck_days = 14
 // The outcome of each day on which an exercise was tried, with the latest first.
 pub type DailyOutcomes = Map<Id, List<Outcome>>
 
+// A pass whose hints cost all of the skill's points counts as a failure. It leaves no blame, so
+// with one of those the skill needn't be `struggling`.
+pub fn is_stuck(skill: Skill, standing: Standing, recent: DailyOutcomes) -> Bool {
+  var failures = 0, has_unearned_pass = false
+
+  // A skill's credits name every exercise that uses it and has been tried, passed or not.
+  for exercise, _ in standing.credits {
+    latest_first = recent.get(exercise) else continue
+    for outcome in latest_first {
+      if credit.is_earned_pass(skill, outcome) { break }  // It cancels the earlier failures.
+      failures += 1
+      if outcome.passed { has_unearned_pass = true }
+    }
+  }
+
+  failures >= stuck_failures and (has_unearned_pass or standing.status is :struggling)
+}
+
 // Whether the attempt is in the 14 days that end with the date, and isn't left out. Here, even a
 // pass is left out if its exercise is retired.
 pub spec fn is_recent(attempt: Attempt, rules: Curriculum, date: Date) -> Bool {
@@ -111,22 +129,4 @@ fn add_day(edit daily: DailyOutcomes, day: Map<Id, Outcome>) {
 
     daily.get_or_insert(exercise, []).push(new)
   }
-}
-
-// A pass whose hints cost all of the skill's points counts as a failure. It leaves no blame, so
-// with one of those the skill needn't be `struggling`.
-pub fn is_stuck(skill: Skill, standing: Standing, recent: DailyOutcomes) -> Bool {
-  var failures = 0, has_unearned_pass = false
-
-  // A skill's credits name every exercise that uses it and has been tried, passed or not.
-  for exercise, _ in standing.credits {
-    latest_first = recent.get(exercise) else continue
-    for outcome in latest_first {
-      if credit.is_earned_pass(skill, outcome) { break }  // It cancels the earlier failures.
-      failures += 1
-      if outcome.passed { has_unearned_pass = true }
-    }
-  }
-
-  failures >= stuck_failures and (has_unearned_pass or standing.status is :struggling)
 }
