@@ -34,7 +34,7 @@
 
 ### The curriculum
 - A title has at most 200 bytes and isn't blank, whether it's a skill's, an exercise's or a class's.
-- A PUT replaces the whole skill or exercise, and makes no revision if nothing changes.
+- A PUT of a skill or an exercise makes no revision if nothing changes.
 - Every revision is kept, and lists its skills and exercises in the order of their ids.
 - An exercise can't be deleted, only retired. Attempts at a retired one are accepted, kept and listed.
 - A skill whose exercises are too few for its mastery rule is accepted. Learners then get `nothing`
