@@ -75,19 +75,15 @@ fn Outcome.merged_with(self, other: Outcome) -> Outcome {
   Outcome { age: @age, passed: @passed or other.passed, hints: max(@hints, other.hints) }
 }
 
-// The outcome of each exercise that was tried `age` days ago. They're in the order of their ids, so
-// that the order of the attempts doesn't show.
-pub fn outcomes_at(age: Size, attempts: [Attempt], date: Date) -> Map<Id, Outcome> {
+// These are in the order of their ids, so that the order of the attempts doesn't show.
+pub fn latest_outcomes_by_id(attempts: [Attempt], date: Date) -> Map<Id, Outcome> {
   claim id_maps.is_by_id(result)
-  claim every id, outcome in result {
-    outcome.age == age and is_backed(outcome, id, attempts, date)
-  }
-
+  claim every id, outcome in result { is_backed(outcome, id, attempts, date) }
   claim every a in attempts {
-    age_of(a, date) != age or (result.get(a.exercise) is some(outcome) and covers(outcome, a, date))
+    age_of(a, date) < 0 or (result.get(a.exercise) is some(outcome) and covers(outcome, a, date))
   }
 
-  id_maps.sorted_by_id(latest_outcomes(attempts.filter(one => one.age_on(date) == age), date))
+  id_maps.sorted_by_id(latest_outcomes(attempts, date))
 }
 
 // An exercise that the learner has tried, with the skills that it uses.

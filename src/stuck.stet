@@ -62,32 +62,42 @@ pub fn recent_outcomes(rules: Curriculum, attempts: [Attempt], date: Date) -> Da
     }
   }
 
-  recent = recent_attempts(rules, attempts, date)
-  days = each_day(recent, date)
+  by_age = recent_attempts(rules, attempts, date)
+  days = each_day(by_age, date)
   found = by_exercise(days)
-  prove every one in recent {
-    days[evidence.age_of(one, date)].get(one.exercise) is some(outcome)
-      and has_outcome(found, one.exercise, outcome)
-      and outcome.age == evidence.age_of(one, date)
-      and evidence.covers(outcome, one, date)
+  prove every one in attempts {
+    if is_recent(one, rules, date) {
+      days[evidence.age_of(one, date)].get(one.exercise) is some(outcome)
+        and has_outcome(found, one.exercise, outcome)
+        and outcome.age == evidence.age_of(one, date)
+        and evidence.covers(outcome, one, date)
+    }
+  } by {
+    prove by_age[evidence.age_of(one, date)].has(one)
   }
 
   found
 }
 
-fn recent_attempts(rules: Curriculum, attempts: [Attempt], date: Date) -> List<Attempt> {
-  claim every one: Attempt {
-    result.has(one) == (attempts.has(one) and is_recent(one, rules, date))
+// The date's attempts come first, and then those of each day before it.
+fn recent_attempts(rules: Curriculum, attempts: [Attempt], date: Date) -> List<List<Attempt>> {
+  claim holds_recent_by_age(result, attempts, rules, date)
+
+  var by_age = List.filled(stuck_days, List<Attempt>())
+  for at, one in attempts {
+    invariant holds_recent_by_age(by_age, attempts[..at], rules, date)
+
+    age = one.age_on(date)
+    if 0 <= age < stuck_days and rules.exercises.get(one.exercise)?.is_retired != true {
+      by_age[age].push(one)
+    }
   }
 
-  attempts.filter(one => {
-    0 <= one.age_on(date) < stuck_days and rules.exercises.get(one.exercise)?.is_retired != true
-  })
+  by_age
 }
 
-// The date's outcomes come first, and then those of each day before it.
-fn each_day(attempts: [Attempt], date: Date) -> List<Map<Id, Outcome>> {
-  List.filled_by(stuck_days, age => evidence.outcomes_at(age, attempts, date))
+fn each_day(by_age: [List<Attempt>], date: Date) -> List<Map<Id, Outcome>> {
+  by_age.map(attempts => evidence.latest_outcomes_by_id(attempts, date))
 }
 
 fn by_exercise(days: [Map<Id, Outcome>]) -> DailyOutcomes {

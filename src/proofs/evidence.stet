@@ -41,19 +41,11 @@ proof fn same_outcomes_give_same_trials(
   filter_same(curriculum.exercises.keys(), id => a.has(id), id => b.has(id))
 }
 
-// Whether the second outcome has all of the first's hints, and passed if the first did.
-spec fn is_within(first: Outcome, second: Outcome) -> Bool {
-  first.hints <= second.hints and (second.passed or not first.passed)
-}
-
-pub proof fn same_attempts_give_same_day(age: Size, a: [Attempt], b: [Attempt], date: Date) {
+pub proof fn same_attempts_give_same_latest(a: [Attempt], b: [Attempt], date: Date) {
   require every one: Attempt { a.has(one) == b.has(one) }
-  claim identical(outcomes_at(age, a, date), outcomes_at(age, b, date))
+  claim identical(latest_outcomes_by_id(a, date), latest_outcomes_by_id(b, date))
 
-  (from_a, from_b) = (outcomes_at(age, a, date), outcomes_at(age, b, date))
-  prove every id, _ in from_a { from_b.has(id) }
-  prove every id, _ in from_b { from_a.has(id) }
-  prove every id, outcome in from_a { is_within(outcome, from_b[id]) }
-  prove every id, outcome in from_b { is_within(outcome, from_a[id]) }
-  id_maps.only_one_is_by_id(from_a, from_b)
+  (from_a, from_b) = (latest_outcomes(a, date), latest_outcomes(b, date))
+  prove every id: Id { from_a.get(id) == from_b.get(id) }
+  id_maps.only_one_is_by_id(id_maps.sorted_by_id(from_a), id_maps.sorted_by_id(from_b))
 }
