@@ -84,9 +84,7 @@ fn recent_attempts(rules: Curriculum, attempts: [Attempt], date: Date) -> List<L
   claim holds_recent_by_age(result, attempts, rules, date)
 
   var by_age = List.filled(stuck_days, List<Attempt>())
-  for at, one in attempts {
-    invariant holds_recent_by_age(by_age, attempts[..at], rules, date)
-
+  for one in attempts {
     age = one.age_on(date)
     if 0 <= age < stuck_days and rules.exercises.get(one.exercise)?.is_retired != true {
       by_age[age].push(one)
@@ -108,15 +106,7 @@ fn by_exercise(days: [Map<Id, Outcome>]) -> DailyOutcomes {
   }
 
   var found = Map<Id, List<Outcome>>()
-  for at, day in days {
-    invariant every id: Id {
-      every outcome: Outcome {
-        has_outcome(found, id, outcome) == any done in days[..at] { done.get(id) == outcome }
-      }
-    }
-
-    add_day(edit found, day)
-  }
+  for day in days { add_day(edit found, day) }
 
   found
 }

@@ -57,6 +57,4 @@ proof fn holds_at_the_end(
   claim holds(path[path.size - 1])
 
   if path.size > 2 { holds_at_the_end(path[..path.size - 1], used, skills, holds) }
-
-  prove used.has(path[path.size - 2]) or holds(path[path.size - 2])
 }

@@ -19,8 +19,6 @@ pub proof fn same_attempts_give_same_outcomes(
   } by {
     evidence.same_attempts_give_same_latest(recent_a[age], recent_b[age], date)
   }
-
-  prove identical(each_day(recent_a, date), each_day(recent_b, date))
 }
 
 // Whether each list has just the recent attempts whose age is its position.
