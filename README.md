@@ -162,9 +162,9 @@ curriculum takes a fraction of them.
 
 | 100 learners, with | A report or a lesson takes |
 |-|-|
-| 2,000 attempts each, 200 skills and 1,000 exercises | 0.8 to 3 s |
+| 2,000 attempts each, 200 skills and 1,000 exercises | 0.7 to 3 s |
 | 200 passes each, which master a chain of 1,000 skills, in any order of ids or prerequisites | Under 1 s |
-| The limits: 20,000 attempts each, 1,000 skills and 5,000 exercises | 15 to 28 s. It needs about 160 MB, and the report is up to 27 MB |
+| The limits: 20,000 attempts each, 1,000 skills and 5,000 exercises | 7 to 28 s. It needs about 160 MB, and the report is up to 27 MB |
 
 Other requests are served meanwhile. One that hasn't finished in 30 s gets 504, as happens when many of the
 largest are asked for at once. If too many long ones are under way, the next gets 429. Ask again later.
